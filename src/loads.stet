@@ -1,0 +1,112 @@
+// Traces weight through a network of links to the ground or the wall.
+//
+// The network stands if there's any way to share out the weight that overloads no link. That's a
+// maximum flow, and when there isn't one, the search ends on a group of joints that explains why.
+
+// An index into the list of weights.
+pub type Joint = Size
+
+// The ground and the wall count as one joint, which takes any load.
+pub const anchor = 0
+
+// A link takes up to `limit` from `from` to `to`, or up to `back_limit` the other way. If it's
+// upright, the other way is hanging, which a load does only when it can't go down or along.
+pub data Link { from: Joint, to: Joint, limit: Size, back_limit: Size, is_upright: Bool = false }
+
+// The load is negative if it runs from `to` to `from`.
+pub data Flow { link: Link, load: Int } where -link.back_limit <= load <= link.limit
+
+// These joints weigh more than all the links that lead out of them can take.
+pub data Overload { group: List<Joint> }
+
+// One crossing of the link at this index.
+data Hop { index: Size, from: Joint, to: Joint, is_forward: Bool }
+
+type Search = route(List<Hop>) | stuck(List<Joint>)
+
+// Returns the load on each link.
+pub fn distribute(weights: [Size], links: [Link]) -> List<Flow> {
+  var flows = links.map(link => Flow { link, load: 0 })
+  var waiting = copy weights
+  while first_waiting(waiting) is some(start) {
+    var found = search(flows, start, may_hang: false)
+    if found is :stuck(_) { found = search(flows, start, may_hang: true) }
+
+    match found {
+      :route(hops) => for hop in hops { carry_one(edit flows, edit waiting, hop) }
+      :stuck(group) => fail Overload { group }
+    }
+  }
+
+  flows
+}
+
+fn first_waiting(waiting: [Size]) -> Joint? {
+  for joint in anchor + 1..waiting.size {
+    if waiting[joint] > 0 { return joint }
+  }
+
+  none
+}
+
+// Moves one unit of weight across a link.
+fn carry_one(edit flows: List<Flow>, edit waiting: List<Size>, hop: Hop) {
+  Flow { link, load } = flows[hop.index]
+  change = if hop.is_forward { 1 } else { -1 }
+  flows[hop.index] = Flow { link, load: load + change }
+  waiting[link.from] -= change
+  waiting[link.to] += change
+}
+
+// Finds the shortest route with room for one more unit, or else every joint that it can get to.
+fn search(flows: [Flow], start: Joint, may_hang: Bool) -> Search {
+  var reached: List<Joint> = [start], taken = List<Hop>()
+  while not reached.has(anchor) {
+    exits = ways_out(flows, reached, may_hang)
+    if exits.is_empty() { return :stuck(reached) }
+
+    for hop in exits {
+      if reached.has(hop.to) { continue }
+      reached.push(hop.to)
+      taken.push(hop)
+    }
+  }
+
+  :route(route_to_anchor(taken))
+}
+
+// The hops that lead out of a group, over links that aren't full.
+fn ways_out(flows: [Flow], group: [Joint], may_hang: Bool) -> List<Hop> {
+  var hops = List<Hop>()
+  for index, flow in flows {
+    Flow { link, load } = flow
+    if group.has(link.from) == group.has(link.to) { continue }
+
+    back_limit = if link.is_upright and not may_hang { 0 } else { link.back_limit }
+    if group.has(link.from) and load < link.limit {
+      hops.push(Hop { index, from: link.from, to: link.to, is_forward: true })
+    } else if group.has(link.to) and -load < back_limit {
+      hops.push(Hop { index, from: link.to, to: link.from, is_forward: false })
+    }
+  }
+
+  hops
+}
+
+// Picks out the hops of a search that led to the anchor.
+fn route_to_anchor(taken: [Hop]) -> List<Hop> {
+  var route = List<Hop>(), joint = anchor
+  for hop in reverse taken {
+    if hop.to != joint { continue }
+    route.push(hop)
+    joint = hop.from
+  }
+
+  route.reversed()
+}
+
+// The most that this link can take out of a group, which is 0 unless it leads out.
+pub fn Link.limit_out_of(self, group: [Joint]) -> Size {
+  if group.has(@from) == group.has(@to) { return 0 }
+  if group.has(@from) { @limit } else { @back_limit }
+}
