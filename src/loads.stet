@@ -24,16 +24,43 @@ data Hop { index: Size, from: Joint, to: Joint, is_forward: Bool }
 
 type Search = route(List<Hop>) | stuck(List<Joint>)
 
+// What a link takes away from a joint, less what it brings.
+spec fn taken_from(flow: Flow, joint: Int) -> Int {
+  leaving = if flow.link.from == joint { flow.load } else { 0 }
+  arriving = if flow.link.to == joint { flow.load } else { 0 }
+  leaving - arriving
+}
+
+spec fn outflow(flows: [Flow], joint: Int) -> Int { flows.sum(flow => taken_from(flow, joint)) }
+
+// No link is over its limit, and each joint passes on its own weight and all that comes to it.
+pub spec fn carries(flows: [Flow], weights: [Size], links: [Link]) -> Bool {
+  are_on(flows, links)
+    and (every flow in flows { -flow.link.back_limit <= flow.load <= flow.link.limit })
+    and (every joint in anchor + 1..weights.size { outflow(flows, joint) == weights[joint] })
+}
+
+spec fn are_on(flows: [Flow], links: [Link]) -> Bool {
+  flows.size == links.size and every index in 0..links.size { flows[index].link == links[index] }
+}
+
 // Returns the load on each link.
 pub fn distribute(weights: [Size], links: [Link]) -> List<Flow> {
+  claim if succeeds { carries(result, weights, links) }
+
   var flows = links.map(link => Flow { link, load: 0 })
   var waiting = copy weights
   while first_waiting(waiting) is some(start) {
+    invariant are_on(flows, links) and waiting.size == weights.size
+    invariant every joint in 0..weights.size {
+      outflow(flows, joint) + waiting[joint] == weights[joint]
+    }
+
     var found = search(flows, start, may_hang: false)
     if found is :stuck(_) { found = search(flows, start, may_hang: true) }
 
     match found {
-      :route(hops) => for hop in hops { carry_one(edit flows, edit waiting, hop) }
+      :route(hops) => carry_along(edit flows, edit waiting, hops)
       :stuck(group) => fail Overload { group }
     }
   }
@@ -42,6 +69,12 @@ pub fn distribute(weights: [Size], links: [Link]) -> List<Flow> {
 }
 
 fn first_waiting(waiting: [Size]) -> Joint? {
+  claim if result is some(joint) {
+    anchor < joint < waiting.size and waiting[joint] > 0
+  } else {
+    every joint in anchor + 1..waiting.size { waiting[joint] == 0 }
+  }
+
   for joint in anchor + 1..waiting.size {
     if waiting[joint] > 0 { return joint }
   }
@@ -49,13 +82,21 @@ fn first_waiting(waiting: [Size]) -> Joint? {
   none
 }
 
-// Moves one unit of weight across a link.
-fn carry_one(edit flows: List<Flow>, edit waiting: List<Size>, hop: Hop) {
-  Flow { link, load } = flows[hop.index]
-  change = if hop.is_forward { 1 } else { -1 }
-  flows[hop.index] = Flow { link, load: load + change }
-  waiting[link.from] -= change
-  waiting[link.to] += change
+// Moves one unit of weight along a route.
+fn carry_along(edit flows: List<Flow>, edit waiting: List<Size>, route: [Hop]) {
+  claim flows.size == old flows.size and waiting.size == old waiting.size
+  claim every index in 0..flows.size { flows[index].link == (old flows)[index].link }
+  claim every joint in 0..waiting.size {
+    outflow(flows, joint) + waiting[joint] == outflow(old flows, joint) + (old waiting)[joint]
+  }
+
+  for hop in route {
+    Flow { link, load } = flows[hop.index]
+    change = if hop.is_forward { 1 } else { -1 }
+    flows[hop.index] = Flow { link, load: load + change }
+    waiting[link.from] -= change
+    waiting[link.to] += change
+  }
 }
 
 // Finds the shortest route with room for one more unit, or else every joint that it can get to.
