@@ -44,9 +44,40 @@ spec fn are_on(flows: [Flow], links: [Link]) -> Bool {
   flows.size == links.size and every index in 0..links.size { flows[index].link == links[index] }
 }
 
+// Different joints, none of which is the anchor.
+pub spec fn is_group(group: [Joint], joint_count: Int) -> Bool {
+  group.all_distinct(joint => joint) and every joint in group { anchor < joint < joint_count }
+}
+
+spec fn room_out_of(link: Link, group: [Joint]) -> Int {
+  if group.has(link.from) and not group.has(link.to) {
+    link.limit
+  } else if group.has(link.to) and not group.has(link.from) {
+    link.back_limit
+  } else {
+    0
+  }
+}
+
+spec fn weight_of(group: [Joint], weights: [Size]) -> Int {
+  group.sum(joint => weights.get(joint) else 0)
+}
+
+// The group weighs more than all of the links that lead out of it can take.
+pub spec fn is_too_heavy(group: [Joint], weights: [Size], links: [Link]) -> Bool {
+  is_group(group, weights.size)
+    and weight_of(group, weights) > links.sum(link => room_out_of(link, group))
+}
+
+pub spec fn are_between(links: [Link], joint_count: Int) -> Bool {
+  every link in links { link.from < joint_count and link.to < joint_count }
+}
+
 // Returns the load on each link.
 pub fn distribute(weights: [Size], links: [Link]) -> List<Flow> {
+  proved require are_between(links, weights.size)
   claim if succeeds { carries(result, weights, links) }
+  claim if fails Overload(overload) { is_too_heavy(overload.group, weights, links) }
 
   var flows = links.map(link => Flow { link, load: 0 })
   var waiting = copy weights
@@ -61,7 +92,10 @@ pub fn distribute(weights: [Size], links: [Link]) -> List<Flow> {
 
     match found {
       :route(hops) => carry_along(edit flows, edit waiting, hops)
-      :stuck(group) => fail Overload { group }
+      :stuck(group) => {
+        proof full_exits_mean_too_heavy(flows, weights, links, group, start)
+        fail Overload { group }
+      }
     }
   }
 
@@ -101,6 +135,18 @@ fn carry_along(edit flows: List<Flow>, edit waiting: List<Size>, route: [Hop]) {
 
 // Finds the shortest route with room for one more unit, or else every joint that it can get to.
 fn search(flows: [Flow], start: Joint, may_hang: Bool) -> Search {
+  claim if result is :stuck(group) {
+    group.has(start) and not group.has(anchor) and group.all_distinct(joint => joint)
+  }
+
+  claim if result is :stuck(group) {
+    every joint in group { joint == start or is_linked(flows, joint) }
+  }
+
+  claim if may_hang and result is :stuck(group) {
+    every flow in flows { load_out_of(flow, group) == room_out_of(flow.link, group) }
+  }
+
   var reached: List<Joint> = [start], taken = List<Hop>()
   while not reached.has(anchor) {
     exits = ways_out(flows, reached, may_hang)
@@ -118,6 +164,11 @@ fn search(flows: [Flow], start: Joint, may_hang: Bool) -> Search {
 
 // The hops that lead out of a group, over links that aren't full.
 fn ways_out(flows: [Flow], group: [Joint], may_hang: Bool) -> List<Hop> {
+  claim every hop in result { is_linked(flows, hop.to) }
+  claim if may_hang and result.is_empty() {
+    every flow in flows { load_out_of(flow, group) == room_out_of(flow.link, group) }
+  }
+
   var hops = List<Hop>()
   for index, flow in flows {
     Flow { link, load } = flow
@@ -150,4 +201,85 @@ fn route_to_anchor(taken: [Hop]) -> List<Hop> {
 pub fn Link.limit_out_of(self, group: [Joint]) -> Size {
   if group.has(@from) == group.has(@to) { return 0 }
   if group.has(@from) { @limit } else { @back_limit }
+}
+
+spec fn is_linked(flows: [Flow], joint: Int) -> Bool {
+  any flow in flows { flow.link.from == joint or flow.link.to == joint }
+}
+
+spec fn load_out_of(flow: Flow, group: [Joint]) -> Int {
+  leaving = if group.has(flow.link.from) { flow.load } else { 0 }
+  arriving = if group.has(flow.link.to) { flow.load } else { 0 }
+  leaving - arriving
+}
+
+// What stands has no group that outweighs its supports. A group with no supports at all is one
+// case. It follows that if `distribute` fails, no other way to share out the loads would work.
+pub proof fn nothing_is_too_heavy(flows: [Flow], weights: [Size], links: [Link], group: [Joint]) {
+  require carries(flows, weights, links)
+  claim not is_too_heavy(group, weights, links)
+
+  if is_group(group, weights.size) {
+    inner_loads_cancel(flows, group)
+    sum_same(group, joint => outflow(flows, joint), joint => weights.get(joint) else 0)
+    sum_le(flows, flow => load_out_of(flow, group), flow => room_out_of(flow.link, group))
+    same_room(flows, links, group)
+  }
+}
+
+proof fn full_exits_mean_too_heavy(
+  flows: [Flow],
+  weights: [Size],
+  links: [Link],
+  group: [Joint],
+  start: Joint,
+) {
+  require are_on(flows, links), is_group(group, weights.size), group.has(start)
+  require every flow in flows { load_out_of(flow, group) == room_out_of(flow.link, group) }
+  require every joint in group { outflow(flows, joint) <= weights[joint] }
+  require outflow(flows, start) < weights[start]
+  claim is_too_heavy(group, weights, links)
+
+  inner_loads_cancel(flows, group)
+  some_weight_is_left(flows, weights, group, start)
+  sum_same(flows, flow => load_out_of(flow, group), flow => room_out_of(flow.link, group))
+  same_room(flows, links, group)
+}
+
+proof fn some_weight_is_left(flows: [Flow], weights: [Size], group: [Joint], start: Joint) {
+  require every joint in group { outflow(flows, joint) <= (weights.get(joint) else 0) }
+  require outflow(flows, start) < (weights.get(start) else 0)
+  claim group.sum(joint => outflow(flows, joint)) + (if group.has(start) { 1 } else { 0 })
+    <= weight_of(group, weights)
+}
+
+proof fn same_room(flows: [Flow], links: [Link], group: [Joint]) {
+  require are_on(flows, links)
+  claim flows.sum(flow => room_out_of(flow.link, group))
+    == links.sum(link => room_out_of(link, group))
+}
+
+// What the joints of a group pass on adds up to what leaves the group.
+proof fn inner_loads_cancel(flows: [Flow], group: [Joint]) {
+  require group.all_distinct(joint => joint)
+  claim group.sum(joint => outflow(flows, joint)) == flows.sum(flow => load_out_of(flow, group))
+
+  prove every flow in flows {
+    load_out_of(flow, group) == group.sum(joint => taken_from(flow, joint))
+  } by {
+    one_load_cancels(flow, group)
+  }
+
+  sum_by_rows_or_columns(
+    group,
+    flows,
+    (joint, flow) => taken_from(flow, joint),
+    joint => outflow(flows, joint),
+    flow => load_out_of(flow, group),
+  )
+}
+
+proof fn one_load_cancels(flow: Flow, group: [Joint]) {
+  require group.all_distinct(joint => joint)
+  claim load_out_of(flow, group) == group.sum(joint => taken_from(flow, joint))
 }

@@ -53,7 +53,7 @@ data SmallLink {
   is_upright: Bool,
 }
 
-fn is_too_heavy(weights: [Size], links: [Link], group: [Joint]) -> Bool {
+fn outweighs_supports(weights: [Size], links: [Link], group: [Joint]) -> Bool {
   var spare = 0
   for joint in group { spare -= weights[joint] }
   for link in links {
@@ -75,7 +75,7 @@ test "a network stands unless some group outweighs its supports" (
   })
 
   flows = distribute(weights, links) catch e {
-    expect not e.group.has(anchor) and is_too_heavy(weights, links, e.group)
+    expect not e.group.has(anchor) and outweighs_supports(weights, links, e.group)
     return
   }
 
@@ -85,7 +85,7 @@ test "a network stands unless some group outweighs its supports" (
       if ((members >> (joint - 1)) & 1) == 1 { group.push(joint) }
     }
 
-    expect not is_too_heavy(weights, links, group)
+    expect not outweighs_supports(weights, links, group)
   }
 
   for joint in 1..=5 {
