@@ -1,0 +1,118 @@
+// A layout that stands up, with the load on each pole, board and tie.
+import ./layout { Layout, Part, Span }
+import ./loads { Flow, Joint, Link, Overload }
+import ./tower { Spot, bay_count, max_lift }
+
+pub const person_weight = 5
+
+// A fixed part puts half of this on each of its ends.
+pub const part_weight = 2
+
+pub const standing_limit = 40
+pub const hanging_limit = 18
+pub const board_limit = 24
+pub const tie_limit = 30
+
+// Something that carries load.
+pub type Member = piece(Span) | tie(Spot)
+
+// Why a layout can't stand: these spots weigh more than the members that hold them can take. If
+// there are no such members, the spots are unsupported.
+pub data Collapse { spots: List<Spot>, weight: Int, supports: List<Member>, limit: Int }
+
+pub type Site { pub readonly layout: Layout, flows: List<Flow> }
+  // Nothing is unsupported or overloaded.
+  claim loads.carries(@flows, weights(@layout), links(@layout))
+
+pub fn Site.new(take layout: Layout) -> Site {
+  claim if succeeds { result.layout == layout }
+
+  flows = loads.distribute(weights(layout), links(layout)) catch overload {
+    fail explain(layout, overload)
+  }
+
+  Site { layout, flows }
+}
+
+// `load` is never negative, and `limit` is the one for the way that it runs.
+pub data Strain { member: Member, load: Int, limit: Int, is_hanging: Bool }
+
+pub fn Site.strains(self) -> List<Strain> {
+  var strains = List<Strain>()
+  for index, member in members(@layout) {
+    Flow { link, load } = @flows[index]
+    limit = if load < 0 { link.back_limit } else { link.limit }
+    is_hanging = link.is_upright and load < 0
+    strains.push(Strain { member, load: load.abs(), limit, is_hanging })
+  }
+
+  strains
+}
+
+// The anchor, and then each spot above the ground.
+const joint_count = 1 + max_lift * bay_count
+
+fn joint_at(spot: Spot) -> Joint {
+  if spot.is_on_ground() { loads.anchor } else { 1 + (spot.lift - 1) * bay_count + spot.bay }
+}
+
+fn spot_of(joint: Joint) -> Spot {
+  Spot { bay: (joint - 1) % bay_count, lift: 1 + (joint - 1) / bay_count }
+}
+
+fn weights(layout: Layout) -> List<Size> {
+  var totals: List<Size> = List.filled(joint_count, 0)
+  totals[joint_at(layout.scaffolder)] += person_weight
+  for mate in layout.mates { totals[joint_at(mate.at)] += person_weight }
+
+  for part in layout.parts {
+    match part.place {
+      :stacked(spot) => totals[joint_at(spot)] += part_weight
+      :fixed(span) => {
+        totals[joint_at(span.first)] += part_weight / 2
+        totals[joint_at(span.second)] += part_weight / 2
+      }
+    }
+  }
+
+  totals
+}
+
+// A tie holds a pole or a board, and never a person alone.
+fn members(layout: Layout) -> List<Member> {
+  ties = layout.ties.filter(spot => layout.has_piece_at(spot))
+  layout.pieces().map(span => Member.piece(span)) + ties.map(spot => Member.tie(spot))
+}
+
+fn links(layout: Layout) -> List<Link> { members(layout).map(member => link_of(member)) }
+
+fn link_of(member: Member) -> Link {
+  match member {
+    :tie(spot) => Link { from: joint_at(spot), to: loads.anchor, limit: tie_limit, back_limit: 0 }
+    :piece(span) => {
+      (from, to) = (joint_at(span.second), joint_at(span.first))
+      match span.kind() {
+        :pole => Link {
+          from,
+          to,
+          limit: standing_limit,
+          back_limit: hanging_limit,
+          is_upright: true,
+        }
+        :board => Link { from, to, limit: board_limit, back_limit: board_limit }
+      }
+    }
+  }
+}
+
+fn explain(layout: Layout, overload: Overload) -> Collapse {
+  group = overload.group
+  all_weights = weights(layout)
+  supports = members(layout).filter(member => link_of(member).limit_out_of(group) > 0)
+  Collapse {
+    spots: group.map(joint => spot_of(joint)),
+    weight: group.sum(joint => all_weights[joint]),
+    supports,
+    limit: supports.sum(member => link_of(member).limit_out_of(group)),
+  }
+}
