@@ -1,5 +1,6 @@
 // The state of the whole program. This module knows nothing about the screen.
-import ./job { Action, Job, Refusal }
+import ./job { Action, Job }
+import ./scaffolder { Refusal }
 import ./towers
 
 pub type App {

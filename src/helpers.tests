@@ -1,6 +1,9 @@
 // Ways for tests to set a scene.
 import ./layout { Layout, Part, Span, yard }
-import ./tower { Spot }
+import ./tower { Spot, Tower }
+
+// A straight tower of three bays and twelve lifts, with sound masonry at every third.
+pub const wall = Tower.from_drawing("Wall", "...S\n...#\n...#\n".repeat(4) + "...S")
 
 pub fn at(bay: Int, lift: Int) -> Spot { Spot { bay, lift } }
 

@@ -1,20 +1,25 @@
 // One job on one tower: what the player can do, and what each turn brings.
-import ./tower { Direction, Spot, Tower }
+import ./layout { Layout }
+import ./scaffolder
+import ./site { Site }
+import ./tower { Direction, Tower }
 
-pub type Action = move(Direction)
+pub type Action = move(Direction) | fix_or_remove(Direction) | tie_or_untie
 
-pub type Refusal = no_way
-
-pub type Job { pub readonly tower: Tower, pub readonly scaffolder: Spot, pub readonly turns: Size }
+pub type Job { pub readonly tower: Tower, pub readonly site: Site, pub readonly turns: Size = 0 }
 
 pub fn Job.new(take tower: Tower) -> Job {
-  Job { tower, scaffolder: Spot { bay: 1, lift: 0 }, turns: 0 }
+  site = Site.new(Layout.new()) catch _ { panic("nothing is off the ground yet") }
+  Job { tower, site }
 }
 
+// Takes a turn, or fails with a Refusal.
 pub fn Job.act(edit self, action: Action) {
-  :move(direction) = action
-  next = @scaffolder.toward(direction) else fail Refusal.no_way
-  if not (@tower.is_open(next) and next.is_on_ground()) { fail Refusal.no_way }
-  @scaffolder = next
+  @site = match action {
+    :move(direction) => scaffolder.move(@site.layout, @tower, direction)
+    :fix_or_remove(direction) => scaffolder.fix_or_remove(@site.layout, @tower, direction)
+    :tie_or_untie => scaffolder.tie_or_untie(@site.layout, @tower)
+  }
+
   @turns += 1
 }

@@ -84,3 +84,20 @@ pub fn Layout.is_platform(self, spot: Spot) -> Bool {
 pub fn Layout.spares_at(self, spot: Spot, kind: Kind) -> Size {
   @parts.count(part => part == Part { kind, place: :stacked(spot) })
 }
+
+// Whether the spot is a mate's post, or has spares on it.
+pub fn Layout.needs_platform(self, spot: Spot) -> Bool {
+  @mates.any(mate => mate.post == spot) or @parts.any(part => part.place == :stacked(spot))
+}
+
+// Where a step leads, if there's a piece or the ground to take it on.
+pub fn Layout.step_from(self, spot: Spot, direction: Direction) -> Spot? {
+  span = try Span.between(spot, direction)
+  if span.second.is_on_ground() or @has_piece(span) { spot.toward(direction) } else { none }
+}
+
+pub fn Layout.with_part_at(self, index: Size, place: Place) -> Layout {
+  var parts = copy @parts
+  parts[index].place = place
+  Layout { ..self, parts }
+}

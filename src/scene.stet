@@ -4,9 +4,14 @@ import ./backdrop { Camera, column, sky }
 import ./job { Job }
 
 pub fn draw(edit frame: Frame, job: Job) {
-  camera = Camera.on(job.tower, job.scaffolder.lift, frame.rows)
+  camera = Camera.on(job.tower, job.site.layout.scaffolder.lift, frame.rows)
   backdrop.draw(edit frame, camera, job.tower)
 
   style = Style { color: :numbered(231), background: sky, bold: true }
-  frame.put(column(job.scaffolder.bay) - 1, camera.row(job.scaffolder.lift) - 1, "@", style)
+  frame.put(
+    column(job.site.layout.scaffolder.bay) - 1,
+    camera.row(job.site.layout.scaffolder.lift) - 1,
+    "@",
+    style,
+  )
 }

@@ -1,0 +1,88 @@
+// What the player does to the site. Each function returns the site as it is afterward.
+import ./crew
+import ./layout { Kind, Layout, Part, Place, Span, tie_count, yard }
+import ./site { Collapse, Site }
+import ./tower { Direction, Spot, Tower }
+
+pub type Refusal =
+  | no_way(Direction)
+  | no_space
+  | no_spare(Kind)
+  | no_taker(Kind)
+  | platform_in_use(Spot)
+  | nothing_to_tie
+  | unsound
+  | no_ties_left
+  | collapse(Collapse)
+
+pub fn move(layout: Layout, tower: Tower, direction: Direction) -> Site {
+  next = layout.step_from(layout.scaffolder, direction) else fail Refusal.no_way(direction)
+  if not tower.is_open(next) { fail Refusal.no_way(direction) }
+  stand(Layout { ..layout, scaffolder: next })
+}
+
+// Removes the piece in that direction, or fixes one if there's none.
+pub fn fix_or_remove(layout: Layout, tower: Tower, direction: Direction) -> Site {
+  span = Span.between(layout.scaffolder, direction) else fail Refusal.no_space
+  if layout.parts.find_where(part => part.place == :fixed(span)) is some(index) {
+    return remove(layout, index, span)
+  }
+
+  is_open = tower.is_open(span.first) and tower.is_open(span.second)
+  if not is_open or span.second.is_on_ground() { fail Refusal.no_space }
+  fix(layout, span)
+}
+
+// The part comes from the stack underfoot, or else from a mate within reach.
+fn fix(layout: Layout, span: Span) -> Site {
+  kind = span.kind()
+  var collapse: Collapse? = none
+  for stack in [layout.scaffolder] + crew.posts_near(layout, layout.scaffolder) {
+    index = layout.parts.find(Part { kind, place: :stacked(stack) }) else continue
+    return Site.new(layout.with_part_at(index, :fixed(span))) catch e {
+      collapse = e
+      continue
+    }
+  }
+
+  fail if collapse is some(reason) { Refusal.collapse(reason) } else { Refusal.no_spare(kind) }
+}
+
+// The part goes to a mate within reach, or else onto the stack underfoot.
+fn remove(layout: Layout, index: Size, span: Span) -> Site {
+  // First see what would be left, with the part's own weight out of the way.
+  without = stand(layout.with_part_at(index, :stacked(yard))).layout
+  for end in [span.first, span.second] {
+    if layout.needs_platform(end) and not without.is_platform(end) {
+      fail Refusal.platform_in_use(end)
+    }
+  }
+
+  kind = span.kind()
+  var collapse: Collapse? = none
+  for stack in crew.posts_near(layout, layout.scaffolder) + [layout.scaffolder] {
+    if not crew.has_room(without, stack, kind) { continue }
+    return Site.new(layout.with_part_at(index, :stacked(stack))) catch e {
+      collapse = e
+      continue
+    }
+  }
+
+  fail if collapse is some(reason) { Refusal.collapse(reason) } else { Refusal.no_taker(kind) }
+}
+
+pub fn tie_or_untie(take layout: Layout, tower: Tower) -> Site {
+  here = layout.scaffolder
+  if layout.ties.has(here) {
+    return stand(Layout { ..layout, ties: layout.ties.filter(spot => spot != here) })
+  }
+
+  if not tower.is_sound_beside(here) { fail Refusal.unsound }
+  if not layout.has_piece_at(here) { fail Refusal.nothing_to_tie }
+  if layout.ties.size >= tie_count { fail Refusal.no_ties_left }
+  stand(Layout { ..layout, ties: layout.ties + [here] })
+}
+
+fn stand(take layout: Layout) -> Site {
+  Site.new(layout) catch collapse { fail Refusal.collapse(collapse) }
+}
