@@ -18,7 +18,7 @@ pub fn Job.act(edit self, action: Action) {
   @site = match action {
     :move(direction) => scaffolder.move(@site.layout, @tower, direction)
     :fix_or_remove(direction) => scaffolder.fix_or_remove(@site.layout, @tower, direction)
-    :tie_or_untie => scaffolder.tie_or_untie(@site.layout, @tower)
+    :tie_or_untie => scaffolder.tie_or_untie(copy @site.layout, @tower)
   }
 
   @turns += 1

@@ -1,17 +1,189 @@
-// Draws the job in front of its backdrop.
-import extra/tui { Frame, Style }
-import ./backdrop { Camera, column, sky }
+// Draws the scaffolding and the people on it, and highlights the reason for a refusal.
+import extra/tui { Color, Frame, Style }
+import ./backdrop { Camera, bay_width, column, sky, wall_gap }
 import ./job { Job }
+import ./layout { Kind, Layout, Mate }
+import ./scaffolder { Refusal }
+import ./site { Member, Strain }
+import ./tower { Spot }
 
-pub fn draw(edit frame: Frame, job: Job) {
-  camera = Camera.on(job.tower, job.site.layout.scaffolder.lift, frame.rows)
+pub const steel: Color = :numbered(152)
+pub const timber: Color = :numbered(179)
+const rope: Color = :numbered(120)
+const amber: Color = :numbered(220)
+pub const red: Color = :numbered(203)
+
+pub table mate_color(mate: Mate) -> Color {
+  :ada => :numbered(213)
+  :ben => :numbered(87)
+  :col => :numbered(155)
+}
+
+pub table spare_mark(kind: Kind) -> Str {
+  :pole  => "‖"
+  :board => "≡"
+}
+
+pub table kind_color(kind: Kind) -> Color {
+  :pole  => steel
+  :board => timber
+}
+
+// The spots that a refusal is about, and the members that would give way under them.
+pub data Highlight { spots: List<Spot> = [], breaking: List<Member> = [] }
+
+pub fn Highlight.of(refusal: Refusal?) -> Highlight {
+  match refusal {
+    some(:collapse(collapse)) => Highlight { spots: collapse.spots, breaking: collapse.supports }
+    some(:platform_in_use(spot)) => Highlight { spots: [spot] }
+    else => Highlight {}
+  }
+}
+
+pub fn Highlight.covers(self, member: Member) -> Bool {
+  @breaking.has(member)
+    or (member is :piece(span) and @spots.has(span.first) and @spots.has(span.second))
+}
+
+pub fn draw(edit frame: Frame, job: Job, highlight: Highlight) {
+  layout = job.site.layout
+  camera = camera_for(job, highlight, frame.rows)
   backdrop.draw(edit frame, camera, job.tower)
 
-  style = Style { color: :numbered(231), background: sky, bold: true }
-  frame.put(
-    column(job.site.layout.scaffolder.bay) - 1,
-    camera.row(job.site.layout.scaffolder.lift) - 1,
-    "@",
-    style,
-  )
+  for spot in layout.ties {
+    frame.put(column(spot.bay) + 1, camera.row(spot.lift), "  ─", on_sky(rope))
+  }
+
+  for strain in job.site.strains() { draw_member(edit frame, camera, layout, strain, highlight) }
+
+  spots = job.tower.open_spots()
+  for spot in spots {
+    draw_joint(edit frame, camera, layout, spot, highlight)
+    draw_spares(edit frame, camera, layout, spot)
+  }
+
+  // People come last, so that nothing hides them on a crowded board.
+  for spot in spots {
+    for offset, (letter, style) in people_at(layout, spot) {
+      frame.put(beside(layout, spot, offset, letter), camera.row(spot.lift) - 1, letter, style)
+    }
+  }
+}
+
+// Follows the scaffolder, unless that would leave the reason for a refusal out of sight.
+fn camera_for(job: Job, highlight: Highlight, rows: Int) -> Camera {
+  camera = Camera.on(job.tower, job.site.layout.scaffolder.lift, rows)
+  lift = match highlight.breaking.first() {
+    some(:piece(span)) => span.first.lift
+    some(:tie(spot)) => spot.lift
+    none => return camera
+  }
+
+  if 1 <= camera.row(lift) < rows { camera } else { Camera.on(job.tower, lift, rows) }
+}
+
+fn on_sky(color: Color) -> Style { Style { color, background: sky } }
+
+// Reverse video, so that it shows on a terminal without colors too.
+const alarm = Style { color: red, background: :numbered(231), bold: true, reverse: true }
+
+fn draw_member(
+  edit frame: Frame,
+  camera: Camera,
+  layout: Layout,
+  strain: Strain,
+  highlight: Highlight,
+) {
+  is_breaking = highlight.breaking.has(strain.member)
+  usual = if strain.member is :piece(span) { kind_color(span.kind()) } else { rope }
+  style = if is_breaking {
+    alarm
+  } else if highlight.covers(strain.member) {
+    on_sky(red)
+  } else {
+    on_sky(usual)
+  }
+
+  // A load turns amber when one more person would be too much.
+  is_tight = strain.load + site.person_weight > strain.limit
+  load_style = if is_tight and not is_breaking {
+    Style { ..on_sky(amber), bold: true }
+  } else {
+    style
+  }
+
+  load = if is_breaking { "!!" } else { "{strain.load}" }
+
+  match strain.member {
+    :tie(spot) => {
+      (left, row) = (column(spot.bay) + 1, camera.row(spot.lift))
+      frame.put(left, row, "─".repeat(wall_gap - 1), style)
+      frame.put(left + wall_gap - 1, row, "[{load.pad_start(2)}]", Style {
+        ..load_style,
+        reverse: true,
+      })
+    }
+    :piece(span) if span.kind() == :board => {
+      (left, row) = (column(span.first.bay) + 1, camera.row(span.first.lift))
+      frame.put(left, row, "═".repeat(bay_width - 1), style)
+      frame.put(left + 3, row, load, load_style)
+    }
+    :piece(span) => {
+      (middle, row) = (column(span.first.bay), camera.row(span.first.lift) - 1)
+      frame.put(middle, row, "┃", style)
+      label = if strain.is_hanging { "↑{load}" } else { load }
+      left = if crowds_right(layout, span.first) { middle - label.char_count() } else { middle + 1 }
+      frame.put(left, row, label, load_style)
+    }
+  }
+}
+
+// People and spares are drawn to the left of a spot, unless its only board is on the right.
+fn crowds_right(layout: Layout, spot: Spot) -> Bool {
+  not spot.is_on_ground()
+    and layout.step_from(spot, :right) is not none
+    and layout.step_from(spot, :left) is none
+}
+
+// The column at which to draw something that's so many cells out from a spot's pole.
+fn beside(layout: Layout, spot: Spot, offset: Int, text: Str) -> Int {
+  middle = column(spot.bay)
+  if crowds_right(layout, spot) { middle + offset + 1 } else { middle - offset - text.char_count() }
+}
+
+fn draw_joint(edit frame: Frame, camera: Camera, layout: Layout, spot: Spot, highlight: Highlight) {
+  (middle, row) = (column(spot.bay), camera.row(spot.lift))
+  if highlight.spots.has(spot) {
+    frame.put(middle, row, "×", Style { ..on_sky(red), bold: true })
+  } else if layout.has_piece_at(spot) and not spot.is_on_ground() {
+    frame.put(middle, row, "╋", on_sky(steel))
+  }
+}
+
+// On the ground there can be too many to fit beside the people, so they go underneath.
+fn draw_spares(edit frame: Frame, camera: Camera, layout: Layout, spot: Spot) {
+  row = camera.row(spot.lift) - (if spot.is_on_ground() { 0 } else { 1 })
+  var offset = if spot.is_on_ground() { 0 } else { people_at(layout, spot).size }
+  for kind in Kind.all {
+    count = layout.spares_at(spot, kind)
+    if count == 0 { continue }
+
+    text = "{spare_mark(kind)}{count}"
+    frame.put(beside(layout, spot, offset, text), row, text, on_sky(kind_color(kind)))
+    offset += text.char_count()
+  }
+}
+
+pub fn people_at(layout: Layout, spot: Spot) -> List<(Text, Style)> {
+  var people = List<(Text, Style)>()
+  if layout.scaffolder == spot { people.push(("@", badge(:numbered(231)))) }
+  for mate in Mate.all {
+    if layout.posting(mate).at == spot { people.push((mate.title[..1], badge(mate_color(mate)))) }
+  }
+
+  people
+}
+
+pub fn badge(color: Color) -> Style {
+  Style { color: :numbered(16), background: color, bold: true }
 }

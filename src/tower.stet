@@ -51,6 +51,15 @@ pub fn Tower.is_open(self, spot: Spot) -> Bool {
   @courses.get(spot.lift) is some(course) and spot.bay <= course.face
 }
 
+pub fn Tower.open_spots(self) -> List<Spot> {
+  var spots = List<Spot>()
+  for lift, course in @courses {
+    for bay in 0..=course.face { spots.push(Spot { bay, lift }) }
+  }
+
+  spots
+}
+
 pub fn Tower.is_sound_beside(self, spot: Spot) -> Bool {
   @courses.get(spot.lift) is some(course) and course.is_sound and spot.bay == course.face
 }

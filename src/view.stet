@@ -3,13 +3,19 @@ import extra/term_ui as ui
 import extra/tui { Key, Style }
 import ./app { App }
 import ./job { Action }
-import ./scene
+import ./scene { Highlight }
+import ./words
 
 const action_keys: List<(Key, Action)> = [
   (:up, :move(:up)),
   (:down, :move(:down)),
   (:left, :move(:left)),
   (:right, :move(:right)),
+  (:char('w'), :fix_or_remove(:up)),
+  (:char('s'), :fix_or_remove(:down)),
+  (:char('a'), :fix_or_remove(:left)),
+  (:char('d'), :fix_or_remove(:right)),
+  (:char('t'), :tie_or_untie),
 ]
 
 // This runs again after every key, so it changes the state only inside a handler.
@@ -21,6 +27,10 @@ pub fn show(edit app: App) {
   if ui.is_pressed(:char('q')) { ui.quit() }
 
   ui.label("{app.job.tower.name} · turn {app.job.turns}", style: Style { bold: true })
-  ui.canvas((edit frame) => scene.draw(edit frame, app.job))
-  ui.label(if app.refusal is none { "" } else { "There's no way there." })
+  ui.canvas((edit frame) => scene.draw(edit frame, app.job, Highlight.of(app.refusal)))
+  ui.column(height: :fixed(2), () => {
+    if app.refusal is some(reason) {
+      ui.text(words.refusal(reason), style: Style { color: scene.red })
+    }
+  })
 }

@@ -21,3 +21,15 @@ test "a step takes a turn, and a step into the wall or the air doesn't" {
   expect screen_after(right + right).contains("turn 1")
   expect screen_after(up).contains("turn 0")
 }
+
+test "each piece shows its load" {
+  screen = screen_after("w{up}wa")
+  expect screen.contains("@┃1") and screen.contains("╋═══1═══╋") and screen.contains("┃10")
+}
+
+test "a refused removal marks what would fall, until the next action" {
+  refused = screen_after("w{up}ws")
+  expect refused.contains("Unsupported! What's marked × weighs 7") and refused.contains("turn 3")
+  expect refused.count("×") == 3
+  expect not screen_after("w{up}ws{up}").contains("×")
+}

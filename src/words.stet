@@ -1,0 +1,41 @@
+// What the game says to the player.
+import ./crew { reach_bays, reach_lifts }
+import ./layout { tie_count }
+import ./scaffolder { Refusal }
+import ./site { Collapse, Member }
+
+pub fn refusal(reason: Refusal) -> Text {
+  match reason {
+    :no_way(:up | :down) => "There's no pole there to climb."
+    :no_way(:left | :right) => "There's nothing there to walk on."
+    :no_space => "Nothing can be fixed there."
+    :no_spare(kind) => "Nobody within reach has a {kind.name}. {reach()}"
+    :no_taker(kind) => "Nobody within reach has room for the {kind.name}. {reach()}"
+    :platform_in_use(_) => "That platform is a mate's post, or has spares on it."
+    :nothing_to_tie => "There's no pole or board here to tie."
+    :unsound => "A tie needs sound masonry, marked [◆ ], right beside you."
+    :no_ties_left => "All {tie_count} ties are in the wall. Take one out to use it again."
+    :collapse(why) => collapse(why)
+  }
+}
+
+fn reach() -> Text {
+  "A mate at a post reaches {reach_lifts} lifts and {reach_bays} bays."
+}
+
+fn collapse(why: Collapse) -> Text {
+  if why.supports.is_empty() {
+    return "Unsupported! What's marked × weighs {why.weight}, and would have no way to the ground or a tie."
+  }
+
+  names = why.supports.map(support => member(support)).join(" and ")
+  "Overloaded! What's marked × would put {why.weight} on {names}, which can take {why.limit}."
+}
+
+fn member(support: Member) -> Text {
+  match support {
+    :tie(spot) => "the tie at lift {spot.lift}"
+    :piece(span) if span.kind() == :board => "the board at lift {span.first.lift}"
+    :piece(span) => "the pole above lift {span.first.lift}"
+  }
+}
