@@ -1,10 +1,11 @@
 // One job on one tower: what the player can do, and what each turn brings.
-import ./layout { Layout }
+import ./crew
+import ./layout { Layout, Mate }
 import ./scaffolder
 import ./site { Site }
 import ./tower { Direction, Tower }
 
-pub type Action = move(Direction) | fix_or_remove(Direction) | tie_or_untie
+pub type Action = move(Direction) | fix_or_remove(Direction) | tie_or_untie | call(Mate) | wait
 
 pub type Job { pub readonly tower: Tower, pub readonly site: Site, pub readonly turns: Size = 0 }
 
@@ -19,7 +20,10 @@ pub fn Job.act(edit self, action: Action) {
     :move(direction) => scaffolder.move(@site.layout, @tower, direction)
     :fix_or_remove(direction) => scaffolder.fix_or_remove(@site.layout, @tower, direction)
     :tie_or_untie => scaffolder.tie_or_untie(copy @site.layout, @tower)
+    :call(mate) => scaffolder.call(@site.layout, mate)
+    :wait => @site
   }
 
+  crew.walk(edit @site)
   @turns += 1
 }

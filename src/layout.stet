@@ -39,6 +39,8 @@ pub table Mate | title: Str {
 // A mate works at their post, and makes for it when they're anywhere else.
 pub data Posting { at: Spot, post: Spot }
 
+pub fn Posting.is_at_post(self) -> Bool { @at == @post }
+
 pub data Layout {
   parts: List<Part>,
   ties: List<Spot>,  // those in the wall. The rest are on the scaffolder's belt

@@ -1,6 +1,6 @@
 // What the player does to the site. Each function returns the site as it is afterward.
 import ./crew
-import ./layout { Kind, Layout, Part, Place, Span, tie_count, yard }
+import ./layout { Kind, Layout, Mate, Part, Span, tie_count, yard }
 import ./site { Collapse, Site }
 import ./tower { Direction, Spot, Tower }
 
@@ -13,6 +13,8 @@ pub type Refusal =
   | nothing_to_tie
   | unsound
   | no_ties_left
+  | not_a_platform
+  | cut_off(Mate)
   | collapse(Collapse)
 
 pub fn move(layout: Layout, tower: Tower, direction: Direction) -> Site {
@@ -81,6 +83,17 @@ pub fn tie_or_untie(take layout: Layout, tower: Tower) -> Site {
   if not layout.has_piece_at(here) { fail Refusal.nothing_to_tie }
   if layout.ties.size >= tie_count { fail Refusal.no_ties_left }
   stand(Layout { ..layout, ties: layout.ties + [here] })
+}
+
+// Makes the scaffolder's spot this mate's post.
+pub fn call(layout: Layout, mate: Mate) -> Site {
+  (here, there) = (layout.scaffolder, layout.posting(mate).at)
+  if not layout.is_platform(here) { fail Refusal.not_a_platform }
+  if there != here and crew.first_step(layout, there, here) is none { fail Refusal.cut_off(mate) }
+
+  var mates = layout.mates
+  mates[Int(mate)].post = here
+  stand(Layout { ..layout, mates })
 }
 
 fn stand(take layout: Layout) -> Site {

@@ -93,3 +93,24 @@ test "a tie needs sound masonry, and there are three" {
   used = Layout { ..column, ties: [at(2, 3), at(2, 6), at(2, 9)] }
   expect tie_or_untie(standing_at(at(2, 12), used), wall) fails :no_ties_left
 }
+
+test "a mate is called only to a platform that they can get to" {
+  layout = built([pole(2, 0), board(1, 1), pole(2, 1)] + [board(1, 3)], [at(2, 3)])
+  expect call(standing_at(at(1, 1), layout), :ben).layout.posting(:ben)
+    == Posting { at: yard, post: at(1, 1) }
+  expect call(standing_at(yard, layout), :ben).layout.posting(:ben).is_at_post()
+  expect call(standing_at(at(2, 2), layout), :ben) fails :not_a_platform
+  expect call(standing_at(at(2, 3), layout), :ben) fails :cut_off(:ben)
+}
+
+test "a mate who's on the way to a post hands nothing over" {
+  var layout = Layout.new()
+  for edit mate in layout.mates { mate.post = at(2, 0) }
+  expect fix_or_remove(layout, wall, :up) fails :no_spare(:pole)
+}
+
+test "the pole under a climbing mate stays" {
+  var layout = standing_at(at(2, 0), built([pole(2, 0)]))
+  layout.mates[0].at = at(2, 1)
+  expect fix_or_remove(layout, wall, :up) fails :collapse(Collapse { weight: 5, limit: 0, .. })
+}

@@ -16,6 +16,10 @@ const action_keys: List<(Key, Action)> = [
   (:char('a'), :fix_or_remove(:left)),
   (:char('d'), :fix_or_remove(:right)),
   (:char('t'), :tie_or_untie),
+  (:char('1'), :call(:ada)),
+  (:char('2'), :call(:ben)),
+  (:char('3'), :call(:col)),
+  (:char(' '), :wait),
 ]
 
 // This runs again after every key, so it changes the state only inside a handler.

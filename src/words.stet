@@ -15,6 +15,8 @@ pub fn refusal(reason: Refusal) -> Text {
     :nothing_to_tie => "There's no pole or board here to tie."
     :unsound => "A tie needs sound masonry, marked [◆ ], right beside you."
     :no_ties_left => "All {tie_count} ties are in the wall. Take one out to use it again."
+    :not_a_platform => "A mate needs a platform: the ground, or either end of a board."
+    :cut_off(mate) => "{mate.title} has no way to get here."
     :collapse(why) => collapse(why)
   }
 }
