@@ -18,3 +18,8 @@ pub fn App.act(edit self, action: Action) {
 
   @refusal = none
 }
+
+pub fn App.change_passing(edit self) {
+  @job.change_passing()
+  @refusal = none
+}

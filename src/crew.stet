@@ -1,5 +1,5 @@
 // What the mates do.
-import ./layout { Kind, Layout, Mate }
+import ./layout { Kind, Layout, Mate, Part }
 import ./site { Collapse, Site }
 import ./tower { Direction, Spot }
 
@@ -24,6 +24,52 @@ pub fn has_room(layout: Layout, spot: Spot, kind: Kind) -> Bool {
     or (layout.is_platform(spot) and layout.spares_at(spot, kind) < kind.stack_limit)
 }
 
+// Which way the mates pass spares. `sign` is that of the change in lift.
+pub table Passing | sign: Int | next: Passing {
+  upward          | 1         | :held
+  held            | 0         | :downward
+  downward        | -1        | :upward
+}
+
+// Has each mate at a post pass one spare along. `start` is how the parts lay when the turn began,
+// since one that has moved in this turn goes no farther.
+pub fn pass_spares(edit site: Site, start: [Part], passing: Passing) {
+  // The head of the chain goes first, to make room for those behind.
+  for giver in site.layout.mates.sorted_by(mate => -passing.sign * mate.at.lift) {
+    if not giver.is_at_post() { continue }
+    site = after_pass(site.layout, start, giver.at, passing) else continue
+  }
+}
+
+// A spare goes to the farthest mate within reach who can take it without overloading anything.
+fn after_pass(layout: Layout, start: [Part], from: Spot, passing: Passing) -> Site? {
+  for to in reverse posts_near(layout, from) {
+    if (to.lift - from.lift) * passing.sign <= 0 { continue }
+
+    for kind in scarcest_first(layout, to) {
+      if not has_room(layout, to, kind) { continue }
+      index = find_unmoved(layout.parts, start, Part { kind, place: :stacked(from) }) else continue
+      return Site.new(layout.with_part_at(index, :stacked(to))) catch _ { continue }
+    }
+  }
+
+  none
+}
+
+fn scarcest_first(layout: Layout, stack: Spot) -> [Kind; 2] {
+  pole_share = layout.spares_at(stack, :pole) * Kind.board.stack_limit
+  board_share = layout.spares_at(stack, :board) * Kind.pole.stack_limit
+  if pole_share <= board_share { [:pole, :board] } else { [:board, :pole] }
+}
+
+fn find_unmoved(parts: [Part], start: [Part], wanted: Part) -> Size? {
+  for index, part in parts {
+    if part == wanted and start[index] == wanted { return index }
+  }
+
+  none
+}
+
 // Why a mate can't get any nearer to their post.
 pub type Holdup = cut_off | too_heavy(Collapse)
 
@@ -46,7 +92,7 @@ fn after_step(layout: Layout, mate: Mate) -> Site {
   next = first_step(layout, posting.at, posting.post) else fail Holdup.cut_off
   var mates = layout.mates
   mates[Int(mate)].at = next
-  Site.new(Layout { ..layout, mates }) catch collapse { fail Holdup.too_heavy(collapse) }
+  Site.new(Layout { ..copy layout, mates }) catch collapse { fail Holdup.too_heavy(collapse) }
 }
 
 // The first step of a shortest way between two different spots. It searches back from the end.

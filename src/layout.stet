@@ -101,5 +101,5 @@ pub fn Layout.step_from(self, spot: Spot, direction: Direction) -> Spot? {
 pub fn Layout.with_part_at(self, index: Size, place: Place) -> Layout {
   var parts = copy @parts
   parts[index].place = place
-  Layout { ..self, parts }
+  Layout { ..copy self, parts }
 }

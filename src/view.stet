@@ -28,6 +28,7 @@ pub fn show(edit app: App) {
     if ui.is_pressed(key) { app.act(action) }
   }
 
+  if ui.is_pressed(:char('p')) { app.change_passing() }
   if ui.is_pressed(:char('q')) { ui.quit() }
 
   ui.label("{app.job.tower.name} · turn {app.job.turns}", style: Style { bold: true })
