@@ -12,7 +12,7 @@ const first_bay_column = 7
 const tower_width = 13
 
 // The rows of masonry and roof above the clock's lift.
-const roof_height = 7
+const roof_height = 9
 
 pub const sky: Color = :numbered(17)
 const faint = Style { color: :numbered(61), background: sky }
@@ -20,7 +20,21 @@ const grass = Style { color: :numbered(71), background: :numbered(22) }
 const brick = Style { color: :numbered(52), background: :numbered(95) }
 const sound_stone = Style { color: :numbered(16), background: :numbered(187), bold: true }
 const slate = Style { color: :numbered(103), background: sky }
-const dial = Style { color: :numbered(16), background: :numbered(230), bold: true }
+const stopped_dial = Style { color: :numbered(236), background: :numbered(248) }
+const lit_dial = Style { color: :numbered(16), background: :numbered(229), bold: true }
+const goal = Style { color: :numbered(229), background: sky, bold: true }
+
+// The minute hand at each eighth of the dial: its columns and rows from the center, and its mark.
+const hand_positions: List<(Int, Int, Text)> = [
+  (0, -1, "│"),
+  (1, -1, "/"),
+  (1, 0, "──"),
+  (1, 1, "\\"),
+  (0, 1, "│"),
+  (-1, 1, "/"),
+  (-2, 0, "──"),
+  (-1, -1, "\\"),
+]
 
 // Says where the grid falls on a frame. The ground's row may be below the frame's last.
 pub data Camera { ground_row: Int }
@@ -37,7 +51,8 @@ pub fn Camera.row(self, lift: Int) -> Int { @ground_row - lift * lift_height }
 
 pub fn column(bay: Int) -> Int { first_bay_column + bay * bay_width }
 
-pub fn draw(edit frame: Frame, camera: Camera, tower: Tower) {
+// `ticks` is how long the clock has been going, or none while it's stopped.
+pub fn draw(edit frame: Frame, camera: Camera, tower: Tower, ticks: Size?) {
   for row in 0..frame.rows { frame.put(0, row, " ".repeat(frame.columns), faint) }
 
   for lift, course in tower.courses {
@@ -54,7 +69,7 @@ pub fn draw(edit frame: Frame, camera: Camera, tower: Tower) {
     if course.is_sound { frame.put(wall, row, "[◆ ]", sound_stone) }
   }
 
-  draw_clock(edit frame, camera, tower)
+  draw_clock(edit frame, camera, tower, ticks)
   frame.put(0, camera.row(0), "▀".repeat(frame.columns), grass)
 }
 
@@ -75,19 +90,24 @@ fn bricks(width: Int, height: Int) -> Text {
   text
 }
 
-fn draw_clock(edit frame: Frame, camera: Camera, tower: Tower) {
+fn draw_clock(edit frame: Frame, camera: Camera, tower: Tower, ticks: Size?) {
   Spot { bay, lift } = tower.clock()
   wall = column(bay) + wall_gap
   floor = camera.row(lift)
-  for height in 2..4 {
+  for height in 2..6 {
     frame.put(wall, floor - height, bricks(tower_width, height), brick)
   }
 
-  for height, line in ["▄███████████▄", "  ▄███████▄", "    ▄███▄", "      ▲"] {
-    frame.put(wall, floor - 4 - height, line, slate)
+  for height, line in ["███████████████", "  ▄█████████▄", "     ▄███▄", "       ▲"] {
+    frame.put(wall - 1, floor - 6 - height, line, slate)
   }
 
-  for height, line in ["╰───────╯", "│  ─●   │", "╭───╷───╮"] {
-    frame.put(wall + 1, floor - 1 - height, line, dial)
+  dial = if ticks is none { stopped_dial } else { lit_dial }
+  for height, line in ["·  6  ·", "         ", "9    ●    3", "         ", "·  12 ·"] {
+    frame.put(wall + (tower_width - line.char_count()) / 2, floor - height - 1, line, dial)
   }
+
+  (columns, rows, mark) = hand_positions[(ticks else 0) % hand_positions.size]
+  frame.put(wall + tower_width / 2 + columns, floor - 3 + rows, mark, dial)
+  if ticks is none { frame.put(column(bay), floor, "◎", goal) }
 }

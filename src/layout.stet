@@ -64,6 +64,10 @@ pub fn Layout.new() -> Layout {
 
 pub fn Layout.posting(self, mate: Mate) -> Posting { @mates[Int(mate)] }
 
+pub fn Layout.is_everyone_down(self) -> Bool {
+  @scaffolder.is_on_ground() and @mates.all(mate => mate.at.is_on_ground())
+}
+
 // The poles and boards that are fixed.
 pub fn Layout.pieces(self) -> List<Span> {
   @parts.filter_map(part => if part.place is :fixed(span) { span } else { none })

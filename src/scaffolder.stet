@@ -15,6 +15,8 @@ pub type Refusal =
   | no_ties_left
   | not_a_platform
   | cut_off(Mate)
+  | not_at_clock
+  | already_mended
   | collapse(Collapse)
 
 pub fn move(layout: Layout, tower: Tower, direction: Direction) -> Site {

@@ -48,7 +48,7 @@ pub fn Highlight.covers(self, member: Member) -> Bool {
 pub fn draw(edit frame: Frame, job: Job, highlight: Highlight) {
   layout = job.site.layout
   camera = camera_for(job, highlight, frame.rows)
-  backdrop.draw(edit frame, camera, job.tower)
+  backdrop.draw(edit frame, camera, job.tower, if job.is_mended { job.turns } else { none })
 
   for spot in layout.ties {
     frame.put(column(spot.bay) + 1, camera.row(spot.lift), "  ─", on_sky(rope))

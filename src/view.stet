@@ -19,6 +19,7 @@ const action_keys: List<(Key, Action)> = [
   (:char('1'), :call(:ada)),
   (:char('2'), :call(:ben)),
   (:char('3'), :call(:col)),
+  (:char('m'), :mend),
   (:char(' '), :wait),
 ]
 
@@ -29,11 +30,14 @@ pub fn show(edit app: App) {
   }
 
   if ui.is_pressed(:char('p')) { app.change_passing() }
+  if ui.is_pressed(:enter) { app.wait_for_crew() }
+  if ui.is_pressed(:char('u')) or ui.is_pressed(:backspace) { app.undo() }
   if ui.is_pressed(:char('q')) { ui.quit() }
 
   ui.label("{app.job.tower.name} · turn {app.job.turns}", style: Style { bold: true })
   ui.canvas((edit frame) => scene.draw(edit frame, app.job, Highlight.of(app.refusal)))
   ui.column(height: :fixed(2), () => {
+    if app.job.is_finished() { ui.text("The clock is going, and everyone is down.") }
     if app.refusal is some(reason) {
       ui.text(words.refusal(reason), style: Style { color: scene.red })
     }

@@ -1,11 +1,12 @@
 // A Session runs the view with no terminal.
+import ./towers
 
 const up = "\x1b[A"
 const right = "\x1b[C"
 
 // Returns the text on the screen after these keys are typed.
 fn screen_after(keys: Str) -> Text {
-  var app = App.new(), session = ui.Session.new((80, 24))
+  var app = App.new(towers.gatehouse), session = ui.Session.new((80, 24))
   session.send_keys(keys)
   frame = session.render((edit provider) => with ui.View = edit provider { show(edit app) })
   frame.text()

@@ -17,6 +17,8 @@ pub fn refusal(reason: Refusal) -> Text {
     :no_ties_left => "All {tie_count} ties are in the wall. Take one out to use it again."
     :not_a_platform => "A mate needs a platform: the ground, or either end of a board."
     :cut_off(mate) => "{mate.title} has no way to get here."
+    :not_at_clock => "The clock is mended from the spot marked ◎, right beside it."
+    :already_mended => "The clock is going. Now get everyone down."
     :collapse(why) => collapse(why)
   }
 }
