@@ -7,8 +7,10 @@ import ./scaffolder { Refusal }
 import ./site { Member, Strain }
 import ./tower { Spot }
 
-pub const steel: Color = :numbered(152)
-pub const timber: Color = :numbered(179)
+pub const width = 49
+
+const steel: Color = :numbered(152)
+const timber: Color = :numbered(179)
 const rope: Color = :numbered(120)
 const amber: Color = :numbered(220)
 pub const red: Color = :numbered(203)
@@ -24,7 +26,7 @@ pub table spare_mark(kind: Kind) -> Str {
   :board => "≡"
 }
 
-pub table kind_color(kind: Kind) -> Color {
+table kind_color(kind: Kind) -> Color {
   :pole  => steel
   :board => timber
 }

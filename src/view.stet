@@ -3,7 +3,9 @@ import extra/term_ui as ui
 import extra/tui { Key, Style }
 import ./app { App }
 import ./job { Action }
+import ./overview
 import ./scene { Highlight }
+import ./sidebar
 import ./words
 
 const action_keys: List<(Key, Action)> = [
@@ -23,6 +25,8 @@ const action_keys: List<(Key, Action)> = [
   (:char(' '), :wait),
 ]
 
+const key_summary = " ←↑↓→ move  wasd fix/remove  t tie  123 call  p passing  space wait  ? help"
+
 // This runs again after every key, so it changes the state only inside a handler.
 pub fn show(edit app: App) {
   for (key, action) in action_keys {
@@ -35,11 +39,25 @@ pub fn show(edit app: App) {
   if ui.is_pressed(:char('q')) { ui.quit() }
 
   ui.label("{app.job.tower.name} · turn {app.job.turns}", style: Style { bold: true })
-  ui.canvas((edit frame) => scene.draw(edit frame, app.job, Highlight.of(app.refusal)))
+  highlight = Highlight.of(app.refusal)
+  ui.row(height: :fill, () => {
+    ui.canvas(
+      width: :fixed(scene.width),
+      (edit frame) => scene.draw(edit frame, app.job, highlight),
+    )
+    ui.canvas(
+      width: :fixed(overview.width + 1),
+      (edit frame) => overview.draw(edit frame, app.job, highlight),
+    )
+    ui.column(width: :fixed(sidebar.width), () => sidebar.show(app.job))
+  })
+
   ui.column(height: :fixed(2), () => {
     if app.job.is_finished() { ui.text("The clock is going, and everyone is down.") }
     if app.refusal is some(reason) {
       ui.text(words.refusal(reason), style: Style { color: scene.red })
     }
   })
+
+  ui.label(key_summary, style: Style { reverse: true })
 }

@@ -34,3 +34,18 @@ test "a refused removal marks what would fall, until the next action" {
   expect refused.count("×") == 3
   expect not screen_after("w{up}ws{up}").contains("×")
 }
+
+test "the sidebar follows the crew and the stock" {
+  called = screen_after("w{up}a2")
+  expect called.contains("2 Ben on the ground") and called.contains("going to lift 1")
+  expect called.contains("11 of 12 poles spare") and called.contains("5 of 6 boards spare")
+
+  settled = screen_after("w{up}a2\r")
+  expect settled.contains("2 Ben at lift 1") and settled.contains("4 poles, 2 boards")
+  expect screen_after("p").contains("Holding") and screen_after("pp").contains("spares down")
+}
+
+test "the overview shows the scaffolding and the sound masonry" {
+  screen = screen_after("w{up}aw{up}w{up}")
+  expect screen.contains(" @ ◆██") and screen.contains(" │ ███") and screen.contains("─┤ ███")
+}
