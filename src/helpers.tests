@@ -37,3 +37,43 @@ pub fn built(pieces: [Span], ties: [Spot] = []) -> Layout {
   layout.ties.extend(ties)
   layout
 }
+
+// Spells out the arrows, Space and Enter, which a test writes as ^ v < > _ and $.
+pub fn typed(keys: Str) -> Text {
+  var bytes = ""
+  for key in keys.chars {
+    match key {
+      '^' => bytes.add("\x1b[A")
+      'v' => bytes.add("\x1b[B")
+      '>' => bytes.add("\x1b[C")
+      '<' => bytes.add("\x1b[D")
+      '_' => bytes.add(" ")
+      '$' => bytes.add("\r")
+      ' ' | '\n' => {}
+      else => bytes.push_char(key)
+    }
+  }
+
+  bytes
+}
+
+// A way to finish each tower. The first line of each gets everyone onto the scaffolding, the second
+// takes out its foot and mends the clock, and the rest bring everyone down.
+pub const walkthroughs: List<Text> = [
+  """
+    >w^w^w^a2t$ w^w^w^a3$ w^w^w^at1$ w^w^w^d
+    vvvvvvvvvvv s^s^ ^^^^^^^^^>t2$ w^w^m
+    vwvw <vvvvvvvvv2$ vsvsv123$
+    """,
+  """
+    >w^w^w^a2$ w^d>t<w^w^a3$ w^w^tw^a<1$ w^w^w^ta
+    vvv>vvvvv2 va vvs^s^s^s$ ^^^^^<^^^2$ w^w^w^w^m
+    vwvwvwvw vvv>vvvvv2$ svsvsvsv123$
+    """,
+  """
+    >w^w^w^a2$ w^taw^w^a<3$ w^w^w^ta1$ w^w^w^d
+    vvvvvv>vv2va vvs^s^s^s ^^<^^^^^^2$ >w^w^tw^a3 vvv<vvvvvv>s<d^s^s ^^^^>^^^w^w^d>w^w^m
+    vwvw<dvwvw vvv<vvvvsvsvd>3s$ <^^^^^^>^^^avwtvwvw
+    <vvvvvv>vv2$ svsvsvsv123$
+    """,
+]

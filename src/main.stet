@@ -33,7 +33,7 @@ fn run_on_screen(edit app: App) -> ui.Ending {
 
 fn main() -> u8 {
   _ = cli.read<Options>("twelve-poles") catch e { return cli.report(e) }
-  var app = App.new(towers.gatehouse)
+  var app = App.new(towers.contracts[0].tower)
   ending = run_on_screen(edit app) catch e {
     return io.report(1, "twelve-poles: can't use the terminal: {e}")
   }

@@ -1,13 +1,11 @@
 // A Session runs the view with no terminal.
+import ./helpers { typed, walkthroughs }
 import ./towers
-
-const up = "\x1b[A"
-const right = "\x1b[C"
 
 // Returns the text on the screen after these keys are typed.
 fn screen_after(keys: Str) -> Text {
-  var app = App.new(towers.gatehouse), session = ui.Session.new((80, 24))
-  session.send_keys(keys)
+  var app = App.new(towers.contracts[0].tower), session = ui.Session.new((80, 24))
+  session.send_keys(typed(keys))
   frame = session.render((edit provider) => with ui.View = edit provider { show(edit app) })
   frame.text()
 }
@@ -18,34 +16,51 @@ test "the screen shows the tower and the scaffolder" {
 }
 
 test "a step takes a turn, and a step into the wall or the air doesn't" {
-  expect screen_after(right).contains("turn 1")
-  expect screen_after(right + right).contains("turn 1")
-  expect screen_after(up).contains("turn 0")
+  expect screen_after(">").contains("turn 1")
+  expect screen_after(">>").contains("turn 1")
+  expect screen_after("^").contains("turn 0")
 }
 
 test "each piece shows its load" {
-  screen = screen_after("w{up}wa")
+  screen = screen_after("w^wa")
   expect screen.contains("@┃1") and screen.contains("╋═══1═══╋") and screen.contains("┃10")
 }
 
 test "a refused removal marks what would fall, until the next action" {
-  refused = screen_after("w{up}ws")
+  refused = screen_after("w^ws")
   expect refused.contains("Unsupported! What's marked × weighs 7") and refused.contains("turn 3")
   expect refused.count("×") == 3
-  expect not screen_after("w{up}ws{up}").contains("×")
+  expect not screen_after("w^ws^").contains("×")
 }
 
 test "the sidebar follows the crew and the stock" {
-  called = screen_after("w{up}a2")
+  called = screen_after("w^a2")
   expect called.contains("2 Ben on the ground") and called.contains("going to lift 1")
   expect called.contains("11 of 12 poles spare") and called.contains("5 of 6 boards spare")
 
-  settled = screen_after("w{up}a2\r")
+  settled = screen_after("w^a2$")
   expect settled.contains("2 Ben at lift 1") and settled.contains("4 poles, 2 boards")
   expect screen_after("p").contains("Holding") and screen_after("pp").contains("spares down")
 }
 
 test "the overview shows the scaffolding and the sound masonry" {
-  screen = screen_after("w{up}aw{up}w{up}")
+  screen = screen_after("w^aw^w^")
   expect screen.contains(" @ ◆██") and screen.contains(" │ ███") and screen.contains("─┤ ███")
+}
+
+test "every tower can be finished in par, with nothing refused" {
+  index = each(0..towers.contracts.size)
+  contract = towers.contracts[index]
+  var app = App.new(contract.tower), session = ui.Session.new((80, 24))
+  for key in walkthroughs[index].chars {
+    session.send_keys(typed("{key}"))
+    _ = session.render((edit provider) => with ui.View = edit provider { show(edit app) })
+    expect app.refusal is none
+  }
+
+  expect app.job.is_finished() and app.job.turns == contract.par
+}
+
+test "no clock can be reached without taking out poles from below" {
+  expect towers.contracts.all(contract => contract.tower.clock().lift > 12)
 }
