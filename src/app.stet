@@ -1,44 +1,25 @@
-// The state of the whole program. This module knows nothing about the screen.
-import ./job { Action, Job }
-import ./scaffolder { Refusal }
-import ./tower { Tower }
+// The state of the whole program. This module knows nothing about drawing.
+import ./attempt { Attempt }
+import ./towers { Contract, contracts }
 
+pub type Screen = menu | job
+
+// There's an attempt for each contract, so that going back to the menu loses nothing.
 pub type App {
-  pub readonly job: Job,
-  pub readonly refusal: Refusal? = none,  // why the last action was refused
-  past: List<Job> = [],
+  pub screen: Screen = :menu,
+  pub readonly chosen: Size = 0,
+  pub attempts: List<Attempt>,
 }
 
-pub fn App.new(take tower: Tower) -> App { App { job: Job.new(tower) } }
-
-pub fn App.act(edit self, action: Action) {
-  if @job.is_finished() { return }
-
-  before = copy @job
-  @job.act(action) catch refusal {
-    @refusal = refusal
-    return
-  }
-
-  @past.push(before)
-  @refusal = none
+pub fn App.new() -> App {
+  App { attempts: contracts.map(contract => Attempt.new(contract.tower)) }
 }
 
-// Waits until no mate has anything left to do. One undo takes back all of those turns.
-pub fn App.wait_for_crew(edit self) {
-  @refusal = none
-  if not @job.is_crew_busy() { return }
+pub fn App.contract(self) -> Contract { contracts[@chosen] }
 
-  @past.push(@job)
-  while @job.is_crew_busy() { @job.wait() }
-}
+pub fn App.attempt(self) -> edit Attempt { @attempts[@chosen] }
 
-pub fn App.change_passing(edit self) {
-  @job.change_passing()
-  @refusal = none
-}
-
-pub fn App.undo(edit self) {
-  @refusal = none
-  @job = @past.pop() else return
+// Moves along the menu, which wraps around.
+pub fn App.choose_next(edit self, step: Int) {
+  @chosen = (@chosen + step).floor_mod(contracts.size)
 }

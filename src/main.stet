@@ -7,7 +7,6 @@ import screen_io { ScreenIo }
 import terminal
 import extra/term_ui as ui
 import ./app { App }
-import ./towers
 import ./view
 
 // Twelve Poles Up: climb a crooked tower with too little scaffolding.
@@ -33,7 +32,7 @@ fn run_on_screen(edit app: App) -> ui.Ending {
 
 fn main() -> u8 {
   _ = cli.read<Options>("twelve-poles") catch e { return cli.report(e) }
-  var app = App.new(towers.contracts[0].tower)
+  var app = App.new()
   ending = run_on_screen(edit app) catch e {
     return io.report(1, "twelve-poles: can't use the terminal: {e}")
   }

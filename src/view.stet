@@ -2,7 +2,9 @@
 import extra/term_ui as ui
 import extra/tui { Key, Style }
 import ./app { App }
+import ./attempt { Attempt }
 import ./job { Action }
+import ./menu
 import ./overview
 import ./scene { Highlight }
 import ./sidebar
@@ -25,36 +27,50 @@ const action_keys: List<(Key, Action)> = [
   (:char(' '), :wait),
 ]
 
-const key_summary = " ←↑↓→ move  wasd fix/remove  t tie  123 call  p passing  space wait  ? help"
+const key_summary = " ←↑↓→ move  wasd fix/remove  t tie  123 call  enter wait  u undo  ? help"
 
 // This runs again after every key, so it changes the state only inside a handler.
 pub fn show(edit app: App) {
+  match app.screen {
+    :menu => menu.show(edit app)
+    :job => {
+      // q is next to the building keys, so it goes to the menu and doesn't end the game.
+      if ui.is_pressed(:char('q')) or ui.is_pressed(:escape) { app.screen = :menu }
+      handle_job_keys(edit app.attempt())
+      show_job(app.attempt(), app.contract().par)
+    }
+  }
+}
+
+fn handle_job_keys(edit attempt: Attempt) {
   for (key, action) in action_keys {
-    if ui.is_pressed(key) { app.act(action) }
+    if ui.is_pressed(key) { attempt.act(action) }
   }
 
-  if ui.is_pressed(:char('p')) { app.change_passing() }
-  if ui.is_pressed(:enter) { app.wait_for_crew() }
-  if ui.is_pressed(:char('u')) or ui.is_pressed(:backspace) { app.undo() }
-  if ui.is_pressed(:char('q')) { ui.quit() }
+  if ui.is_pressed(:char('p')) { attempt.change_passing() }
+  if ui.is_pressed(:enter) { attempt.wait_for_crew() }
+  if ui.is_pressed(:char('u')) or ui.is_pressed(:backspace) { attempt.undo() }
+  if ui.is_pressed(:char('r')) { attempt.restart() }
+}
 
-  ui.label("{app.job.tower.name} · turn {app.job.turns}", style: Style { bold: true })
-  highlight = Highlight.of(app.refusal)
+fn show_job(attempt: Attempt, par: Size) {
+  job = attempt.job
+  highlight = Highlight.of(attempt.refusal)
+
+  ui.label(" {job.tower.name} · turn {job.turns} · par {par}", style: Style { bold: true })
   ui.row(height: :fill, () => {
-    ui.canvas(
-      width: :fixed(scene.width),
-      (edit frame) => scene.draw(edit frame, app.job, highlight),
-    )
+    ui.canvas(width: :fixed(scene.width), (edit frame) => scene.draw(edit frame, job, highlight))
     ui.canvas(
       width: :fixed(overview.width + 1),
-      (edit frame) => overview.draw(edit frame, app.job, highlight),
+      (edit frame) => overview.draw(edit frame, job, highlight),
     )
-    ui.column(width: :fixed(sidebar.width), () => sidebar.show(app.job))
+    ui.column(width: :fixed(sidebar.width), () => sidebar.show(job))
   })
 
-  ui.column(height: :fixed(2), () => {
-    if app.job.is_finished() { ui.text("The clock is going, and everyone is down.") }
-    if app.refusal is some(reason) {
+  ui.column(height: :fixed(2), padding: (1, 0), () => {
+    if job.is_finished() {
+      ui.text(words.ending(job.turns, par), style: Style { color: :green, bold: true })
+    } else if attempt.refusal is some(reason) {
       ui.text(words.refusal(reason), style: Style { color: scene.red })
     }
   })

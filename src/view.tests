@@ -2,10 +2,10 @@
 import ./helpers { typed, walkthroughs }
 import ./towers
 
-// Returns the text on the screen after these keys are typed.
+// Returns the text on the screen after these keys are typed at the first tower.
 fn screen_after(keys: Str) -> Text {
-  var app = App.new(towers.contracts[0].tower), session = ui.Session.new((80, 24))
-  session.send_keys(typed(keys))
+  var app = App.new(), session = ui.Session.new((80, 24))
+  session.send_keys(typed("${keys}"))
   frame = session.render((edit provider) => with ui.View = edit provider { show(edit app) })
   frame.text()
 }
@@ -51,16 +51,29 @@ test "the overview shows the scaffolding and the sound masonry" {
 test "every tower can be finished in par, with nothing refused" {
   index = each(0..towers.contracts.size)
   contract = towers.contracts[index]
-  var app = App.new(contract.tower), session = ui.Session.new((80, 24))
+  var app = App.new(), session = ui.Session.new((80, 24))
+  session.send_keys(typed("v".repeat(index) + "$"))
   for key in walkthroughs[index].chars {
     session.send_keys(typed("{key}"))
     _ = session.render((edit provider) => with ui.View = edit provider { show(edit app) })
-    expect app.refusal is none
+    expect app.attempt().refusal is none
   }
 
-  expect app.job.is_finished() and app.job.turns == contract.par
+  expect app.attempt().job.is_finished() and app.attempt().job.turns == contract.par
 }
 
 test "no clock can be reached without taking out poles from below" {
   expect towers.contracts.all(contract => contract.tower.clock().lift > 12)
+}
+
+test "the menu keeps each tower's progress" {
+  expect screen_after("w^q").contains("▶ The Gatehouse, 14 lifts, par 155 · at turn 2")
+  expect screen_after("w^q^$").contains("Old Crooked · turn 0")
+  expect screen_after("w^q^$qv$").contains("The Gatehouse · turn 2")
+}
+
+test "a finished job is scored against par" {
+  expect screen_after(walkthroughs[0]).contains("everyone is safely down. Right on par.")
+  expect screen_after("_" + walkthroughs[0]).contains("1 turn over par.")
+  expect screen_after(walkthroughs[0] + "q").contains("done in 155")
 }

@@ -43,3 +43,16 @@ fn member(support: Member) -> Text {
     :piece(span) => "the pole above lift {span.first.lift}"
   }
 }
+
+pub fn ending(turns: Size, par: Size) -> Text {
+  margin = (turns - par).abs().with_noun("turn", "turns")
+  score = if turns == par {
+    "Right on par"
+  } else if turns < par {
+    "{margin} under par"
+  } else {
+    "{margin} over par"
+  }
+
+  "DONG! The clock is going, and everyone is safely down. {score}. Press q for another tower, or r to try again."
+}

@@ -1,0 +1,58 @@
+import ./helpers { stump }
+
+fn after(actions: [Action]) -> Attempt {
+  var attempt = Attempt.new(stump)
+  for action in actions { attempt.act(action) }
+  attempt
+}
+
+const to_the_clock: List<Action> = [:fix_or_remove(:up), :move(:up)]
+
+test "the clock is mended only from beside it, and only once" {
+  expect after([:mend]).refusal == :not_at_clock
+  mended = after(to_the_clock + [:mend])
+  expect mended.job.is_mended and mended.job.passing == :downward and mended.refusal is none
+  expect after(to_the_clock + [:mend, :mend]).refusal == :already_mended
+}
+
+test "the job isn't over until the clock is mended and the last mate is down" {
+  expect not after(to_the_clock + [:move(:down)]).job.is_finished()
+
+  var attempt = after(to_the_clock + [:fix_or_remove(:left), :call(:col), :mend, :move(:down)])
+  expect not attempt.job.is_finished()
+  attempt.act(:call(:col))
+  expect attempt.job.is_finished() and attempt.job.turns == 7
+
+  attempt.act(:move(:up))
+  expect attempt.job.is_finished() and attempt.job.turns == 7
+}
+
+test "undo takes back one action at a time, and skips those that were refused" {
+  var attempt = after([:fix_or_remove(:up), :tie_or_untie, :move(:up)])
+  attempt.undo()
+  expect attempt.job.site.layout == after([:fix_or_remove(:up)]).job.site.layout
+    and attempt.job.turns == 1
+  attempt.undo()
+  attempt.undo()
+  expect attempt.job.site.layout == after([]).job.site.layout and attempt.job.turns == 0
+}
+
+test "waiting for the crew stops when they have nothing to do, and is undone as one" {
+  var attempt = after(to_the_clock + [:fix_or_remove(:left), :call(:ada)])
+  attempt.wait_for_crew()
+  attempt.wait_for_crew()
+
+  // Ada arrives in turn 5, and the two in the yard fill her stack of six in three more.
+  expect attempt.job.site.layout.spares_at(stump.clock(), :pole) == 4 and attempt.job.turns == 8
+  attempt.undo()
+  expect attempt.job.turns == 4
+}
+
+test "starting again can be undone" {
+  var attempt = after(to_the_clock)
+  attempt.restart()
+  attempt.restart()
+  expect attempt.job.turns == 0 and attempt.job.site.layout.pieces().is_empty()
+  attempt.undo()
+  expect attempt.job.turns == 2
+}
