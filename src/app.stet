@@ -7,6 +7,7 @@ pub type Screen = menu | job
 // There's an attempt for each contract, so that going back to the menu loses nothing.
 pub type App {
   pub screen: Screen = :menu,
+  pub is_help_open: Bool = false,
   pub readonly chosen: Size = 0,
   pub attempts: List<Attempt>,
 }

@@ -22,7 +22,6 @@ const sound_stone = Style { color: :numbered(16), background: :numbered(187), bo
 const slate = Style { color: :numbered(103), background: sky }
 const stopped_dial = Style { color: :numbered(236), background: :numbered(248) }
 const lit_dial = Style { color: :numbered(16), background: :numbered(229), bold: true }
-const goal = Style { color: :numbered(229), background: sky, bold: true }
 
 // The minute hand at each eighth of the dial: its columns and rows from the center, and its mark.
 const hand_positions: List<(Int, Int, Text)> = [
@@ -49,9 +48,11 @@ pub fn Camera.on(tower: Tower, lift: Int, rows: Int) -> Camera {
 // The row of a lift's boards. People stand in the row above it.
 pub fn Camera.row(self, lift: Int) -> Int { @ground_row - lift * lift_height }
 
+pub fn Camera.shows(self, lift: Int, rows: Int) -> Bool { 1 <= @row(lift) < rows }
+
 pub fn column(bay: Int) -> Int { first_bay_column + bay * bay_width }
 
-// `ticks` is how long the clock has been going, or none while it's stopped.
+// `ticks` moves the clock's hand, and is none while it's stopped.
 pub fn draw(edit frame: Frame, camera: Camera, tower: Tower, ticks: Size?) {
   for row in 0..frame.rows { frame.put(0, row, " ".repeat(frame.columns), faint) }
 
@@ -109,5 +110,4 @@ fn draw_clock(edit frame: Frame, camera: Camera, tower: Tower, ticks: Size?) {
 
   (columns, rows, mark) = hand_positions[(ticks else 0) % hand_positions.size]
   frame.put(wall + tower_width / 2 + columns, floor - 3 + rows, mark, dial)
-  if ticks is none { frame.put(column(bay), floor, "◎", goal) }
 }

@@ -1,5 +1,5 @@
 // What the mates do.
-import ./layout { Kind, Layout, Mate, Part }
+import ./layout { Kind, Layout, Mate, Part, Place, are_same_parts }
 import ./site { Collapse, Site }
 import ./tower { Direction, Spot }
 
@@ -10,8 +10,33 @@ pub fn is_within_reach(a: Spot, b: Spot) -> Bool {
   (a.lift - b.lift).abs() <= reach_lifts and (a.bay - b.bay).abs() <= reach_bays
 }
 
+// The rule for reach, written apart from the code that applies it.
+pub spec fn are_close(a: Spot, b: Spot) -> Bool {
+  -3 <= a.lift - b.lift <= 3 and -2 <= a.bay - b.bay <= 2
+}
+
+pub spec fn is_manned(layout: Layout, spot: Spot) -> Bool {
+  any mate in layout.mates { mate.at == spot and mate.post == spot }
+}
+
+// A spare goes from one mate at a post to another within reach, in the direction that was called.
+pub spec fn is_passed(layout: Layout, before: Place, after: Place, passing: Passing) -> Bool {
+  before is :stacked(from)
+    and after is :stacked(to)
+    and is_manned(layout, from)
+    and is_manned(layout, to)
+    and are_close(from, to)
+    and match passing {
+      :upward => to.lift > from.lift
+      :held => false
+      :downward => to.lift < from.lift
+    }
+}
+
 // The posts within reach of a spot that have a mate at them, nearest first.
 pub fn posts_near(layout: Layout, spot: Spot) -> List<Spot> {
+  claim every post in result { is_manned(layout, post) and are_close(post, spot) }
+
   layout.mates
     .filter(mate => mate.is_at_post() and is_within_reach(mate.at, spot))
     .map(mate => mate.at)
@@ -34,6 +59,16 @@ pub table Passing | sign: Int | next: Passing {
 // Has each mate at a post pass one spare along. `start` is how the parts lay when the turn began,
 // since one that has moved in this turn goes no farther.
 pub fn pass_spares(edit site: Site, start: [Part], passing: Passing) {
+  proved require start.size == site.layout.parts.size
+  spec before = old site.layout
+  claim site.layout == Layout { ..before, parts: site.layout.parts }
+  claim are_same_parts(before.parts, site.layout.parts)
+  claim every index, part in site.layout.parts {
+    part == before.parts[index]
+      or (before.parts[index] == start[index]
+        and is_passed(before, start[index].place, part.place, passing))
+  }
+
   // The head of the chain goes first, to make room for those behind.
   for giver in site.layout.mates.sorted_by(mate => -passing.sign * mate.at.lift) {
     if not giver.is_at_post() { continue }
@@ -75,6 +110,8 @@ pub type Holdup = cut_off | too_heavy(Collapse)
 
 // Has each mate who isn't at their post take a step toward it, unless they're held up.
 pub fn walk(edit site: Site) {
+  claim site.layout == Layout { ..old site.layout, mates: site.layout.mates }
+
   for mate in Mate.all {
     if site.layout.posting(mate).is_at_post() { continue }
     site = after_step(site.layout, mate) catch _ { continue }
@@ -84,6 +121,15 @@ pub fn walk(edit site: Site) {
 pub fn holdup(layout: Layout, mate: Mate) -> Holdup? {
   if layout.posting(mate).is_at_post() { return none }
   _ = after_step(layout, mate) catch reason { return reason }
+  none
+}
+
+// The first mate who's held up, and why.
+pub fn first_holdup(layout: Layout) -> (Mate, Holdup)? {
+  for mate in Mate.all {
+    if holdup(layout, mate) is some(reason) { return (mate, reason) }
+  }
+
   none
 }
 

@@ -1,6 +1,6 @@
 // One job on one tower: what the player can do, and what each turn brings.
 import ./crew { Passing }
-import ./layout { Layout, Mate }
+import ./layout { Layout, Mate, has_full_stock }
 import ./scaffolder { Refusal }
 import ./site { Site }
 import ./tower { Direction, Tower }
@@ -20,17 +20,43 @@ pub type Job {
   pub readonly is_mended: Bool = false,
   pub readonly turns: Size = 0,
 }
+  claim has_full_stock(@site.layout.parts)
+  claim @site.layout.ties.size <= 3
+  claim every tie in @site.layout.ties {
+    @tower.courses.get(tie.lift) is some(course) and course.is_sound and course.face == tie.bay
+  }
 
 pub fn Job.new(take tower: Tower) -> Job {
   site = Site.new(Layout.new()) catch _ { panic("nothing is off the ground yet") }
   Job { tower, site }
 }
 
-pub fn Job.is_finished(self) -> Bool { @is_mended and @site.layout.is_everyone_down() }
+pub fn Job.is_finished(self) -> Bool {
+  spec layout = @site.layout
+  claim result
+    == (@is_mended
+      and layout.scaffolder.lift == 0
+      and every mate in layout.mates { mate.at.lift == 0 })
+
+  @is_mended and @site.layout.is_everyone_down()
+}
 
 // Takes a turn, or fails with a Refusal.
 pub fn Job.act(edit self, action: Action) {
   require not @is_finished()
+  claim if fails { identical(self, old self) }
+
+  // The clock is mended only by the scaffolder, at the clock, and stays so.
+  claim @is_mended == (old @is_mended or (succeeds and action is :mend))
+  claim if succeeds and action is :mend { old @site.layout.scaffolder == @tower.clock() }
+
+  // A part that moves in a turn goes one reach: between two mates, or to or from the scaffolder.
+  claim every index, part in @site.layout.parts {
+    (old @site.layout.parts).get(index) is some(was)
+      and (part == was
+        or crew.is_passed(@site.layout, was.place, part.place, @passing)
+        or scaffolder.is_handled(old @site.layout, was.place, part.place))
+  }
 
   start = @site.layout.parts
   @site = match action {

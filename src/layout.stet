@@ -48,6 +48,18 @@ pub data Layout {
   mates: [Posting; mate_count],
 }
 
+// All twelve poles and all six boards are somewhere.
+pub spec fn has_full_stock(parts: [Part]) -> Bool {
+  parts.size == 18 and every index in 0..18 {
+    parts[index].kind == if index < 12 { Kind.pole } else { Kind.board }
+  }
+}
+
+pub spec fn are_same_parts(before: [Part], after: [Part]) -> Bool {
+  after.size == before.size
+    and every index in 0..before.size { after[index].kind == before[index].kind }
+}
+
 pub const yard = Spot { bay: 0, lift: 0 }
 
 // Everything and everyone starts on the ground.

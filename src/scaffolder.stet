@@ -1,6 +1,6 @@
 // What the player does to the site. Each function returns the site as it is afterward.
 import ./crew
-import ./layout { Kind, Layout, Mate, Part, Span, tie_count, yard }
+import ./layout { Kind, Layout, Mate, Part, Place, Span, tie_count, yard }
 import ./site { Collapse, Site }
 import ./tower { Direction, Spot, Tower }
 
@@ -18,6 +18,18 @@ pub type Refusal =
   | not_at_clock
   | already_mended
   | collapse(Collapse)
+
+// The scaffolder fixes or removes a part at their own spot, and its stack is within reach.
+pub spec fn is_handled(layout: Layout, before: Place, after: Place) -> Bool {
+  match (before, after) {
+    (:stacked(stack), :fixed(span)) | (:fixed(span), :stacked(stack)) => span.touches(
+      layout.scaffolder
+    )
+      and (stack == layout.scaffolder
+        or (crew.is_manned(layout, stack) and crew.are_close(stack, layout.scaffolder)))
+    else => false
+  }
+}
 
 pub fn move(layout: Layout, tower: Tower, direction: Direction) -> Site {
   next = layout.step_from(layout.scaffolder, direction) else fail Refusal.no_way(direction)

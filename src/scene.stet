@@ -32,12 +32,18 @@ table kind_color(kind: Kind) -> Color {
 }
 
 // The spots that a refusal is about, and the members that would give way under them.
-pub data Highlight { spots: List<Spot> = [], breaking: List<Member> = [] }
+pub data Highlight {
+  spots: List<Spot> = [],
+  breaking: List<Member> = [],
 
-pub fn Highlight.of(refusal: Refusal?) -> Highlight {
+  // One that lasts beyond the next key mustn't take the camera off the scaffolder.
+  is_lasting: Bool = false,
+}
+
+pub fn Highlight.of(refusal: Refusal) -> Highlight {
   match refusal {
-    some(:collapse(collapse)) => Highlight { spots: collapse.spots, breaking: collapse.supports }
-    some(:platform_in_use(spot)) => Highlight { spots: [spot] }
+    :collapse(collapse) => Highlight { spots: collapse.spots, breaking: collapse.supports }
+    :platform_in_use(spot) => Highlight { spots: [spot] }
     else => Highlight {}
   }
 }
@@ -64,6 +70,11 @@ pub fn draw(edit frame: Frame, job: Job, highlight: Highlight) {
     draw_spares(edit frame, camera, layout, spot)
   }
 
+  clock = job.tower.clock()
+  if not job.is_mended and not highlight.spots.has(clock) {
+    frame.put(column(clock.bay), camera.row(clock.lift), "◎", goal)
+  }
+
   // People come last, so that nothing hides them on a crowded board.
   for spot in spots {
     for offset, (letter, style) in people_at(layout, spot) {
@@ -74,17 +85,24 @@ pub fn draw(edit frame: Frame, job: Job, highlight: Highlight) {
 
 // Follows the scaffolder, unless that would leave the reason for a refusal out of sight.
 fn camera_for(job: Job, highlight: Highlight, rows: Int) -> Camera {
-  camera = Camera.on(job.tower, job.site.layout.scaffolder.lift, rows)
+  here = job.site.layout.scaffolder.lift
+  camera = Camera.on(job.tower, here, rows)
   lift = match highlight.breaking.first() {
     some(:piece(span)) => span.first.lift
     some(:tie(spot)) => spot.lift
     none => return camera
   }
 
-  if 1 <= camera.row(lift) < rows { camera } else { Camera.on(job.tower, lift, rows) }
+  if camera.shows(lift, rows) { return camera }
+
+  between = Camera.on(job.tower, (lift + here) / 2, rows)
+  if between.shows(lift, rows) and between.shows(here, rows) { return between }
+  if highlight.is_lasting { camera } else { Camera.on(job.tower, lift, rows) }
 }
 
 fn on_sky(color: Color) -> Style { Style { color, background: sky } }
+
+const goal = Style { color: :numbered(229), background: sky, bold: true }
 
 // Reverse video, so that it shows on a terminal without colors too.
 const alarm = Style { color: red, background: :numbered(231), bold: true, reverse: true }

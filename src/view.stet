@@ -1,8 +1,11 @@
 // What the screen shows, and what each key does.
 import extra/term_ui as ui
 import extra/tui { Key, Style }
+import ./advice
 import ./app { App }
 import ./attempt { Attempt }
+import ./crew
+import ./help
 import ./job { Action }
 import ./menu
 import ./overview
@@ -31,6 +34,12 @@ const key_summary = " ←↑↓→ move  wasd fix/remove  t tie  123 call  enter
 
 // This runs again after every key, so it changes the state only inside a handler.
 pub fn show(edit app: App) {
+  if ui.is_pressed(:char('?')) { app.is_help_open = not app.is_help_open }
+  if app.is_help_open {
+    if ui.is_pressed(:char('q')) or ui.is_pressed(:escape) { app.is_help_open = false }
+    return help.show()
+  }
+
   match app.screen {
     :menu => menu.show(edit app)
     :job => {
@@ -55,7 +64,7 @@ fn handle_job_keys(edit attempt: Attempt) {
 
 fn show_job(attempt: Attempt, par: Size) {
   job = attempt.job
-  highlight = Highlight.of(attempt.refusal)
+  (message, style, highlight) = news(attempt, par)
 
   ui.label(" {job.tower.name} · turn {job.turns} · par {par}", style: Style { bold: true })
   ui.row(height: :fill, () => {
@@ -67,13 +76,29 @@ fn show_job(attempt: Attempt, par: Size) {
     ui.column(width: :fixed(sidebar.width), () => sidebar.show(job))
   })
 
-  ui.column(height: :fixed(2), padding: (1, 0), () => {
-    if job.is_finished() {
-      ui.text(words.ending(job.turns, par), style: Style { color: :green, bold: true })
-    } else if attempt.refusal is some(reason) {
-      ui.text(words.refusal(reason), style: Style { color: scene.red })
-    }
-  })
-
+  ui.column(height: :fixed(2), padding: (1, 0), () => ui.text(message, style: style))
   ui.label(key_summary, style: Style { reverse: true })
+}
+
+// The most pressing thing that there is to say, and what to highlight with it.
+fn news(attempt: Attempt, par: Size) -> (Text, Style, Highlight) {
+  job = attempt.job
+  if job.is_finished() {
+    return (words.ending(job.turns, par), Style { color: :green, bold: true }, Highlight {})
+  }
+
+  if attempt.refusal is some(reason) {
+    return (words.refusal(reason), Style { color: scene.red }, Highlight.of(reason))
+  }
+
+  if crew.first_holdup(job.site.layout) is some((mate, reason)) {
+    highlight = if reason is :too_heavy(why) { Highlight.of(:collapse(why)) } else { Highlight {} }
+    return (
+      words.holdup(mate, reason),
+      Style { color: :yellow },
+      Highlight { ..highlight, is_lasting: true },
+    )
+  }
+
+  (advice.next_step(job), Style {}, Highlight {})
 }

@@ -77,3 +77,28 @@ test "a finished job is scored against par" {
   expect screen_after("_" + walkthroughs[0]).contains("1 turn over par.")
   expect screen_after(walkthroughs[0] + "q").contains("done in 155")
 }
+
+test "help fits on the screen, and takes no turn" {
+  expect screen_after("?").contains("arrows") and screen_after("?").contains("back on the ground.")
+  expect screen_after("?w?").contains("turn 0") and screen_after("?q").contains("turn 0")
+}
+
+test "the advice follows the job" {
+  expect screen_after("").contains("press w to fix a pole")
+  expect screen_after(">w^w^w^").contains("This masonry is sound.")
+  expect screen_after(">w^w^w^t").contains("Fix a board")
+  expect screen_after(">w^w^w^ta").contains("Call a mate here")
+  expect screen_after(">w^w^w^ta2w^").contains("wait for your mates")
+  expect screen_after(">w^w^w^tw^").contains("a chain of mates")
+  expect screen_after(walkthroughs[0].lines()[0]).contains("No poles are left.")
+  expect screen_after(walkthroughs[0].cut('m').0).contains("Press m")
+  expect screen_after(walkthroughs[0].cut('m').0 + "m").contains("Now get everyone down.")
+}
+
+test "a mate who's held up says why, and the pole at fault is marked" {
+  screen = screen_after("w^w^w^d2$ w^w^w^d3$")
+  expect screen.contains("Col can't take the next step. Overloaded!")
+
+  // 11 of poles, 4 of boards, 12 of spares and three people.
+  expect screen.contains("42 on the") and screen.contains("┃!!")
+}

@@ -1,6 +1,6 @@
 // What the game says to the player.
-import ./crew { reach_bays, reach_lifts }
-import ./layout { tie_count }
+import ./crew { Holdup, reach_bays, reach_lifts }
+import ./layout { Mate, tie_count }
 import ./scaffolder { Refusal }
 import ./site { Collapse, Member }
 
@@ -27,20 +27,34 @@ fn reach() -> Text {
   "A mate at a post reaches {reach_lifts} lifts and {reach_bays} bays."
 }
 
+pub fn holdup(mate: Mate, reason: Holdup) -> Text {
+  match reason {
+    :cut_off => "{mate.title} has no way to their post. Rebuild it, or call them somewhere else."
+    :too_heavy(why) => "{mate.title} can't take the next step. {collapse(why)}"
+  }
+}
+
 fn collapse(why: Collapse) -> Text {
   if why.supports.is_empty() {
     return "Unsupported! What's marked × weighs {why.weight}, and would have no way to the ground or a tie."
   }
 
-  names = why.supports.map(support => member(support)).join(" and ")
+  // A long list wouldn't fit, and each of them is marked on the screen.
+  names = if why.supports.size > 2 {
+    "the {why.supports.size} supports marked !!"
+  } else {
+    why.supports.map(support => member(support, why)).join(" and ")
+  }
+
   "Overloaded! What's marked × would put {why.weight} on {names}, which can take {why.limit}."
 }
 
-fn member(support: Member) -> Text {
+fn member(support: Member, why: Collapse) -> Text {
   match support {
     :tie(spot) => "the tie at lift {spot.lift}"
     :piece(span) if span.kind() == :board => "the board at lift {span.first.lift}"
-    :piece(span) => "the pole above lift {span.first.lift}"
+    :piece(span) if why.spots.has(span.first) => "the pole hanging from lift {span.second.lift}"
+    :piece(span) => "the pole under lift {span.second.lift}"
   }
 }
 

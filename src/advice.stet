@@ -1,0 +1,61 @@
+// Suggests what to do next, for the line under the scene.
+import ./crew { reach_lifts }
+import ./job { Job }
+import ./layout { Layout, tie_count }
+
+pub fn next_step(job: Job) -> Text {
+  layout = job.site.layout
+  if job.is_mended { return going_down(job) }
+  if layout.scaffolder == job.tower.clock() { return "You're at the clock. Press m to mend it." }
+  going_up(job)
+}
+
+fn going_up(job: Job) -> Text {
+  layout = job.site.layout
+  here = layout.scaffolder
+  if layout.pieces().is_empty() {
+    return "Get to the clock. Walk with ← and →, press w to fix a pole, and ↑ to climb it."
+  }
+
+  if job.tower.is_sound_beside(here)
+      and not layout.ties.has(here)
+      and layout.ties.size < tie_count {
+    return "This masonry is sound. Press t to tie to it, and give the load another way."
+  }
+
+  if not layout.parts.any(part => part.kind == :pole and part.place is :stacked(_)) {
+    return "No poles are left. Once a tie can take the load, go to just above the lowest and press s."
+  }
+
+  if not is_pole_in_reach(layout) {
+    if job.is_crew_busy() {
+      return "No pole is in reach yet. Press Enter to wait for your mates."
+    }
+
+    return "No pole is in reach. Spares need a chain of mates, each within {reach_lifts} lifts of the next."
+  }
+
+  if layout.mates.all(mate => mate.post.lift + reach_lifts <= here.lift) {
+    if layout.is_platform(here) {
+      return "Any higher is out of reach. Call a mate here with 1, 2 or 3, and wait with Enter."
+    }
+
+    return "Any higher is out of reach. Fix a board with a or d, for a mate to work from."
+  }
+
+  "Press w to fix a pole and ↑ to climb. The same key takes a piece out again."
+}
+
+fn going_down(job: Job) -> Text {
+  layout = job.site.layout
+  if layout.scaffolder.is_on_ground() {
+    return "You're down. Call the others with 1, 2 and 3, and wait for them with Enter."
+  }
+
+  "The clock is going! Now get everyone down. Take out poles above you with w, and hang them below with s."
+}
+
+fn is_pole_in_reach(layout: Layout) -> Bool {
+  stacks = [layout.scaffolder] + crew.posts_near(layout, layout.scaffolder)
+  stacks.any(stack => layout.spares_at(stack, :pole) > 0)
+}
