@@ -71,6 +71,14 @@ pub fn pass_spares(edit site: Site, start: [Part], passing: Passing) {
 
   // The head of the chain goes first, to make room for those behind.
   for giver in site.layout.mates.sorted_by(mate => -passing.sign * mate.at.lift) {
+    invariant site.layout == Layout { ..before, parts: site.layout.parts }
+    invariant are_same_parts(before.parts, site.layout.parts)
+    invariant every index, part in site.layout.parts {
+      part == before.parts[index]
+        or (before.parts[index] == start[index]
+          and is_passed(before, start[index].place, part.place, passing))
+    }
+
     if not giver.is_at_post() { continue }
     site = after_pass(site.layout, start, giver.at, passing) else continue
   }
@@ -78,6 +86,19 @@ pub fn pass_spares(edit site: Site, start: [Part], passing: Passing) {
 
 // A spare goes to the farthest mate within reach who can take it without overloading anything.
 fn after_pass(layout: Layout, start: [Part], from: Spot, passing: Passing) -> Site? {
+  claim if result is some(after) {
+    after.layout == Layout { ..layout, parts: after.layout.parts }
+      and are_same_parts(layout.parts, after.layout.parts)
+  }
+
+  claim if is_manned(layout, from) and result is some(after) {
+    every index, part in after.layout.parts {
+      part == layout.parts[index]
+        or (start.get(index) == layout.parts[index]
+          and is_passed(layout, layout.parts[index].place, part.place, passing))
+    }
+  }
+
   for to in reverse posts_near(layout, from) {
     if (to.lift - from.lift) * passing.sign <= 0 { continue }
 
@@ -98,6 +119,8 @@ fn scarcest_first(layout: Layout, stack: Spot) -> [Kind; 2] {
 }
 
 fn find_unmoved(parts: [Part], start: [Part], wanted: Part) -> Size? {
+  claim if result is some(index) { parts.get(index) == wanted and start.get(index) == wanted }
+
   for index, part in parts {
     if part == wanted and start[index] == wanted { return index }
   }
@@ -111,6 +134,9 @@ pub type Holdup = cut_off | too_heavy(Collapse)
 // Has each mate who isn't at their post take a step toward it, unless they're held up.
 pub fn walk(edit site: Site) {
   claim site.layout == Layout { ..old site.layout, mates: site.layout.mates }
+  claim every index, was in old site.layout.mates {
+    if was.at == was.post { site.layout.mates[index] == was }
+  }
 
   for mate in Mate.all {
     if site.layout.posting(mate).is_at_post() { continue }

@@ -1,6 +1,6 @@
 // What the player does to the site. Each function returns the site as it is afterward.
 import ./crew
-import ./layout { Kind, Layout, Mate, Part, Place, Span, tie_count, yard }
+import ./layout { Kind, Layout, Mate, Part, Place, Span, are_same_parts, tie_count, yard }
 import ./site { Collapse, Site }
 import ./tower { Direction, Spot, Tower }
 
@@ -31,7 +31,20 @@ pub spec fn is_handled(layout: Layout, before: Place, after: Place) -> Bool {
   }
 }
 
+// No tie and no person moves, and a part moves only if the scaffolder handles it.
+spec fn only_handles_parts(before: Layout, after: Layout) -> Bool {
+  after == Layout { ..before, parts: after.parts }
+    and are_same_parts(before.parts, after.parts)
+    and every index, part in after.parts {
+      part == before.parts[index] or is_handled(before, before.parts[index].place, part.place)
+    }
+}
+
 pub fn move(layout: Layout, tower: Tower, direction: Direction) -> Site {
+  claim if succeeds {
+    result.layout == Layout { ..layout, scaffolder: result.layout.scaffolder }
+  }
+
   next = layout.step_from(layout.scaffolder, direction) else fail Refusal.no_way(direction)
   if not tower.is_open(next) { fail Refusal.no_way(direction) }
   stand(Layout { ..layout, scaffolder: next })
@@ -39,6 +52,8 @@ pub fn move(layout: Layout, tower: Tower, direction: Direction) -> Site {
 
 // Removes the piece in that direction, or fixes one if there's none.
 pub fn fix_or_remove(layout: Layout, tower: Tower, direction: Direction) -> Site {
+  claim if succeeds { only_handles_parts(layout, result.layout) }
+
   span = Span.between(layout.scaffolder, direction) else fail Refusal.no_space
   if layout.parts.find_where(part => part.place == :fixed(span)) is some(index) {
     return remove(layout, index, span)
@@ -51,6 +66,9 @@ pub fn fix_or_remove(layout: Layout, tower: Tower, direction: Direction) -> Site
 
 // The part comes from the stack underfoot, or else from a mate within reach.
 fn fix(layout: Layout, span: Span) -> Site {
+  proved require span.touches(layout.scaffolder)
+  claim if succeeds { only_handles_parts(layout, result.layout) }
+
   kind = span.kind()
   var collapse: Collapse? = none
   for stack in [layout.scaffolder] + crew.posts_near(layout, layout.scaffolder) {
@@ -66,6 +84,10 @@ fn fix(layout: Layout, span: Span) -> Site {
 
 // The part goes to a mate within reach, or else onto the stack underfoot.
 fn remove(layout: Layout, index: Size, span: Span) -> Site {
+  proved require span.touches(layout.scaffolder)
+  proved require layout.parts.get(index)?.place == Place.fixed(span)
+  claim if succeeds { only_handles_parts(layout, result.layout) }
+
   // First see what would be left, with the part's own weight out of the way.
   without = stand(layout.with_part_at(index, :stacked(yard))).layout
   for end in [span.first, span.second] {
@@ -88,6 +110,8 @@ fn remove(layout: Layout, index: Size, span: Span) -> Site {
 }
 
 pub fn tie_or_untie(take layout: Layout, tower: Tower) -> Site {
+  claim if succeeds { result.layout.parts == old layout.parts }
+
   here = layout.scaffolder
   if layout.ties.has(here) {
     return stand(Layout { ..layout, ties: layout.ties.filter(spot => spot != here) })
@@ -101,6 +125,10 @@ pub fn tie_or_untie(take layout: Layout, tower: Tower) -> Site {
 
 // Makes the scaffolder's spot this mate's post.
 pub fn call(layout: Layout, mate: Mate) -> Site {
+  claim if succeeds {
+    result.layout == Layout { ..layout, mates: result.layout.mates }
+  }
+
   (here, there) = (layout.scaffolder, layout.posting(mate).at)
   if not layout.is_platform(here) { fail Refusal.not_a_platform }
   if there != here and crew.first_step(layout, there, here) is none { fail Refusal.cut_off(mate) }
