@@ -1,4 +1,5 @@
 // A Session runs the view with no terminal.
+import sim
 import ./helpers { typed, walkthroughs }
 import ./towers
 
@@ -101,4 +102,15 @@ test "a mate who's held up says why, and the pole at fault is marked" {
 
   // 11 of poles, 4 of boards, 12 of spares and three people.
   expect screen.contains("42 on the") and screen.contains("┃!!")
+}
+
+test "any keys can be pressed on a screen of any size" (columns: u8, rows: u8, choices: List<u8>) {
+  keys = "^v<>wsadt123pm_$ur?"
+  index = Sim.below(walkthroughs.size)
+  var app = App.new(), session = ui.Session.new((Int(columns), Int(rows)))
+  session.send_keys(typed("v".repeat(index) + "$" + walkthroughs[index][..Sim.below(60)]))
+  for choice in choices {
+    session.send_keys(typed("{Char(keys[choice % keys.size])}"))
+    _ = session.render((edit provider) => with ui.View = edit provider { show(edit app) })
+  }
 }

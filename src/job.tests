@@ -1,0 +1,220 @@
+// Plays at random from points along the walkthroughs, and holds each state against a plain model.
+import sim
+import ./helpers { walkthroughs }
+import ./layout { Span, yard }
+import ./towers { contracts }
+
+table action_for(key: Char) -> Action? {
+  '^'  => Action.move(:up)
+  'v'  => Action.move(:down)
+  '<'  => Action.move(:left)
+  '>'  => Action.move(:right)
+  'w'  => Action.fix_or_remove(:up)
+  's'  => Action.fix_or_remove(:down)
+  'a'  => Action.fix_or_remove(:left)
+  'd'  => Action.fix_or_remove(:right)
+  't'  => Action.tie_or_untie
+  '1'  => Action.call(:ada)
+  '2'  => Action.call(:ben)
+  '3'  => Action.call(:col)
+  'm'  => Action.mend
+  else => none
+}
+
+// The job after each key of a walkthrough.
+fn replay(index: Size) -> List<Job> {
+  var job = Job.new(contracts[index].tower), jobs = List<Job>()
+  for key in walkthroughs[index].chars {
+    jobs.push(job)
+    if action_for(key) is some(action) {
+      job.act(action) catch _ { panic("{key} was refused") }
+    }
+
+    while key == '$' and job.is_crew_busy() { job.wait() }
+  }
+
+  jobs
+}
+
+const stages: List<Job> = replay(0) + replay(1) + replay(2)
+
+// The model is a table of how much more can go from each place to each other. The source feeds
+// every weight in, and the layout stands if all of it drains into the earth.
+type Node = source | earth | air(Int, Int)
+
+fn node(spot: Spot) -> Node {
+  if spot.lift == 0 { :earth } else { :air(spot.bay, spot.lift) }
+}
+
+fn stands_in_model(layout: Layout) -> Bool {
+  var room = Map<(Node, Node), Int>()
+  room.get_or_insert((:source, node(layout.scaffolder)), 0) += 5
+  for mate in layout.mates { room.get_or_insert((:source, node(mate.at)), 0) += 5 }
+
+  for part in layout.parts {
+    match part.place {
+      :stacked(spot) => room.get_or_insert((:source, node(spot)), 0) += 2
+      :fixed(span) => {
+        (low, high) = (node(span.first), node(span.second))
+        room.get_or_insert((high, low), 0) += if part.kind == :pole { 40 } else { 24 }
+        room.get_or_insert((low, high), 0) += if part.kind == :pole { 18 } else { 24 }
+        for end in [span.first, span.second] {
+          room.get_or_insert((:source, node(end)), 0) += 1
+          if layout.ties.has(end) { room[(node(end), :earth)] = 30 }
+        }
+      }
+    }
+  }
+
+  // Four people and eighteen parts.
+  for _ in 0..4 * 5 + 18 * 2 {
+    var seen = Set<Node>()
+    if not drain_one(edit room, :source, edit seen) { return false }
+  }
+
+  true
+}
+
+fn drain_one(edit room: Map<(Node, Node), Int>, from: Node, edit seen: Set<Node>) -> Bool {
+  if from == :earth { return true }
+  if seen.has(from) { return false }
+  seen.add(from)
+
+  for to in room.filter_map((pair, left) => if pair.0 == from and left > 0 {
+    pair.1
+  } else {
+    none
+  }) {
+    if drain_one(edit room, to, edit seen) {
+      room.get_or_insert((from, to), 0) -= 1
+      room.get_or_insert((to, from), 0) += 1
+      return true
+    }
+  }
+
+  false
+}
+
+fn stands(layout: Layout) -> Bool {
+  _ = Site.new(layout) catch _ { return false }
+  true
+}
+
+fn expect_one_step(layout: Layout, from: Spot, to: Spot) {
+  if from == to { return }
+  expect (from.bay - to.bay).abs() + (from.lift - to.lift).abs() == 1
+  expect (from.lift == 0 and to.lift == 0)
+    or layout.pieces().any(span => span.touches(from) and span.touches(to))
+}
+
+fn expect_sound(job: Job) {
+  layout = job.site.layout
+  expect stands_in_model(layout)
+  expect job.tower.is_open(layout.scaffolder)
+
+  pieces = layout.pieces()
+  for part in layout.parts {
+    match part.place {
+      :fixed(span) => {
+        expect pieces.count(other => other == span) == 1 and span.kind() == part.kind
+        expect job.tower.is_open(span.first) and job.tower.is_open(span.second)
+      }
+      :stacked(spot) => if spot.lift > 0 {
+        expect layout.is_platform(spot)
+        expect layout.spares_at(spot, :pole) <= 4 and layout.spares_at(spot, :board) <= 2
+      }
+    }
+  }
+
+  for mate in layout.mates {
+    expect layout.is_platform(mate.post) and job.tower.is_open(mate.at)
+  }
+}
+
+test "whatever the player does, the scaffolding stands and everyone keeps to it" (
+  steps: List<Action?>,
+) {
+  var job = copy stages[Sim.below(stages.size)]
+  for step in steps {
+    if job.is_finished() { break }
+    before = copy job.site.layout
+    action = step else {
+      job.change_passing()
+      continue
+    }
+
+    job.act(action) catch _ { continue }
+    expect_sound(job)
+
+    after = job.site.layout
+    expect_one_step(before, before.scaffolder, after.scaffolder)
+    for index, mate in after.mates { expect_one_step(after, before.mates[index].at, mate.at) }
+  }
+}
+
+type PartIndex = Int where 0 <= it < 18
+
+// Some of these would be refused for other reasons, but they reach layouts that are near a limit.
+type Meddling =
+  | take_out(PartIndex)
+  | untie_last
+  | move_mate(Mate, PartIndex)
+  | stack(PartIndex, PartIndex)
+
+fn top_of(layout: Layout, index: PartIndex) -> Spot {
+  match layout.parts[index].place {
+    :fixed(span) => span.second
+    :stacked(spot) => spot
+  }
+}
+
+test "a layout stands exactly when the model says so" (meddlings: List<Meddling>) {
+  var layout = copy stages[Sim.below(stages.size)].site.layout
+  for meddling in meddlings {
+    var next = copy layout
+    match meddling {
+      :take_out(index) => next.parts[index].place = :stacked(yard)
+      :untie_last => _ = next.ties.pop()
+      :move_mate(mate, index) => next.mates[Int(mate)].at = top_of(layout, index)
+      :stack(index, other) => next.parts[index].place = :stacked(top_of(layout, other))
+    }
+
+    expect stands(next) == stands_in_model(next)
+    if stands(next) { layout = next }
+  }
+}
+
+// Whether the part could be put down here and leave the layout standing, by the rules in README.md.
+fn can_take(layout: Layout, index: Size, stack: Spot) -> Bool {
+  here = layout.scaffolder
+  is_near = (stack.lift - here.lift).abs() <= 3 and (stack.bay - here.bay).abs() <= 2
+  is_manned = layout.mates.any(mate => mate.at == stack and mate.post == stack)
+  if not (stack == here or (is_near and is_manned)) { return false }
+
+  var after = copy layout
+  after.parts[index].place = :stacked(stack)
+  fits = after.spares_at(stack, :pole) <= 4 and after.spares_at(stack, :board) <= 2
+  (stack.lift == 0 or fits)
+    and after.parts.all(part => if part.place is :stacked(spot) {
+      after.is_platform(spot)
+    } else {
+      true
+    })
+    and after.mates.all(mate => after.is_platform(mate.post))
+    and stands_in_model(after)
+}
+
+test "at every stage, a piece comes out exactly when the rest stands and there's somewhere to put it" {
+  for stage in stages {
+    layout = stage.site.layout
+    for direction in Direction.all {
+      span = Span.between(layout.scaffolder, direction) else continue
+      index = layout.parts.find_where(part => part.place == :fixed(span)) else continue
+
+      var job = copy stage
+      job.act(:fix_or_remove(direction)) catch _ {}
+      is_out = not job.site.layout.has_piece(span)
+      expect is_out == stage.tower.open_spots().any(stack => can_take(layout, index, stack))
+    }
+  }
+}
