@@ -1,11 +1,27 @@
-// Types into the built program, PROGRAM, on a terminal of its own, and checks what it draws.
-//
-// Keep this to starting, a key or two and quitting. Test whole screens with a ui.Session.
+// Plays the tallest tower to its end in the built program, PROGRAM, on a terminal of its own.
 import exec
 import net
 import settings
 import tasks
 import extra/tui
+
+const walkthrough = [
+  ">w^w^w^a2$w^taw^w^a<3$w^w^w^ta1$w^w^w^d",
+  "vvvvvv>vv2vavvs^s^s^s^^<^^^^^^2$>w^w^tw^a3",
+  "vvv<vvvvvv>s<d^s^s^^^^>^^^w^w^d>w^w^m",
+  "vwvw<dvwvwvvv<vvvvsvsvd>3s$<^^^^^^>^^^avwtvwvw",
+  "<vvvvvv>vv2$svsvsvsv123$",
+]
+
+// Spells out the arrows and Enter.
+fn typed(keys: Str) -> Text {
+  keys
+    .replace("^", "\x1b[A")
+    .replace("v", "\x1b[B")
+    .replace(">", "\x1b[C")
+    .replace("<", "\x1b[D")
+    .replace("$", "\r")
+}
 
 // Plays the program's output on `screen`, which is a terminal emulator, until that shows `text`.
 fn wait_for(terminal: net.Conn, edit screen: tui.Pane, text: Str) {
@@ -25,15 +41,14 @@ fn main() {
     input_permit: exec.any_input(),
   }
 
-  // To pass arguments, write "{program} ARG" in place of `program`.
   :started(child) = exec.start(program, options) else panic("it didn't start")
   terminal = Exec.stream(child, :input) else panic("it has no terminal")
   var screen = tui.Pane.new(80, 24, 0)
-  wait_for(terminal, edit screen, "The Gatehouse")
-  terminal.add("\r".bytes)
-  wait_for(terminal, edit screen, "turn 0")
-  terminal.add("\x1b[C".bytes)
-  wait_for(terminal, edit screen, "turn 1")
+  wait_for(terminal, edit screen, "Old Crooked")
+  terminal.add(typed("vv$").bytes)
+  wait_for(terminal, edit screen, "Old Crooked · turn 0")
+  for leg in walkthrough { terminal.add(typed(leg).bytes) }
+  wait_for(terminal, edit screen, "everyone is safely down")
   terminal.add("qq".bytes)
 
   // Read to the end, since it can't end while the terminal's buffer is full.
