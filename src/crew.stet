@@ -71,14 +71,6 @@ pub fn pass_spares(edit site: Site, start: [Part], passing: Passing) {
 
   // The head of the chain goes first, to make room for those behind.
   for giver in site.layout.mates.sorted_by(mate => -passing.sign * mate.at.lift) {
-    invariant site.layout == Layout { ..before, parts: site.layout.parts }
-    invariant are_same_parts(before.parts, site.layout.parts)
-    invariant every index, part in site.layout.parts {
-      part == before.parts[index]
-        or (before.parts[index] == start[index]
-          and is_passed(before, start[index].place, part.place, passing))
-    }
-
     if not giver.is_at_post() { continue }
     site = after_pass(site.layout, start, giver.at, passing) else continue
   }

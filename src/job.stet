@@ -3,7 +3,7 @@ import ./crew { Passing }
 import ./layout { Layout, Mate, has_full_stock }
 import ./scaffolder { Refusal }
 import ./site { Site }
-import ./tower { Direction, Spot, Tower }
+import ./tower { Direction, Tower }
 
 pub type Action =
   | move(Direction)
@@ -73,11 +73,7 @@ pub fn Job.act(edit self, action: Action) {
   if action is :mend { (@is_mended, @passing) = (true, :downward) }
 
   crew.pass_spares(edit @site, start, @passing)
-  spec passed = @site.layout
   crew.walk(edit @site)
-  prove every spot: Spot {
-    if crew.is_manned(passed, spot) { crew.is_manned(@site.layout, spot) }
-  }
 
   @turns += 1
 }

@@ -2,6 +2,7 @@
 import sim
 import ./helpers { walkthroughs }
 import ./layout { Span, yard }
+import ./tower { Spot }
 import ./towers { contracts }
 
 table action_for(key: Char) -> Action? {

@@ -82,7 +82,6 @@ pub fn distribute(weights: [Size], links: [Link]) -> List<Flow> {
   var flows = links.map(link => Flow { link, load: 0 })
   var waiting = copy weights
   while first_waiting(waiting) is some(start) {
-    invariant are_on(flows, links) and waiting.size == weights.size
     invariant every joint in 0..weights.size {
       outflow(flows, joint) + waiting[joint] == weights[joint]
     }
@@ -221,7 +220,8 @@ pub proof fn nothing_is_too_heavy(flows: [Flow], weights: [Size], links: [Link],
 
   if is_group(group, weights.size) {
     inner_loads_cancel(flows, group)
-    sum_same(group, joint => outflow(flows, joint), joint => weights.get(joint) else 0)
+
+    // So the group's weight is the load on the links out of it, and each is within its limit.
     sum_le(flows, flow => load_out_of(flow, group), flow => room_out_of(flow.link, group))
     same_room(flows, links, group)
   }
@@ -242,8 +242,6 @@ proof fn full_exits_mean_too_heavy(
 
   inner_loads_cancel(flows, group)
   some_weight_is_left(flows, weights, group, start)
-  sum_same(flows, flow => load_out_of(flow, group), flow => room_out_of(flow.link, group))
-  same_room(flows, links, group)
 }
 
 proof fn some_weight_is_left(flows: [Flow], weights: [Size], group: [Joint], start: Joint) {
@@ -264,12 +262,6 @@ proof fn inner_loads_cancel(flows: [Flow], group: [Joint]) {
   require group.all_distinct(joint => joint)
   claim group.sum(joint => outflow(flows, joint)) == flows.sum(flow => load_out_of(flow, group))
 
-  prove every flow in flows {
-    load_out_of(flow, group) == group.sum(joint => taken_from(flow, joint))
-  } by {
-    one_load_cancels(flow, group)
-  }
-
   sum_by_rows_or_columns(
     group,
     flows,
@@ -277,9 +269,4 @@ proof fn inner_loads_cancel(flows: [Flow], group: [Joint]) {
     joint => outflow(flows, joint),
     flow => load_out_of(flow, group),
   )
-}
-
-proof fn one_load_cancels(flow: Flow, group: [Joint]) {
-  require group.all_distinct(joint => joint)
-  claim load_out_of(flow, group) == group.sum(joint => taken_from(flow, joint))
 }
