@@ -15,3 +15,26 @@
 5. There are always twelve poles and six boards: no part is lost, and none appears.
 6. The job ends when the clock is mended and all four of us are on the ground, and not before.
 7. Every tower can be finished.
+
+## Other rules that a player would notice
+- Each action takes a turn. A refused one doesn't, and nor do `p`, undo or the help.
+- In a turn the scaffolder acts, then the mates pass, and then each mate who's on the way to a post
+  takes one step by a shortest way. A mate on the way neither gives nor takes parts.
+- A mate whose next step would overload something waits, and the reason is shown. So does one whose
+  way has been taken out. Taking it out is allowed, as long as everything still stands.
+- A mate passes to the farthest mate within reach who has room, and picks the kind that the stack is
+  shorter of. Mates on the same lift don't pass to each other, and a pass that would overload
+  something isn't made.
+- A part to fix comes from the stack underfoot, or else from the nearest mate. A removed part goes
+  to the nearest mate with room, or else underfoot. Masonry doesn't block a reach.
+- A mate who moves leaves their stack behind. A board can't be removed if a stack or a post would be
+  left without a platform.
+- A fixed part's weight rests half on each of its ends. Ties weigh nothing, and spare ones are on
+  the scaffolder's belt.
+- A load hangs only when it can't go down or along. A tie holds a pole or a board, and never a
+  person alone.
+- Nothing can be fixed above the clock's lift, and no board along the ground.
+- Mending the clock sets the mates to pass downward. Scaffolding may be left on the tower at the end.
+- Undo has no limit. It takes back a whole wait by Enter, and also a restart.
+- Each tower keeps its progress while the program runs. Par is the walkthrough's time, and isn't
+  known to be the best.
