@@ -31,7 +31,7 @@ spec fn taken_from(flow: Flow, joint: Int) -> Int {
   leaving - arriving
 }
 
-spec fn outflow(flows: [Flow], joint: Int) -> Int { flows.sum(flow => taken_from(flow, joint)) }
+pub spec fn outflow(flows: [Flow], joint: Int) -> Int { flows.sum(flow => taken_from(flow, joint)) }
 
 // No link is over its limit, and each joint passes on its own weight and all that comes to it.
 pub spec fn carries(flows: [Flow], weights: [Size], links: [Link]) -> Bool {

@@ -1,6 +1,9 @@
 // A layout that stands up, with the load on each pole, board and tie.
+part site_proofs
+
 import ./layout { Layout, Part, Span }
 import ./loads { Flow, Joint, Link, Overload }
+import ./statics
 import ./tower { Spot, bay_count, max_lift }
 
 pub const person_weight = 5
@@ -24,6 +27,9 @@ pub type Site { pub readonly layout: Layout, flows: List<Flow> }
   // Nothing is unsupported or overloaded.
   claim loads.carries(@flows, weights(@layout), links(@layout))
 
+  // The same, of spots and members, without trusting `weights` and `links`.
+  claim statics.is_traced(@layout, @flows.map(flow => flow.load))
+
 pub fn Site.new(take layout: Layout) -> Site {
   claim if succeeds { result.layout == layout }
 
@@ -31,6 +37,7 @@ pub fn Site.new(take layout: Layout) -> Site {
     fail explain(layout, overload)
   }
 
+  proof flows_are_traced(layout, flows, weights(layout), links(layout))
   Site { layout, flows }
 }
 
@@ -60,12 +67,40 @@ fn spot_of(joint: Joint) -> Spot {
   Spot { bay: (joint - 1) % bay_count, lift: 1 + (joint - 1) / bay_count }
 }
 
+spec fn is_weighed(layout: Layout, totals: [Size]) -> Bool {
+  totals.size == joint_count and every spot: Spot {
+    if spot.lift > 0 { totals[joint_at(spot)] == statics.weight_at(layout, spot) }
+  }
+}
+
 fn weights(layout: Layout) -> List<Size> {
+  claim is_weighed(layout, result)
+
   var totals: List<Size> = List.filled(joint_count, 0)
   totals[joint_at(layout.scaffolder)] += person_weight
-  for mate in layout.mates { totals[joint_at(mate.at)] += person_weight }
+  for index, mate in layout.mates {
+    invariant every spot: Spot {
+      if spot.lift > 0 {
+        totals[joint_at(spot)]
+          == 5 * (
+            Int(layout.scaffolder == spot) + layout.mates[..index].count(each => each.at == spot)
+          )
+      }
+    }
 
-  for part in layout.parts {
+    totals[joint_at(mate.at)] += person_weight
+  }
+
+  spec people = totals
+  for index, part in layout.parts {
+    invariant every spot: Spot {
+      if spot.lift > 0 {
+        totals[joint_at(spot)]
+          == people[joint_at(spot)]
+            + layout.parts[..index].sum(each => statics.share_at(each.place, spot))
+      }
+    }
+
     match part.place {
       :stacked(spot) => totals[joint_at(spot)] += part_weight
       :fixed(span) => {
@@ -80,11 +115,21 @@ fn weights(layout: Layout) -> List<Size> {
 
 // A tie holds a pole or a board, and never a person alone.
 fn members(layout: Layout) -> List<Member> {
+  claim result == statics.bearers(layout)
+
   ties = layout.ties.filter(spot => layout.has_piece_at(spot))
   layout.pieces().map(span => Member.piece(span)) + ties.map(spot => Member.tie(spot))
 }
 
-fn links(layout: Layout) -> List<Link> { members(layout).map(member => link_of(member)) }
+spec fn is_linked(layout: Layout, network: [Link]) -> Bool {
+  network == statics.bearers(layout).map(member => link_of(member))
+}
+
+fn links(layout: Layout) -> List<Link> {
+  claim is_linked(layout, result)
+
+  members(layout).map(member => link_of(member))
+}
 
 fn link_of(member: Member) -> Link {
   match member {
