@@ -49,7 +49,7 @@ pub spec fn is_group(group: [Joint], joint_count: Int) -> Bool {
   group.all_distinct(joint => joint) and every joint in group { anchor < joint < joint_count }
 }
 
-spec fn room_out_of(link: Link, group: [Joint]) -> Int {
+pub spec fn room_out_of(link: Link, group: [Joint]) -> Int {
   if group.has(link.from) and not group.has(link.to) {
     link.limit
   } else if group.has(link.to) and not group.has(link.from) {
@@ -59,7 +59,7 @@ spec fn room_out_of(link: Link, group: [Joint]) -> Int {
   }
 }
 
-spec fn weight_of(group: [Joint], weights: [Size]) -> Int {
+pub spec fn weight_of(group: [Joint], weights: [Size]) -> Int {
   group.sum(joint => weights.get(joint) else 0)
 }
 

@@ -32,12 +32,17 @@ pub type Site { pub readonly layout: Layout, flows: List<Flow> }
 
 pub fn Site.new(take layout: Layout) -> Site {
   claim if succeeds { result.layout == layout }
+  claim succeeds == statics.can_stand(layout)
+  claim if fails Collapse(collapse) { statics.explains(collapse, layout) }
 
   flows = loads.distribute(weights(layout), links(layout)) catch overload {
-    fail explain(layout, overload)
+    collapse = explain(layout, overload)
+    proof statics.what_is_too_heavy_falls(layout, collapse.spots)
+    fail collapse
   }
 
   proof flows_are_traced(layout, flows, weights(layout), links(layout))
+  prove statics.is_traced(layout, statics.Sharing { loads: flows.map(flow => flow.load) }.loads)
   Site { layout, flows }
 }
 
@@ -151,9 +156,14 @@ fn link_of(member: Member) -> Link {
 }
 
 fn explain(layout: Layout, overload: Overload) -> Collapse {
+  proved require loads.is_too_heavy(overload.group, weights(layout), links(layout))
+  claim statics.explains(result, layout)
+
   group = overload.group
   all_weights = weights(layout)
   supports = members(layout).filter(member => link_of(member).limit_out_of(group) > 0)
+  proof group_is_spots(layout, group, all_weights)
+  proof same_limits(statics.bearers(layout), group)
   Collapse {
     spots: group.map(joint => spot_of(joint)),
     weight: group.sum(joint => all_weights[joint]),

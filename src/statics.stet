@@ -2,7 +2,7 @@
 //
 // It judges site.stet, so it mustn't share that module's constants or helpers, or those of Layout.
 import ./layout { Layout, Place, Span }
-import ./site { Member }
+import ./site { Collapse, Member }
 import ./tower { Spot }
 
 // A spare weighs 2 where it's stacked, and a fixed part 1 at each end.
@@ -57,14 +57,13 @@ pub spec fn taken_from(member: Member, load: Int, spot: Spot) -> Int {
   }
 }
 
+spec fn taken_by(members: [Member], loads: [Int], index: Int, spot: Spot) -> Int {
+  member = members.get(index) else return 0
+  taken_from(member, loads.get(index) else 0, spot)
+}
+
 pub spec fn outflow(members: [Member], loads: [Int], spot: Spot) -> Int {
-  range_list(0, members.size).sum(index => {
-    if members.get(index) is some(member) {
-      taken_from(member, loads.get(index) else 0, spot)
-    } else {
-      0
-    }
-  })
+  range_list(0, members.size).sum(index => taken_by(members, loads, index, spot))
 }
 
 // There's a load for each bearer, within its limits. Each spot above the ground passes on its own
@@ -81,6 +80,42 @@ pub spec fn is_traced(layout: Layout, loads: [Int]) -> Bool {
     }
 }
 
+// One way to share out the weight, with a load for each bearer.
+pub spec data Sharing { loads: List<Int> }
+
+pub spec fn can_stand(layout: Layout) -> Bool {
+  any sharing: Sharing { is_traced(layout, sharing.loads) }
+}
+
+// The most that a member can take away from these spots, which is 0 unless it leads out of them.
+pub spec fn limit_out_of(member: Member, spots: [Spot]) -> Int {
+  match member {
+    :piece(span) if spots.has(span.first) == spots.has(span.second) => 0
+    :piece(span) if spots.has(span.second) => forward_limit(member)
+    :piece(_) => backward_limit(member)
+    :tie(spot) => if spots.has(spot) { forward_limit(member) } else { 0 }
+  }
+}
+
+// These spots are off the ground, and weigh more than all that holds them can take.
+pub spec fn is_too_heavy(layout: Layout, spots: [Spot]) -> Bool {
+  spots.all_distinct(spot => spot)
+    and (every spot in spots { spot.lift > 0 })
+    and spots.sum(spot => weight_at(layout, spot))
+      > bearers(layout).sum(member => limit_out_of(member, spots))
+}
+
+// The spots that it marks are too heavy, its supports are just what holds them, and its figures are
+// right.
+pub spec fn explains(collapse: Collapse, layout: Layout) -> Bool {
+  opaque
+  spots = collapse.spots
+  is_too_heavy(layout, spots)
+    and collapse.weight == spots.sum(spot => weight_at(layout, spot))
+    and collapse.supports == bearers(layout).filter(member => limit_out_of(member, spots) > 0)
+    and collapse.limit == bearers(layout).sum(member => limit_out_of(member, spots))
+}
+
 // Whatever the figures are, nobody stands on thin air or hangs from a bare tie.
 pub proof fn nobody_is_in_midair(layout: Layout, loads: [Int], spot: Spot) {
   require is_traced(layout, loads), spot.lift > 0
@@ -95,5 +130,64 @@ pub proof fn nobody_is_in_midair(layout: Layout, loads: [Int], spot: Spot) {
     }
 
     prove outflow(bearers(layout), loads, spot) == 0
+  }
+}
+
+pub proof fn what_is_too_heavy_falls(layout: Layout, spots: [Spot]) {
+  require is_too_heavy(layout, spots)
+  claim not can_stand(layout)
+
+  prove every sharing: Sharing { not is_traced(layout, sharing.loads) } by {
+    if is_traced(layout, sharing.loads) { nothing_is_too_heavy(layout, sharing.loads, spots) }
+  }
+}
+
+proof fn nothing_is_too_heavy(layout: Layout, loads: [Int], spots: [Spot]) {
+  require is_traced(layout, loads)
+  claim not is_too_heavy(layout, spots)
+
+  members = bearers(layout)
+  indexes = range_list(0, members.size)
+  if is_too_heavy(layout, spots) {
+    sum_by_rows_or_columns(
+      spots,
+      indexes,
+      (spot, index) => taken_by(members, loads, index, spot),
+      spot => outflow(members, loads, spot),
+      index => spots.sum(spot => taken_by(members, loads, index, spot)),
+    )
+    sum_same(spots, spot => weight_at(layout, spot), spot => outflow(members, loads, spot))
+    exits_are_within_limits(members, loads, spots)
+  }
+}
+
+proof fn exits_are_within_limits(members: [Member], loads: [Int], spots: [Spot]) {
+  require spots.all_distinct(spot => spot), loads.size >= members.size
+  require every index, member in members {
+    -backward_limit(member) <= loads[index] <= forward_limit(member)
+  }
+
+  claim range_list(0, members.size)
+      .sum(index => spots.sum(spot => taken_by(members, loads, index, spot)))
+    <= members.sum(member => limit_out_of(member, spots))
+
+  prove every index, member in members {
+    spots.sum(spot => taken_by(members, loads, index, spot)) <= limit_out_of(member, spots)
+  } by {
+    sum_same(
+      spots,
+      spot => taken_by(members, loads, index, spot),
+      spot => taken_from(member, loads[index], spot),
+    )
+    inner_load_cancels(member, loads[index], spots)
+  }
+}
+
+proof fn inner_load_cancels(member: Member, load: Int, spots: [Spot]) {
+  require spots.all_distinct(spot => spot)
+  claim spots.sum(spot => taken_from(member, load, spot)) == match member {
+    :piece(span) => (if spots.has(span.second) { load } else { 0 })
+      - (if spots.has(span.first) { load } else { 0 })
+    :tie(tied) => if spots.has(tied) { load } else { 0 }
   }
 }
