@@ -48,6 +48,17 @@ test "waiting for the crew stops when they have nothing to do, and is undone as 
   expect attempt.job.turns == 4
 }
 
+test "a mate is passed nothing in the turn in which they get to their post" {
+  var attempt = after(to_the_clock + [:fix_or_remove(:left), :call(:ada), :wait])
+  arrived = copy attempt.job.site.layout
+  expect arrived.posting(:ada).is_at_post()
+    and not arrived.parts.any(part => part.place == :stacked(stump.clock()))
+
+  // Ben and Col each pass her one.
+  attempt.act(:wait)
+  expect attempt.job.site.layout.parts.count(part => part.place == :stacked(stump.clock())) == 2
+}
+
 test "starting again can be undone" {
   var attempt = after(to_the_clock)
   attempt.restart()

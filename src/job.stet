@@ -1,6 +1,6 @@
 // One job on one tower: what the player can do, and what each turn brings.
 import ./crew { Passing }
-import ./layout { Layout, Mate, has_full_stock }
+import ./layout { Layout, Mate, Place, has_full_stock }
 import ./scaffolder { Refusal }
 import ./site { Site }
 import ./tower { Direction, Tower }
@@ -41,6 +41,14 @@ pub fn Job.is_finished(self) -> Bool {
   @is_mended and @site.layout.is_everyone_down()
 }
 
+// A mate was at this stack when the turn began, and is at their post there when it ends. So one who
+// only gets there during the turn doesn't count, and nor does one who's called away.
+spec fn is_attended(before: Layout, after: Layout, place: Place) -> Bool {
+  place is :stacked(stack) and any index, mate in after.mates {
+    before.mates[index].at == stack and mate.at == stack and mate.post == stack
+  }
+}
+
 // Takes a turn, or fails with a Refusal.
 pub fn Job.act(edit self, action: Action) {
   require not @is_finished()
@@ -54,7 +62,9 @@ pub fn Job.act(edit self, action: Action) {
   claim every index, part in @site.layout.parts {
     (old @site.layout.parts).get(index) is some(was)
       and (part == was
-        or crew.is_passed(@site.layout, was.place, part.place, @passing)
+        or (crew.is_passed(@site.layout, was.place, part.place, @passing)
+          and is_attended(old @site.layout, @site.layout, was.place)
+          and is_attended(old @site.layout, @site.layout, part.place))
         or scaffolder.is_handled(old @site.layout, was.place, part.place))
   }
 
