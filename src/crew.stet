@@ -1,5 +1,6 @@
 // What the mates do.
-import ./layout { Kind, Layout, Mate, Part, Place, are_same_parts }
+import ./layout { Kind, Layout, Mate, Part, Place, Posting, are_same_parts }
+import ./placement { is_step }
 import ./site { Collapse, Site }
 import ./tower { Direction, Spot }
 
@@ -123,11 +124,19 @@ fn find_unmoved(parts: [Part], start: [Part], wanted: Part) -> Size? {
 // Why a mate can't get any nearer to their post.
 pub type Holdup = cut_off | too_heavy(Collapse)
 
+spec fn is_one_step_on(layout: Layout, before: Posting, after: Posting) -> Bool {
+  after.post == before.post and (after.at == before.at or is_step(layout, before.at, after.at))
+}
+
 // Has each mate who isn't at their post take a step toward it, unless they're held up.
 pub fn walk(edit site: Site) {
   claim site.layout == Layout { ..old site.layout, mates: site.layout.mates }
   claim every index, was in old site.layout.mates {
     if was.at == was.post { site.layout.mates[index] == was }
+  }
+
+  claim every index, was in old site.layout.mates {
+    is_one_step_on(old site.layout, was, site.layout.mates[index])
   }
 
   for mate in Mate.all {
@@ -161,6 +170,8 @@ fn after_step(layout: Layout, mate: Mate) -> Site {
 
 // The first step of a shortest way between two different spots. It searches back from the end.
 pub fn first_step(layout: Layout, from: Spot, to: Spot) -> Spot? {
+  claim if result is some(next) { is_step(layout, from, next) }
+
   var seen: List<Spot> = [to], index = 0
   while index < seen.size {
     spot = seen[index]

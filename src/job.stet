@@ -1,6 +1,7 @@
 // One job on one tower: what the player can do, and what each turn brings.
 import ./crew { Passing }
 import ./layout { Layout, Mate, Place, has_full_stock }
+import ./placement { is_next, is_step }
 import ./scaffolder { Refusal }
 import ./site { Site }
 import ./tower { Direction, Tower }
@@ -66,6 +67,27 @@ pub fn Job.act(edit self, action: Action) {
           and is_attended(old @site.layout, @site.layout, was.place)
           and is_attended(old @site.layout, @site.layout, part.place))
         or scaffolder.is_handled(old @site.layout, was.place, part.place))
+  }
+
+  // Nobody goes more than one step in a turn, and that's along a piece or the ground.
+  spec before = old @site.layout
+  claim if succeeds and action is :move(direction) {
+    is_next(before.scaffolder, direction, @site.layout.scaffolder)
+      and is_step(before, before.scaffolder, @site.layout.scaffolder)
+  } else {
+    @site.layout.scaffolder == before.scaffolder
+  }
+
+  claim every index, mate in @site.layout.mates {
+    mate.at == before.mates[index].at or is_step(@site.layout, before.mates[index].at, mate.at)
+  }
+
+  // A post moves only when its mate is called, and a mate who's at their post stays there.
+  claim every index, mate in @site.layout.mates {
+    was = before.mates[index]
+    is_called = succeeds and action is :call(called) and Int(called) == index
+    mate.post == (if is_called { before.scaffolder } else { was.post })
+      and (was.at != mate.post or mate.at == was.at)
   }
 
   start = @site.layout.parts

@@ -1,4 +1,5 @@
 // Where every part and person is. A layout may be one that would fall down: see site.stet.
+import ./placement
 import ./tower { Direction, Spot }
 
 pub const tie_count = 3
@@ -110,6 +111,10 @@ pub fn Layout.needs_platform(self, spot: Spot) -> Bool {
 
 // Where a step leads, if there's a piece or the ground to take it on.
 pub fn Layout.step_from(self, spot: Spot, direction: Direction) -> Spot? {
+  claim if result is some(to) {
+    placement.is_next(spot, direction, to) and placement.is_step(self, spot, to)
+  }
+
   span = try Span.between(spot, direction)
   if span.second.is_on_ground() or @has_piece(span) { spot.toward(direction) } else { none }
 }

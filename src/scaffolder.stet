@@ -1,6 +1,7 @@
 // What the player does to the site. Each function returns the site as it is afterward.
 import ./crew
 import ./layout { Kind, Layout, Mate, Part, Place, Span, are_same_parts, tie_count, yard }
+import ./placement
 import ./site { Collapse, Site }
 import ./tower { Direction, Spot, Tower }
 
@@ -43,6 +44,8 @@ spec fn only_handles_parts(before: Layout, after: Layout) -> Bool {
 pub fn move(layout: Layout, tower: Tower, direction: Direction) -> Site {
   claim if succeeds {
     result.layout == Layout { ..layout, scaffolder: result.layout.scaffolder }
+      and placement.is_next(layout.scaffolder, direction, result.layout.scaffolder)
+      and placement.is_step(layout, layout.scaffolder, result.layout.scaffolder)
   }
 
   next = layout.step_from(layout.scaffolder, direction) else fail Refusal.no_way(direction)
