@@ -1,6 +1,6 @@
 // What the mates do.
 import ./layout { Kind, Layout, Mate, Part, Place, Posting, are_same_parts }
-import ./placement { is_step }
+import ./placement { is_orderly, is_step }
 import ./site { Collapse, Site }
 import ./tower { Direction, Spot }
 
@@ -46,6 +46,8 @@ pub fn posts_near(layout: Layout, spot: Spot) -> List<Spot> {
 
 // Whether another spare can be stacked here.
 pub fn has_room(layout: Layout, spot: Spot, kind: Kind) -> Bool {
+  claim if placement.are_pieces_fitted(layout) { result == placement.has_room(layout, spot, kind) }
+
   spot.is_on_ground()
     or (layout.is_platform(spot) and layout.spares_at(spot, kind) < kind.stack_limit)
 }
@@ -64,6 +66,7 @@ pub fn pass_spares(edit site: Site, start: [Part], passing: Passing) {
   spec before = old site.layout
   claim site.layout == Layout { ..before, parts: site.layout.parts }
   claim are_same_parts(before.parts, site.layout.parts)
+  claim if is_orderly(before) { is_orderly(site.layout) }
   claim every index, part in site.layout.parts {
     part == before.parts[index]
       or (before.parts[index] == start[index]
@@ -84,6 +87,7 @@ fn after_pass(layout: Layout, start: [Part], from: Spot, passing: Passing) -> Si
       and are_same_parts(layout.parts, after.layout.parts)
   }
 
+  claim if is_orderly(layout) and result is some(after) { is_orderly(after.layout) }
   claim if is_manned(layout, from) and result is some(after) {
     every index, part in after.layout.parts {
       part == layout.parts[index]
@@ -98,7 +102,12 @@ fn after_pass(layout: Layout, start: [Part], from: Spot, passing: Passing) -> Si
     for kind in scarcest_first(layout, to) {
       if not has_room(layout, to, kind) { continue }
       index = find_unmoved(layout.parts, start, Part { kind, place: :stacked(from) }) else continue
-      return Site.new(layout.with_part_at(index, :stacked(to))) catch _ { continue }
+      passed = layout.with_part_at(index, :stacked(to))
+      prove if is_orderly(layout) { is_orderly(passed) } by {
+        placement.passing_keeps_order(layout, passed, index, to)
+      }
+
+      return Site.new(passed) catch _ { continue }
     }
   }
 
@@ -131,6 +140,7 @@ spec fn is_one_step_on(layout: Layout, before: Posting, after: Posting) -> Bool 
 // Has each mate who isn't at their post take a step toward it, unless they're held up.
 pub fn walk(edit site: Site) {
   claim site.layout == Layout { ..old site.layout, mates: site.layout.mates }
+  claim if is_orderly(old site.layout) { is_orderly(site.layout) }
   claim every index, was in old site.layout.mates {
     if was.at == was.post { site.layout.mates[index] == was }
   }

@@ -1,7 +1,7 @@
 // One job on one tower: what the player can do, and what each turn brings.
 import ./crew { Passing }
 import ./layout { Layout, Mate, Place, has_full_stock }
-import ./placement { is_next, is_step }
+import ./placement { is_next, is_orderly, is_step }
 import ./scaffolder { Refusal }
 import ./site { Site }
 import ./tower { Direction, Tower }
@@ -22,6 +22,9 @@ pub type Job {
   pub readonly turns: Size = 0,
 }
   claim has_full_stock(@site.layout.parts)
+
+  // A span holds one part, of the right kind. Stacks and posts are on platforms, within their room.
+  claim is_orderly(@site.layout)
   claim @site.layout.ties.size <= 3
   claim every tie in @site.layout.ties {
     @tower.courses.get(tie.lift) is some(course) and course.is_sound and course.face == tie.bay

@@ -65,6 +65,8 @@ pub const yard = Spot { bay: 0, lift: 0 }
 
 // Everything and everyone starts on the ground.
 pub fn Layout.new() -> Layout {
+  claim placement.is_orderly(result)
+
   poles = List.filled(Kind.pole.stock, Part { kind: :pole, place: :stacked(yard) })
   boards = List.filled(Kind.board.stock, Part { kind: :board, place: :stacked(yard) })
   Layout {
@@ -94,6 +96,8 @@ pub fn Layout.has_piece_at(self, spot: Spot) -> Bool {
 
 // A platform is the ground, or either end of a board.
 pub fn Layout.is_platform(self, spot: Spot) -> Bool {
+  claim if placement.are_pieces_fitted(self) { result == placement.is_platform(self, spot) }
+
   spot.is_on_ground()
     or @parts.any(
       part => part.place is :fixed(span) and span.kind() == :board and span.touches(spot)
@@ -120,6 +124,8 @@ pub fn Layout.step_from(self, spot: Spot, direction: Direction) -> Spot? {
 }
 
 pub fn Layout.with_part_at(self, index: Size, place: Place) -> Layout {
+  claim placement.is_moved(self, result, index, place)
+
   var parts = copy @parts
   parts[index].place = place
   Layout { ..copy self, parts }

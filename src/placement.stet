@@ -1,7 +1,7 @@
 // Where parts and people may be, in the terms and figures of README.md. Only claims use this.
 //
 // It judges the code, so it mustn't share the helpers of Layout, Span, Spot or Tower.
-import ./layout { Layout }
+import ./layout { Kind, Layout, Part, Place, Span, yard }
 import ./tower { Direction, Spot }
 
 pub spec fn is_next(from: Spot, direction: Direction, to: Spot) -> Bool {
@@ -24,4 +24,148 @@ pub spec fn are_joined(layout: Layout, a: Spot, b: Spot) -> Bool {
 pub spec fn is_step(layout: Layout, from: Spot, to: Spot) -> Bool {
   (from.bay - to.bay).abs() + (from.lift - to.lift).abs() == 1
     and ((from.lift == 0 and to.lift == 0) or are_joined(layout, from, to))
+}
+
+// A pole stands upright, and a board lies level above the ground.
+pub spec fn fits(kind: Kind, span: Span) -> Bool {
+  match kind {
+    :pole => is_next(span.first, :up, span.second)
+    :board => is_next(span.first, :right, span.second) and span.first.lift > 0
+  }
+}
+
+// Each fixed part fits its span, and has it to itself.
+pub spec fn are_pieces_fitted(layout: Layout) -> Bool {
+  every index, part in layout.parts {
+    if part.place is :fixed(span) {
+      fits(part.kind, span) and every other in 0..layout.parts.size {
+        other == index or layout.parts[other].place != part.place
+      }
+    }
+  }
+}
+
+pub spec fn is_platform(layout: Layout, spot: Spot) -> Bool {
+  spot.lift == 0 or any part in layout.parts {
+    part.kind == :board
+      and part.place is :fixed(span)
+      and (span.first == spot or span.second == spot)
+  }
+}
+
+pub spec fn are_stacks_on_platforms(layout: Layout) -> Bool {
+  every part in layout.parts {
+    if part.place is :stacked(spot) { is_platform(layout, spot) }
+  }
+}
+
+pub spec fn are_posts_on_platforms(layout: Layout) -> Bool {
+  every mate in layout.mates { is_platform(layout, mate.post) }
+}
+
+pub spec fn spares_on(layout: Layout, spot: Spot, kind: Kind) -> Int {
+  layout.parts.count(part => part.kind == kind and part.place == :stacked(spot))
+}
+
+pub spec fn room_for(kind: Kind) -> Int {
+  match kind {
+    :pole => 4
+    :board => 2
+  }
+}
+
+// The ground has room for any number.
+pub spec fn are_stacks_within_room(layout: Layout) -> Bool {
+  every spot: Spot {
+    every kind: Kind {
+      spot.lift == 0 or spares_on(layout, spot, kind) <= room_for(kind)
+    }
+  }
+}
+
+pub spec fn has_room(layout: Layout, spot: Spot, kind: Kind) -> Bool {
+  spot.lift == 0 or (is_platform(layout, spot) and spares_on(layout, spot, kind) < room_for(kind))
+}
+
+pub spec fn is_orderly(layout: Layout) -> Bool {
+  opaque
+  are_pieces_fitted(layout)
+    and are_stacks_on_platforms(layout)
+    and are_posts_on_platforms(layout)
+    and are_stacks_within_room(layout)
+}
+
+// One part has gone to this place, and nothing else has changed.
+pub spec fn is_moved(before: Layout, after: Layout, index: Int, place: Place) -> Bool {
+  before.parts.get(index) is some(part)
+    and after == Layout { ..before, parts: after.parts }
+    and after.parts == before.parts.with_item_at(index, Part { kind: part.kind, place })
+}
+
+pub proof fn passing_keeps_order(before: Layout, after: Layout, index: Int, stack: Spot) {
+  require is_orderly(before), is_moved(before, after, index, :stacked(stack))
+  require before.parts[index].place is :stacked(_),
+    has_room(before, stack, before.parts[index].kind)
+  claim is_orderly(after)
+
+  prove every spot: Spot {
+    if is_platform(before, spot) { is_platform(after, spot) }
+  }
+
+  prove are_pieces_fitted(after)
+  prove are_stacks_on_platforms(after)
+  prove are_stacks_within_room(after)
+}
+
+pub proof fn fixing_keeps_order(before: Layout, after: Layout, index: Int, span: Span) {
+  require is_orderly(before), is_moved(before, after, index, :fixed(span))
+  require before.parts[index].place is :stacked(_), fits(before.parts[index].kind, span)
+  require every part in before.parts { part.place != :fixed(span) }
+  claim is_orderly(after)
+
+  prove every spot: Spot {
+    if is_platform(before, spot) { is_platform(after, spot) }
+  }
+
+  prove are_pieces_fitted(after)
+  prove are_stacks_on_platforms(after)
+  prove are_stacks_within_room(after)
+}
+
+pub spec fn is_in_use(layout: Layout, spot: Spot) -> Bool {
+  (any mate in layout.mates { mate.post == spot })
+    or any part in layout.parts { part.place == :stacked(spot) }
+}
+
+// `without` has the part on the ground, and `after` has it on the stack.
+pub proof fn removing_keeps_order(
+  before: Layout,
+  without: Layout,
+  after: Layout,
+  index: Int,
+  span: Span,
+  stack: Spot,
+) {
+  require is_orderly(before), is_moved(before, after, index, :stacked(stack))
+  require is_moved(before, without, index, :stacked(yard)),
+    before.parts[index].place == :fixed(span)
+  require has_room(without, stack, before.parts[index].kind)
+  require not is_in_use(before, span.first) or is_platform(without, span.first)
+  require not is_in_use(before, span.second) or is_platform(without, span.second)
+  claim is_orderly(after)
+
+  prove every spot: Spot { is_platform(without, spot) == is_platform(after, spot) }
+  prove every spot: Spot {
+    if is_platform(before, spot) and spot != span.first and spot != span.second {
+      is_platform(after, spot)
+    }
+  }
+
+  prove are_pieces_fitted(after)
+  prove are_stacks_on_platforms(after)
+  prove are_posts_on_platforms(after)
+  prove stack.lift == 0
+    or spares_on(before, stack, before.parts[index].kind)
+      == spares_on(without, stack, before.parts[index].kind)
+  prove are_stacks_within_room(after)
 }

@@ -1,7 +1,7 @@
 // What the player does to the site. Each function returns the site as it is afterward.
 import ./crew
 import ./layout { Kind, Layout, Mate, Part, Place, Span, are_same_parts, tie_count, yard }
-import ./placement
+import ./placement { is_orderly }
 import ./site { Collapse, Site }
 import ./tower { Direction, Spot, Tower }
 
@@ -48,6 +48,8 @@ pub fn move(layout: Layout, tower: Tower, direction: Direction) -> Site {
       and placement.is_step(layout, layout.scaffolder, result.layout.scaffolder)
   }
 
+  claim if succeeds and is_orderly(layout) { is_orderly(result.layout) }
+
   next = layout.step_from(layout.scaffolder, direction) else fail Refusal.no_way(direction)
   if not tower.is_open(next) { fail Refusal.no_way(direction) }
   stand(Layout { ..layout, scaffolder: next })
@@ -56,6 +58,7 @@ pub fn move(layout: Layout, tower: Tower, direction: Direction) -> Site {
 // Removes the piece in that direction, or fixes one if there's none.
 pub fn fix_or_remove(layout: Layout, tower: Tower, direction: Direction) -> Site {
   claim if succeeds { only_handles_parts(layout, result.layout) }
+  claim if succeeds and is_orderly(layout) { is_orderly(result.layout) }
 
   span = Span.between(layout.scaffolder, direction) else fail Refusal.no_space
   if layout.parts.find_where(part => part.place == :fixed(span)) is some(index) {
@@ -70,13 +73,20 @@ pub fn fix_or_remove(layout: Layout, tower: Tower, direction: Direction) -> Site
 // The part comes from the stack underfoot, or else from a mate within reach.
 fn fix(layout: Layout, span: Span) -> Site {
   proved require span.touches(layout.scaffolder)
+  proved require placement.fits(span.kind(), span) and not layout.has_piece(span)
   claim if succeeds { only_handles_parts(layout, result.layout) }
+  claim if succeeds and is_orderly(layout) { is_orderly(result.layout) }
 
   kind = span.kind()
   var collapse: Collapse? = none
   for stack in [layout.scaffolder] + crew.posts_near(layout, layout.scaffolder) {
     index = layout.parts.find(Part { kind, place: :stacked(stack) }) else continue
-    return Site.new(layout.with_part_at(index, :fixed(span))) catch e {
+    fixed = layout.with_part_at(index, :fixed(span))
+    prove if is_orderly(layout) { is_orderly(fixed) } by {
+      placement.fixing_keeps_order(layout, fixed, index, span)
+    }
+
+    return Site.new(fixed) catch e {
       collapse = e
       continue
     }
@@ -90,9 +100,11 @@ fn remove(layout: Layout, index: Size, span: Span) -> Site {
   proved require span.touches(layout.scaffolder)
   proved require layout.parts.get(index)?.place == Place.fixed(span)
   claim if succeeds { only_handles_parts(layout, result.layout) }
+  claim if succeeds and is_orderly(layout) { is_orderly(result.layout) }
 
   // First see what would be left, with the part's own weight out of the way.
   without = stand(layout.with_part_at(index, :stacked(yard))).layout
+  prove if is_orderly(layout) { placement.are_pieces_fitted(without) }
   for end in [span.first, span.second] {
     if layout.needs_platform(end) and not without.is_platform(end) {
       fail Refusal.platform_in_use(end)
@@ -103,7 +115,12 @@ fn remove(layout: Layout, index: Size, span: Span) -> Site {
   var collapse: Collapse? = none
   for stack in crew.posts_near(layout, layout.scaffolder) + [layout.scaffolder] {
     if not crew.has_room(without, stack, kind) { continue }
-    return Site.new(layout.with_part_at(index, :stacked(stack))) catch e {
+    removed = layout.with_part_at(index, :stacked(stack))
+    prove if is_orderly(layout) { is_orderly(removed) } by {
+      placement.removing_keeps_order(layout, without, removed, index, span, stack)
+    }
+
+    return Site.new(removed) catch e {
       collapse = e
       continue
     }
@@ -114,6 +131,7 @@ fn remove(layout: Layout, index: Size, span: Span) -> Site {
 
 pub fn tie_or_untie(take layout: Layout, tower: Tower) -> Site {
   claim if succeeds { result.layout.parts == old layout.parts }
+  claim if succeeds and is_orderly(old layout) { is_orderly(result.layout) }
 
   here = layout.scaffolder
   if layout.ties.has(here) {
@@ -131,6 +149,8 @@ pub fn call(layout: Layout, mate: Mate) -> Site {
   claim if succeeds {
     result.layout == Layout { ..layout, mates: result.layout.mates }
   }
+
+  claim if succeeds and is_orderly(layout) { is_orderly(result.layout) }
 
   (here, there) = (layout.scaffolder, layout.posting(mate).at)
   if not layout.is_platform(here) { fail Refusal.not_a_platform }
