@@ -1,10 +1,10 @@
 // One job on one tower: what the player can do, and what each turn brings.
 import ./crew { Passing }
 import ./layout { Layout, Mate, Place, has_full_stock }
-import ./placement { is_next, is_orderly, is_step }
+import ./placement { are_pieces_clear_of, is_next, is_orderly, is_step }
 import ./scaffolder { Refusal }
 import ./site { Site }
-import ./tower { Direction, Tower }
+import ./tower { Direction, Spot, Tower }
 
 pub type Action =
   | move(Direction)
@@ -25,7 +25,10 @@ pub type Job {
 
   // A span holds one part, of the right kind. Stacks and posts are on platforms, within their room.
   claim is_orderly(@site.layout)
-  claim @site.layout.ties.size <= 3
+  claim are_pieces_clear_of(@tower, @site.layout.parts)
+
+  // A spot that was tied twice would hold twice as much.
+  claim @site.layout.ties.size <= 3 and @site.layout.ties.all_distinct(tie => tie)
   claim every tie in @site.layout.ties {
     @tower.courses.get(tie.lift) is some(course) and course.is_sound and course.face == tie.bay
   }
@@ -45,6 +48,11 @@ pub fn Job.is_finished(self) -> Bool {
   @is_mended and @site.layout.is_everyone_down()
 }
 
+// The spot is next to the top course of masonry.
+spec fn is_at_clock(tower: Tower, spot: Spot) -> Bool {
+  spot.lift == tower.courses.size - 1 and spot.bay == tower.courses[spot.lift].face
+}
+
 // A mate was at this stack when the turn began, and is at their post there when it ends. So one who
 // only gets there during the turn doesn't count, and nor does one who's called away.
 spec fn is_attended(before: Layout, after: Layout, place: Place) -> Bool {
@@ -57,10 +65,11 @@ spec fn is_attended(before: Layout, after: Layout, place: Place) -> Bool {
 pub fn Job.act(edit self, action: Action) {
   require not @is_finished()
   claim if fails { identical(self, old self) }
+  claim @tower == old @tower
 
   // The clock is mended only by the scaffolder, at the clock, and stays so.
   claim @is_mended == (old @is_mended or (succeeds and action is :mend))
-  claim if succeeds and action is :mend { old @site.layout.scaffolder == @tower.clock() }
+  claim if succeeds and action is :mend { is_at_clock(@tower, old @site.layout.scaffolder) }
 
   // A part that moves in a turn goes one reach: between two mates, or to or from the scaffolder.
   claim every index, part in @site.layout.parts {

@@ -2,7 +2,7 @@
 //
 // It judges the code, so it mustn't share the helpers of Layout, Span, Spot or Tower.
 import ./layout { Kind, Layout, Part, Place, Span, yard }
-import ./tower { Direction, Spot }
+import ./tower { Direction, Spot, Tower }
 
 pub spec fn is_next(from: Spot, direction: Direction, to: Spot) -> Bool {
   match direction {
@@ -42,6 +42,21 @@ pub spec fn are_pieces_fitted(layout: Layout) -> Bool {
         other == index or layout.parts[other].place != part.place
       }
     }
+  }
+}
+
+spec fn is_in_open_air(tower: Tower, spot: Spot) -> Bool {
+  tower.courses.get(spot.lift) is some(course) and spot.bay <= course.face
+}
+
+// Neither end is in the masonry, or above the clock's lift.
+pub spec fn is_clear_of(tower: Tower, span: Span) -> Bool {
+  is_in_open_air(tower, span.first) and is_in_open_air(tower, span.second)
+}
+
+pub spec fn are_pieces_clear_of(tower: Tower, parts: [Part]) -> Bool {
+  every part in parts {
+    if part.place is :fixed(span) { is_clear_of(tower, span) }
   }
 }
 

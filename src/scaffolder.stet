@@ -1,7 +1,7 @@
 // What the player does to the site. Each function returns the site as it is afterward.
 import ./crew
 import ./layout { Kind, Layout, Mate, Part, Place, Span, are_same_parts, tie_count, yard }
-import ./placement { is_orderly }
+import ./placement { are_pieces_clear_of, is_moved, is_orderly }
 import ./site { Collapse, Site }
 import ./tower { Direction, Spot, Tower }
 
@@ -23,9 +23,9 @@ pub type Refusal =
 // The scaffolder fixes or removes a part at their own spot, and its stack is within reach.
 pub spec fn is_handled(layout: Layout, before: Place, after: Place) -> Bool {
   match (before, after) {
-    (:stacked(stack), :fixed(span)) | (:fixed(span), :stacked(stack)) => span.touches(
-      layout.scaffolder
-    )
+    (:stacked(stack), :fixed(span)) | (:fixed(span), :stacked(stack)) => (span.first
+          == layout.scaffolder
+        or span.second == layout.scaffolder)
       and (stack == layout.scaffolder
         or (crew.is_manned(layout, stack) and crew.are_close(stack, layout.scaffolder)))
     else => false
@@ -59,6 +59,9 @@ pub fn move(layout: Layout, tower: Tower, direction: Direction) -> Site {
 pub fn fix_or_remove(layout: Layout, tower: Tower, direction: Direction) -> Site {
   claim if succeeds { only_handles_parts(layout, result.layout) }
   claim if succeeds and is_orderly(layout) { is_orderly(result.layout) }
+  claim if succeeds and are_pieces_clear_of(tower, layout.parts) {
+    are_pieces_clear_of(tower, result.layout.parts)
+  }
 
   span = Span.between(layout.scaffolder, direction) else fail Refusal.no_space
   if layout.parts.find_where(part => part.place == :fixed(span)) is some(index) {
@@ -74,6 +77,10 @@ pub fn fix_or_remove(layout: Layout, tower: Tower, direction: Direction) -> Site
 fn fix(layout: Layout, span: Span) -> Site {
   proved require span.touches(layout.scaffolder)
   proved require placement.fits(span.kind(), span) and not layout.has_piece(span)
+  claim if succeeds {
+    any index in 0..layout.parts.size { is_moved(layout, result.layout, index, :fixed(span)) }
+  }
+
   claim if succeeds { only_handles_parts(layout, result.layout) }
   claim if succeeds and is_orderly(layout) { is_orderly(result.layout) }
 
@@ -99,6 +106,11 @@ fn fix(layout: Layout, span: Span) -> Site {
 fn remove(layout: Layout, index: Size, span: Span) -> Site {
   proved require span.touches(layout.scaffolder)
   proved require layout.parts.get(index)?.place == Place.fixed(span)
+  claim if succeeds {
+    result.layout.parts.get(index)?.place is some(:stacked(stack))
+      and is_moved(layout, result.layout, index, :stacked(stack))
+  }
+
   claim if succeeds { only_handles_parts(layout, result.layout) }
   claim if succeeds and is_orderly(layout) { is_orderly(result.layout) }
 
@@ -131,6 +143,10 @@ fn remove(layout: Layout, index: Size, span: Span) -> Site {
 
 pub fn tie_or_untie(take layout: Layout, tower: Tower) -> Site {
   claim if succeeds { result.layout.parts == old layout.parts }
+  claim if succeeds and (old layout.ties).all_distinct(tie => tie) {
+    result.layout.ties.all_distinct(tie => tie)
+  }
+
   claim if succeeds and is_orderly(old layout) { is_orderly(result.layout) }
 
   here = layout.scaffolder
