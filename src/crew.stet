@@ -37,6 +37,9 @@ pub spec fn is_passed(layout: Layout, before: Place, after: Place, passing: Pass
 // The posts within reach of a spot that have a mate at them, nearest first.
 pub fn posts_near(layout: Layout, spot: Spot) -> List<Spot> {
   claim every post in result { is_manned(layout, post) and are_close(post, spot) }
+  claim every mate in layout.mates {
+    if mate.at == mate.post and are_close(mate.at, spot) { result.has(mate.at) }
+  }
 
   layout.mates
     .filter(mate => mate.is_at_post() and is_within_reach(mate.at, spot))

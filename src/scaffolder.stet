@@ -1,8 +1,10 @@
 // What the player does to the site. Each function returns the site as it is afterward.
+import ./allowed
 import ./crew
 import ./layout { Kind, Layout, Mate, Part, Place, Span, are_same_parts, tie_count, yard }
 import ./placement { are_pieces_clear_of, is_moved, is_orderly }
 import ./site { Collapse, Site }
+import ./statics
 import ./tower { Direction, Spot, Tower }
 
 pub type Refusal =
@@ -113,9 +115,18 @@ fn remove(layout: Layout, index: Size, span: Span) -> Site {
 
   claim if succeeds { only_handles_parts(layout, result.layout) }
   claim if succeeds and is_orderly(layout) { is_orderly(result.layout) }
+  claim if is_orderly(layout) { succeeds == allowed.can_remove(layout, index) }
+  claim if fails Refusal.collapse(why) { allowed.explains_removal(why, layout, index) }
 
   // First see what would be left, with the part's own weight out of the way.
-  without = stand(layout.with_part_at(index, :stacked(yard))).layout
+  without = layout.with_part_at(index, :stacked(yard))
+  prove without == allowed.moved(layout, index, :stacked(yard))
+  _ = Site.new(without) catch why {
+    proof allowed.no_stack_helps(why, layout, index)
+    fail Refusal.collapse(why)
+  }
+
+  proof allowed.what_removal_needs(layout, index, span)
   prove if is_orderly(layout) { placement.are_pieces_fitted(without) }
   for end in [span.first, span.second] {
     if layout.needs_platform(end) and not without.is_platform(end) {
@@ -125,9 +136,17 @@ fn remove(layout: Layout, index: Size, span: Span) -> Site {
 
   kind = span.kind()
   var collapse: Collapse? = none
-  for stack in crew.posts_near(layout, layout.scaffolder) + [layout.scaffolder] {
+  stacks = crew.posts_near(layout, layout.scaffolder) + [layout.scaffolder]
+  prove every stack: Spot { stacks.has(stack) == allowed.is_at_hand(layout, stack) }
+  for tried, stack in stacks {
+    invariant if collapse is some(why) { allowed.explains_removal(why, layout, index) }
+    invariant if is_orderly(layout) {
+      every each in 0..tried { not allowed.can_put_down(layout, index, stacks[each]) }
+    }
+
     if not crew.has_room(without, stack, kind) { continue }
     removed = layout.with_part_at(index, :stacked(stack))
+    prove removed == allowed.moved(layout, index, :stacked(stack))
     prove if is_orderly(layout) { is_orderly(removed) } by {
       placement.removing_keeps_order(layout, without, removed, index, span, stack)
     }

@@ -1,7 +1,7 @@
 // What it means for a layout to stand, in the terms and figures of README.md. Only claims use this.
 //
 // It judges site.stet, so it mustn't share that module's constants or helpers, or those of Layout.
-import ./layout { Layout, Place, Span }
+import ./layout { Layout, Part, Place, Span }
 import ./site { Collapse, Member }
 import ./tower { Spot }
 
@@ -25,10 +25,15 @@ pub spec fn is_built_on(layout: Layout, spot: Spot) -> Bool {
 }
 
 // All that can carry load: each fixed part, and then each tie that has a fixed part to hold.
-pub spec fn bearers(layout: Layout) -> [Member] {
-  spans = layout.parts.filter_map(part => if part.place is :fixed(span) { span } else { none })
-  ties = layout.ties.filter(spot => is_built_on(layout, spot))
-  spans.map(span => Member.piece(span)) + ties.map(spot => Member.tie(spot))
+pub spec fn bearers(layout: Layout) -> [Member] { fixed_parts(layout.parts) + working_ties(layout) }
+
+spec fn fixed_parts(parts: [Part]) -> [Member] {
+  spans = parts.filter_map(part => if part.place is :fixed(span) { span } else { none })
+  spans.map(span => Member.piece(span))
+}
+
+spec fn working_ties(layout: Layout) -> [Member] {
+  layout.ties.filter(spot => is_built_on(layout, spot)).map(spot => Member.tie(spot))
 }
 
 pub spec fn is_upright(span: Span) -> Bool { span.first.lift != span.second.lift }
@@ -190,4 +195,30 @@ proof fn inner_load_cancels(member: Member, load: Int, spots: [Spot]) {
       - (if spots.has(span.first) { load } else { 0 })
     :tie(tied) => if spots.has(tied) { load } else { 0 }
   }
+}
+
+pub spec fn limit_of_part(place: Place, spots: [Spot]) -> Int {
+  if place is :fixed(span) { limit_out_of(:piece(span), spots) } else { 0 }
+}
+
+// What's too heavy stays so, unless it loses some weight or gains some support.
+pub proof fn stays_too_heavy(before: Layout, after: Layout, spots: [Spot]) {
+  require is_too_heavy(before, spots), after.ties == before.ties
+  require every spot in spots { weight_at(after, spot) >= weight_at(before, spot) }
+  require every spot in before.ties { is_built_on(after, spot) == is_built_on(before, spot) }
+  require after.parts.sum(part => limit_of_part(part.place, spots))
+    <= before.parts.sum(part => limit_of_part(part.place, spots))
+  claim is_too_heavy(after, spots)
+
+  filter_same(before.ties, spot => is_built_on(before, spot), spot => is_built_on(after, spot))
+  prove working_ties(after) == working_ties(before)
+
+  limit_by_parts(before.parts, spots)
+  limit_by_parts(after.parts, spots)
+  sum_le(spots, spot => weight_at(before, spot), spot => weight_at(after, spot))
+}
+
+proof fn limit_by_parts(parts: [Part], spots: [Spot]) {
+  claim fixed_parts(parts).sum(member => limit_out_of(member, spots))
+    == parts.sum(part => limit_of_part(part.place, spots))
 }
