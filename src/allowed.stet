@@ -1,10 +1,10 @@
 // When the scaffolder may do each thing, and what a refusal has to show. Only claims use this.
 import ./crew { are_close, is_manned }
 import ./layout { Layout, Part, Place, Span, yard }
-import ./placement { is_orderly }
+import ./placement { fits, is_in_open_air, is_next, is_orderly, is_step }
 import ./site { Collapse }
 import ./statics { can_stand, explains }
-import ./tower { Spot }
+import ./tower { Direction, Spot, Tower }
 
 pub spec fn moved(layout: Layout, index: Int, place: Place) -> Layout {
   part = layout.parts.get(index) else return layout
@@ -31,6 +31,103 @@ pub spec fn explains_removal(collapse: Collapse, layout: Layout, index: Int) -> 
     (stack == yard or is_at_hand(layout, stack))
       and explains(collapse, moved(layout, index, :stacked(stack)))
   }
+}
+
+// The part at this index is a spare at hand, of the kind that the span needs.
+pub spec fn is_spare_for(layout: Layout, index: Int, span: Span) -> Bool {
+  layout.parts.get(index) is some(part)
+    and fits(part.kind, span)
+    and part.place is :stacked(stack)
+    and is_at_hand(layout, stack)
+}
+
+pub spec fn can_fix_with(layout: Layout, index: Int, span: Span) -> Bool {
+  is_spare_for(layout, index, span) and can_stand(moved(layout, index, :fixed(span)))
+}
+
+pub spec fn can_fix(layout: Layout, span: Span) -> Bool {
+  any index in 0..layout.parts.size { can_fix_with(layout, index, span) }
+}
+
+pub spec fn explains_fixing(collapse: Collapse, layout: Layout, span: Span) -> Bool {
+  any index in 0..layout.parts.size {
+    is_spare_for(layout, index, span) and explains(collapse, moved(layout, index, :fixed(span)))
+  }
+}
+
+// The span leads from this spot in this direction.
+pub spec fn leads(span: Span, from: Spot, direction: Direction) -> Bool {
+  match direction {
+    :up | :right => span.first == from and is_next(from, direction, span.second)
+    :down | :left => span.second == from and is_next(from, direction, span.first)
+  }
+}
+
+pub spec fn can_fix_or_remove(layout: Layout, tower: Tower, direction: Direction) -> Bool {
+  opaque
+  any span: Span {
+    leads(span, layout.scaffolder, direction)
+      and if layout.parts.find_where(part => part.place == :fixed(span)) is some(index) {
+        can_remove(layout, index)
+      } else {
+        placement.is_clear_of(tower, span) and can_fix(layout, span)
+      }
+  }
+}
+
+pub spec fn explains_fix_or_remove(
+  collapse: Collapse,
+  layout: Layout,
+  direction: Direction,
+) -> Bool {
+  opaque
+  any span: Span {
+    leads(span, layout.scaffolder, direction)
+      and if layout.parts.find_where(part => part.place == :fixed(span)) is some(index) {
+        explains_removal(collapse, layout, index)
+      } else {
+        explains_fixing(collapse, layout, span)
+      }
+  }
+}
+
+pub spec fn can_move(layout: Layout, tower: Tower, direction: Direction) -> Bool {
+  opaque
+  any to: Spot {
+    is_next(layout.scaffolder, direction, to)
+      and is_step(layout, layout.scaffolder, to)
+      and is_in_open_air(tower, to)
+      and can_stand(Layout { ..layout, scaffolder: to })
+  }
+}
+
+pub spec fn explains_move(collapse: Collapse, layout: Layout, direction: Direction) -> Bool {
+  opaque
+  any to: Spot {
+    is_next(layout.scaffolder, direction, to)
+      and explains(collapse, Layout { ..layout, scaffolder: to })
+  }
+}
+
+// The layout with the tie at the scaffolder's spot taken out, or put in if there's none.
+pub spec fn retied(layout: Layout) -> Layout {
+  here = layout.scaffolder
+  if layout.ties.has(here) {
+    Layout { ..layout, ties: layout.ties.filter(spot => spot != here) }
+  } else if layout.ties.size < 3 {
+    Layout { ..layout, ties: layout.ties + [here] }
+  } else {
+    layout
+  }
+}
+
+pub spec fn can_tie_or_untie(layout: Layout, tower: Tower) -> Bool {
+  opaque
+  here = layout.scaffolder
+  is_sound =
+    tower.courses.get(here.lift) is some(course) and course.is_sound and course.face == here.bay
+  can_tie = is_sound and statics.is_built_on(layout, here) and layout.ties.size < 3
+  (layout.ties.has(here) or can_tie) and can_stand(retied(layout))
 }
 
 // What falls with a part on the ground also falls with it on any other stack.
@@ -95,4 +192,35 @@ proof fn order_needs(before: Layout, without: Layout, after: Layout, index: Int,
   prove stack.lift == 0
     or placement.spares_on(after, stack, before.parts[index].kind)
       == placement.spares_on(without, stack, before.parts[index].kind) + 1
+}
+
+// If one spare can't be fixed, nor can another from the same stack.
+pub proof fn no_twin_helps(collapse: Collapse, layout: Layout, index: Int, span: Span) {
+  require 0 <= index < layout.parts.size, layout.parts[index].place is :stacked(_)
+  require explains(collapse, moved(layout, index, :fixed(span)))
+  claim every twin, part in layout.parts {
+    if part == layout.parts[index] { not can_stand(moved(layout, twin, :fixed(span))) }
+  } by {
+    twin_is_too_heavy(layout, index, twin, span, collapse.spots)
+    statics.what_is_too_heavy_falls(moved(layout, twin, :fixed(span)), collapse.spots)
+  }
+}
+
+proof fn twin_is_too_heavy(layout: Layout, index: Int, twin: Int, span: Span, spots: [Spot]) {
+  require 0 <= index < layout.parts.size, 0 <= twin < layout.parts.size
+  require layout.parts[twin] == layout.parts[index], layout.parts[index].place is :stacked(_)
+  require statics.is_too_heavy(moved(layout, index, :fixed(span)), spots)
+  claim statics.is_too_heavy(moved(layout, twin, :fixed(span)), spots)
+
+  (one, other) = (moved(layout, index, :fixed(span)), moved(layout, twin, :fixed(span)))
+  prove one.parts[index].place == :fixed(span) and other.parts[twin].place == :fixed(span)
+  prove every spot: Spot {
+    statics.is_built_on(one, spot) == statics.is_built_on(other, spot)
+  }
+
+  prove every spot in spots {
+    statics.weight_at(one, spot) == statics.weight_at(other, spot)
+  }
+
+  statics.stays_too_heavy(one, other, spots)
 }

@@ -119,6 +119,12 @@ pub fn Layout.step_from(self, spot: Spot, direction: Direction) -> Spot? {
     placement.is_next(spot, direction, to) and placement.is_step(self, spot, to)
   }
 
+  claim if result is none and placement.are_pieces_fitted(self) {
+    every to: Spot {
+      not (placement.is_next(spot, direction, to) and placement.is_step(self, spot, to))
+    }
+  }
+
   span = try Span.between(spot, direction)
   if span.second.is_on_ground() or @has_piece(span) { spot.toward(direction) } else { none }
 }

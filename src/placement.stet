@@ -45,7 +45,7 @@ pub spec fn are_pieces_fitted(layout: Layout) -> Bool {
   }
 }
 
-spec fn is_in_open_air(tower: Tower, spot: Spot) -> Bool {
+pub spec fn is_in_open_air(tower: Tower, spot: Spot) -> Bool {
   tower.courses.get(spot.lift) is some(course) and spot.bay <= course.face
 }
 

@@ -51,6 +51,8 @@ pub fn move(layout: Layout, tower: Tower, direction: Direction) -> Site {
   }
 
   claim if succeeds and is_orderly(layout) { is_orderly(result.layout) }
+  claim if is_orderly(layout) { succeeds == allowed.can_move(layout, tower, direction) }
+  claim if fails Refusal.collapse(why) { allowed.explains_move(why, layout, direction) }
 
   next = layout.step_from(layout.scaffolder, direction) else fail Refusal.no_way(direction)
   if not tower.is_open(next) { fail Refusal.no_way(direction) }
@@ -65,7 +67,18 @@ pub fn fix_or_remove(layout: Layout, tower: Tower, direction: Direction) -> Site
     are_pieces_clear_of(tower, result.layout.parts)
   }
 
+  claim if is_orderly(layout) {
+    succeeds == allowed.can_fix_or_remove(layout, tower, direction)
+  }
+
+  claim if fails Refusal.collapse(why) { allowed.explains_fix_or_remove(why, layout, direction) }
+
   span = Span.between(layout.scaffolder, direction) else fail Refusal.no_space
+  prove allowed.leads(span, layout.scaffolder, direction)
+  prove every other: Span {
+    if allowed.leads(other, layout.scaffolder, direction) { other == span }
+  }
+
   if layout.parts.find_where(part => part.place == :fixed(span)) is some(index) {
     return remove(layout, index, span)
   }
@@ -85,17 +98,31 @@ fn fix(layout: Layout, span: Span) -> Site {
 
   claim if succeeds { only_handles_parts(layout, result.layout) }
   claim if succeeds and is_orderly(layout) { is_orderly(result.layout) }
+  claim succeeds == allowed.can_fix(layout, span)
+  claim if fails Refusal.collapse(why) { allowed.explains_fixing(why, layout, span) }
 
   kind = span.kind()
   var collapse: Collapse? = none
-  for stack in [layout.scaffolder] + crew.posts_near(layout, layout.scaffolder) {
+  stacks = [layout.scaffolder] + crew.posts_near(layout, layout.scaffolder)
+  prove every stack: Spot { stacks.has(stack) == allowed.is_at_hand(layout, stack) }
+  for tried, stack in stacks {
+    invariant if collapse is some(why) { allowed.explains_fixing(why, layout, span) }
+    invariant every each in 0..tried {
+      every index, part in layout.parts {
+        if part.place == :stacked(stacks[each]) { not allowed.can_fix_with(layout, index, span) }
+      }
+    }
+
     index = layout.parts.find(Part { kind, place: :stacked(stack) }) else continue
     fixed = layout.with_part_at(index, :fixed(span))
+    prove fixed == allowed.moved(layout, index, :fixed(span))
+      and allowed.is_spare_for(layout, index, span)
     prove if is_orderly(layout) { is_orderly(fixed) } by {
       placement.fixing_keeps_order(layout, fixed, index, span)
     }
 
     return Site.new(fixed) catch e {
+      proof allowed.no_twin_helps(e, layout, index, span)
       collapse = e
       continue
     }
@@ -167,6 +194,9 @@ pub fn tie_or_untie(take layout: Layout, tower: Tower) -> Site {
   }
 
   claim if succeeds and is_orderly(old layout) { is_orderly(result.layout) }
+  claim succeeds == allowed.can_tie_or_untie(old layout, tower)
+  claim if succeeds { result.layout == allowed.retied(old layout) }
+  claim if fails Refusal.collapse(why) { statics.explains(why, allowed.retied(old layout)) }
 
   here = layout.scaffolder
   if layout.ties.has(here) {
