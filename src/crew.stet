@@ -2,6 +2,7 @@
 import ./layout { Kind, Layout, Mate, Part, Place, Posting, are_same_parts }
 import ./placement { is_orderly, is_step }
 import ./site { Collapse, Site }
+import ./statics
 import ./tower { Direction, Spot }
 
 pub const reach_lifts = 3
@@ -158,7 +159,26 @@ pub fn walk(edit site: Site) {
   }
 }
 
+// The mate has no way to their post, or else there's a step of theirs that the collapse explains.
+spec fn is_held_up(layout: Layout, mate: Mate, reason: Holdup) -> Bool {
+  Posting { at, post } = layout.mates[Int(mate)]
+  match reason {
+    :cut_off => placement.is_cut_off(layout, at, post)
+    :too_heavy(collapse) => any next: Spot {
+      is_step(layout, at, next) and statics.explains(collapse, with_mate_at(layout, mate, next))
+    }
+  }
+}
+
+spec fn with_mate_at(layout: Layout, mate: Mate, spot: Spot) -> Layout {
+  var mates = layout.mates
+  mates[Int(mate)].at = spot
+  Layout { ..layout, mates }
+}
+
 pub fn holdup(layout: Layout, mate: Mate) -> Holdup? {
+  claim if is_orderly(layout) and result is some(reason) { is_held_up(layout, mate, reason) }
+
   if layout.posting(mate).is_at_post() { return none }
   _ = after_step(layout, mate) catch reason { return reason }
   none
@@ -166,6 +186,10 @@ pub fn holdup(layout: Layout, mate: Mate) -> Holdup? {
 
 // The first mate who's held up, and why.
 pub fn first_holdup(layout: Layout) -> (Mate, Holdup)? {
+  claim if is_orderly(layout) and result is some((mate, reason)) {
+    is_held_up(layout, mate, reason)
+  }
+
   for mate in Mate.all {
     if holdup(layout, mate) is some(reason) { return (mate, reason) }
   }
@@ -174,21 +198,37 @@ pub fn first_holdup(layout: Layout) -> (Mate, Holdup)? {
 }
 
 fn after_step(layout: Layout, mate: Mate) -> Site {
+  proved require not layout.posting(mate).is_at_post()
+  claim if is_orderly(layout) and fails Holdup(reason) { is_held_up(layout, mate, reason) }
+
   posting = layout.posting(mate)
   next = first_step(layout, posting.at, posting.post) else fail Holdup.cut_off
   var mates = layout.mates
   mates[Int(mate)].at = next
+  prove Layout { ..layout, mates } == with_mate_at(layout, mate, next)
   Site.new(Layout { ..copy layout, mates }) catch collapse { fail Holdup.too_heavy(collapse) }
 }
 
 // The first step of a shortest way between two different spots. It searches back from the end.
 pub fn first_step(layout: Layout, from: Spot, to: Spot) -> Spot? {
   claim if result is some(next) { is_step(layout, from, next) }
+  claim if result is none and from != to and placement.are_pieces_fitted(layout) {
+    placement.is_cut_off(layout, from, to)
+  }
 
   var seen: List<Spot> = [to], index = 0
   while index < seen.size {
+    invariant seen.has(to) and (from == to or not seen.has(from))
+    invariant every done in 0..index {
+      every direction: Direction { leads_into(layout, seen[done], direction, seen) }
+    }
+
     spot = seen[index]
-    for direction in Direction.all {
+    spec known = seen
+    for tried, direction in Direction.all {
+      invariant known.is_prefix_of(seen) and (from == to or not seen.has(from))
+      invariant every each in 0..tried { leads_into(layout, spot, Direction.all[each], seen) }
+
       neighbor = layout.step_from(spot, direction) else continue
       if neighbor == from { return spot }
       _ = seen.push_unique(neighbor)
@@ -197,5 +237,29 @@ pub fn first_step(layout: Layout, from: Spot, to: Spot) -> Spot? {
     index += 1
   }
 
+  prove if placement.are_pieces_fitted(layout) { placement.is_sealed(layout, seen) } by {
+    no_way_in(layout, seen)
+  }
+
   none
+}
+
+spec fn leads_into(layout: Layout, spot: Spot, direction: Direction, seen: [Spot]) -> Bool {
+  if layout.step_from(spot, direction) is some(next) { seen.has(next) } else { true }
+}
+
+proof fn no_way_in(layout: Layout, seen: [Spot]) {
+  require placement.are_pieces_fitted(layout)
+  require every spot in seen {
+    every direction: Direction { leads_into(layout, spot, direction, seen) }
+  }
+
+  claim placement.is_sealed(layout, seen)
+
+  prove every spot in seen {
+    leads_into(layout, spot, :up, seen)
+      and leads_into(layout, spot, :down, seen)
+      and leads_into(layout, spot, :left, seen)
+      and leads_into(layout, spot, :right, seen)
+  }
 }

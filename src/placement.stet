@@ -26,6 +26,23 @@ pub spec fn is_step(layout: Layout, from: Spot, to: Spot) -> Bool {
     and ((from.lift == 0 and to.lift == 0) or are_joined(layout, from, to))
 }
 
+// No step leads into this region from outside it.
+pub spec fn is_sealed(layout: Layout, region: [Spot]) -> Bool {
+  every inside in region {
+    every spot: Spot {
+      if is_step(layout, spot, inside) { region.has(spot) }
+    }
+  }
+}
+
+// No run of steps leads from one spot to the other.
+pub spec fn is_cut_off(layout: Layout, from: Spot, to: Spot) -> Bool {
+  opaque
+  any region: List<Spot> {
+    region.has(to) and not region.has(from) and is_sealed(layout, region)
+  }
+}
+
 // A pole stands upright, and a board lies level above the ground.
 pub spec fn fits(kind: Kind, span: Span) -> Bool {
   match kind {

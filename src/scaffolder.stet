@@ -217,12 +217,21 @@ pub fn call(layout: Layout, mate: Mate) -> Site {
 
   claim if succeeds and is_orderly(layout) { is_orderly(result.layout) }
 
+  // A call is refused only if there's no platform, or no way to it.
+  claim if fails and is_orderly(layout) and statics.can_stand(layout) {
+    not placement.is_platform(layout, layout.scaffolder)
+      or placement.is_cut_off(layout, layout.mates[Int(mate)].at, layout.scaffolder)
+  }
+
+  claim if statics.can_stand(layout) { never fails Refusal.collapse(_) }
+
   (here, there) = (layout.scaffolder, layout.posting(mate).at)
   if not layout.is_platform(here) { fail Refusal.not_a_platform }
   if there != here and crew.first_step(layout, there, here) is none { fail Refusal.cut_off(mate) }
 
   var mates = layout.mates
   mates[Int(mate)].post = here
+  proof statics.posts_weigh_nothing(layout, Layout { ..layout, mates })
   stand(Layout { ..layout, mates })
 }
 

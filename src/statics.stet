@@ -222,3 +222,15 @@ proof fn limit_by_parts(parts: [Part], spots: [Spot]) {
   claim fixed_parts(parts).sum(member => limit_out_of(member, spots))
     == parts.sum(part => limit_of_part(part.place, spots))
 }
+
+pub proof fn posts_weigh_nothing(before: Layout, after: Layout) {
+  require after == Layout { ..before, mates: after.mates }
+  require every index, mate in after.mates { mate.at == before.mates[index].at }
+  claim if can_stand(before) { can_stand(after) }
+
+  prove bearers(after) == bearers(before)
+  prove every spot: Spot { weight_at(after, spot) == weight_at(before, spot) }
+  prove every sharing: Sharing {
+    if is_traced(before, sharing.loads) { is_traced(after, sharing.loads) }
+  }
+}
