@@ -1,6 +1,6 @@
 // When the scaffolder may do each thing, and what a refusal has to show. Only claims use this.
 import ./crew { are_close, is_manned }
-import ./layout { Layout, Part, Place, Span, yard }
+import ./layout { Layout, Mate, Part, Place, Span, yard }
 import ./placement { fits, is_in_open_air, is_next, is_orderly, is_step }
 import ./site { Collapse }
 import ./statics { can_stand, explains }
@@ -128,6 +128,12 @@ pub spec fn can_tie_or_untie(layout: Layout, tower: Tower) -> Bool {
     tower.courses.get(here.lift) is some(course) and course.is_sound and course.face == here.bay
   can_tie = is_sound and statics.is_built_on(layout, here) and layout.ties.size < 3
   (layout.ties.has(here) or can_tie) and can_stand(retied(layout))
+}
+
+pub spec fn can_call(layout: Layout, mate: Mate) -> Bool {
+  opaque
+  placement.is_platform(layout, layout.scaffolder)
+    and not placement.is_cut_off(layout, layout.mates[Int(mate)].at, layout.scaffolder)
 }
 
 // What falls with a part on the ground also falls with it on any other stack.

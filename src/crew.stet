@@ -212,6 +212,7 @@ fn after_step(layout: Layout, mate: Mate) -> Site {
 // The first step of a shortest way between two different spots. It searches back from the end.
 pub fn first_step(layout: Layout, from: Spot, to: Spot) -> Spot? {
   claim if result is some(next) { is_step(layout, from, next) }
+  claim if result is not none { not placement.is_cut_off(layout, from, to) }
   claim if result is none and from != to and placement.are_pieces_fitted(layout) {
     placement.is_cut_off(layout, from, to)
   }
@@ -219,6 +220,7 @@ pub fn first_step(layout: Layout, from: Spot, to: Spot) -> Spot? {
   var seen: List<Spot> = [to], index = 0
   while index < seen.size {
     invariant seen.has(to) and (from == to or not seen.has(from))
+    invariant are_all_connected(layout, seen, to)
     invariant every done in 0..index {
       every direction: Direction { leads_into(layout, seen[done], direction, seen) }
     }
@@ -227,9 +229,11 @@ pub fn first_step(layout: Layout, from: Spot, to: Spot) -> Spot? {
     spec known = seen
     for tried, direction in Direction.all {
       invariant known.is_prefix_of(seen) and (from == to or not seen.has(from))
+      invariant are_all_connected(layout, seen, to)
       invariant every each in 0..tried { leads_into(layout, spot, Direction.all[each], seen) }
 
       neighbor = layout.step_from(spot, direction) else continue
+      proof placement.a_step_connects(layout, neighbor, spot, to)
       if neighbor == from { return spot }
       _ = seen.push_unique(neighbor)
     }
@@ -242,6 +246,10 @@ pub fn first_step(layout: Layout, from: Spot, to: Spot) -> Spot? {
   }
 
   none
+}
+
+spec fn are_all_connected(layout: Layout, spots: [Spot], to: Spot) -> Bool {
+  every spot in spots { not placement.is_cut_off(layout, spot, to) }
 }
 
 spec fn leads_into(layout: Layout, spot: Spot, direction: Direction, seen: [Spot]) -> Bool {

@@ -1,9 +1,11 @@
 // One job on one tower: what the player can do, and what each turn brings.
+import ./allowed
 import ./crew { Passing }
 import ./layout { Layout, Mate, Place, has_full_stock }
 import ./placement { are_pieces_clear_of, is_next, is_orderly, is_step }
 import ./scaffolder { Refusal }
-import ./site { Site }
+import ./site { Collapse, Site }
+import ./statics
 import ./tower { Direction, Spot, Tower }
 
 pub type Action =
@@ -61,11 +63,37 @@ spec fn is_attended(before: Layout, after: Layout, place: Place) -> Bool {
   }
 }
 
+spec fn is_allowed(job: Job, action: Action) -> Bool {
+  layout = job.site.layout
+  match action {
+    :move(direction) => allowed.can_move(layout, job.tower, direction)
+    :fix_or_remove(direction) => allowed.can_fix_or_remove(layout, job.tower, direction)
+    :tie_or_untie => allowed.can_tie_or_untie(layout, job.tower)
+    :call(mate) => allowed.can_call(layout, mate)
+    :mend => not job.is_mended and is_at_clock(job.tower, layout.scaffolder)
+    :wait => true
+  }
+}
+
+// The collapse is one that this action would have caused.
+spec fn is_caused_by(collapse: Collapse, layout: Layout, action: Action) -> Bool {
+  match action {
+    :move(direction) => allowed.explains_move(collapse, layout, direction)
+    :fix_or_remove(direction) => allowed.explains_fix_or_remove(collapse, layout, direction)
+    :tie_or_untie => statics.explains(collapse, allowed.retied(layout))
+    :call(_) | :mend | :wait => false
+  }
+}
+
 // Takes a turn, or fails with a Refusal.
 pub fn Job.act(edit self, action: Action) {
   require not @is_finished()
   claim if fails { identical(self, old self) }
   claim @tower == old @tower
+
+  // An action is refused just when the rules say so, and a collapse that's shown is the true one.
+  claim succeeds == is_allowed(old self, action)
+  claim if fails Refusal.collapse(why) { is_caused_by(why, old @site.layout, action) }
 
   // The clock is mended only by the scaffolder, at the clock, and stays so.
   claim @is_mended == (old @is_mended or (succeeds and action is :mend))

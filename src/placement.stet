@@ -201,3 +201,10 @@ pub proof fn removing_keeps_order(
       == spares_on(without, stack, before.parts[index].kind)
   prove are_stacks_within_room(after)
 }
+
+pub proof fn a_step_connects(layout: Layout, from: Spot, next: Spot, to: Spot) {
+  require is_step(layout, next, from), not is_cut_off(layout, next, to)
+  claim not is_cut_off(layout, from, to)
+
+  prove is_step(layout, from, next)
+}

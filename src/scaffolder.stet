@@ -216,11 +216,8 @@ pub fn call(layout: Layout, mate: Mate) -> Site {
   }
 
   claim if succeeds and is_orderly(layout) { is_orderly(result.layout) }
-
-  // A call is refused only if there's no platform, or no way to it.
-  claim if fails and is_orderly(layout) and statics.can_stand(layout) {
-    not placement.is_platform(layout, layout.scaffolder)
-      or placement.is_cut_off(layout, layout.mates[Int(mate)].at, layout.scaffolder)
+  claim if is_orderly(layout) and statics.can_stand(layout) {
+    succeeds == allowed.can_call(layout, mate)
   }
 
   claim if statics.can_stand(layout) { never fails Refusal.collapse(_) }

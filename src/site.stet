@@ -29,6 +29,7 @@ pub type Site { pub readonly layout: Layout, flows: List<Flow> }
 
   // The same, of spots and members, without trusting `weights` and `links`.
   claim statics.is_traced(@layout, @flows.map(flow => flow.load))
+  claim statics.can_stand(@layout)
 
 pub fn Site.new(take layout: Layout) -> Site {
   claim if succeeds { result.layout == layout }
