@@ -1,7 +1,7 @@
 // When the scaffolder may do each thing, and what a refusal has to show. Only claims use this.
 import ./crew { are_close, is_manned }
 import ./layout { Layout, Mate, Part, Place, Span, yard }
-import ./placement { fits, is_in_open_air, is_next, is_orderly, is_step }
+import ./placement { fits, is_filled, is_in_open_air, is_next, is_orderly, is_step }
 import ./site { Collapse }
 import ./statics { can_stand, explains }
 import ./tower { Direction, Spot, Tower }
@@ -60,6 +60,15 @@ pub spec fn leads(span: Span, from: Spot, direction: Direction) -> Bool {
   match direction {
     :up | :right => span.first == from and is_next(from, direction, span.second)
     :down | :left => span.second == from and is_next(from, direction, span.first)
+  }
+}
+
+// The piece in that direction has gone in or come out, and no other has.
+pub spec fn is_toggled(before: Layout, after: [Part], direction: Direction) -> Bool {
+  opaque
+  every span: Span {
+    (is_filled(after, span) != is_filled(before.parts, span))
+      == leads(span, before.scaffolder, direction)
   }
 }
 
@@ -229,4 +238,11 @@ proof fn twin_is_too_heavy(layout: Layout, index: Int, twin: Int, span: Span, sp
   }
 
   statics.stays_too_heavy(one, other, spots)
+}
+
+pub proof fn stays_toggled(before: Layout, middle: [Part], after: [Part]) {
+  require placement.have_same_pieces(middle, after)
+  claim every direction: Direction {
+    is_toggled(before, middle, direction) == is_toggled(before, after, direction)
+  }
 }

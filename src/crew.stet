@@ -71,6 +71,7 @@ pub fn pass_spares(edit site: Site, start: [Part], passing: Passing) {
   claim site.layout == Layout { ..before, parts: site.layout.parts }
   claim are_same_parts(before.parts, site.layout.parts)
   claim if is_orderly(before) { is_orderly(site.layout) }
+  claim placement.have_same_pieces(before.parts, site.layout.parts)
   claim every index, part in site.layout.parts {
     part == before.parts[index]
       or (before.parts[index] == start[index]

@@ -109,8 +109,18 @@ pub fn Job.act(edit self, action: Action) {
         or scaffolder.is_handled(old @site.layout, was.place, part.place))
   }
 
-  // Nobody goes more than one step in a turn, and that's along a piece or the ground.
+  // The piece or the tie that was asked for goes in or comes out, and no other does.
   spec before = old @site.layout
+  claim if succeeds and action is :fix_or_remove(direction) {
+    allowed.is_toggled(before, @site.layout.parts, direction)
+  } else {
+    placement.have_same_pieces(before.parts, @site.layout.parts)
+  }
+
+  claim @site.layout.ties
+    == if succeeds and action is :tie_or_untie { allowed.retied(before).ties } else { before.ties }
+
+  // Nobody goes more than one step in a turn, and that's along a piece or the ground.
   claim if succeeds and action is :move(direction) {
     is_next(before.scaffolder, direction, @site.layout.scaffolder)
       and is_step(before, before.scaffolder, @site.layout.scaffolder)
@@ -144,7 +154,9 @@ pub fn Job.act(edit self, action: Action) {
   // From here on the spares are needed below.
   if action is :mend { (@is_mended, @passing) = (true, :downward) }
 
+  spec handled = @site.layout.parts
   crew.pass_spares(edit @site, start, @passing)
+  proof allowed.stays_toggled(before, handled, @site.layout.parts)
   crew.walk(edit @site)
 
   @turns += 1

@@ -51,6 +51,15 @@ pub spec fn fits(kind: Kind, span: Span) -> Bool {
   }
 }
 
+pub spec fn is_filled(parts: [Part], span: Span) -> Bool {
+  any part in parts { part.place == :fixed(span) }
+}
+
+pub spec fn have_same_pieces(before: [Part], after: [Part]) -> Bool {
+  opaque
+  every span: Span { is_filled(after, span) == is_filled(before, span) }
+}
+
 // Each fixed part fits its span, and has it to itself.
 pub spec fn are_pieces_fitted(layout: Layout) -> Bool {
   every index, part in layout.parts {

@@ -71,6 +71,10 @@ pub fn fix_or_remove(layout: Layout, tower: Tower, direction: Direction) -> Site
     succeeds == allowed.can_fix_or_remove(layout, tower, direction)
   }
 
+  claim if is_orderly(layout) and succeeds {
+    allowed.is_toggled(layout, result.layout.parts, direction)
+  }
+
   claim if fails Refusal.collapse(why) { allowed.explains_fix_or_remove(why, layout, direction) }
 
   span = Span.between(layout.scaffolder, direction) else fail Refusal.no_space
