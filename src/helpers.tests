@@ -1,6 +1,8 @@
 // Ways for tests to set a scene.
+import ./job { Action, Job }
 import ./layout { Layout, Part, Span, yard }
 import ./tower { Spot, Tower }
+import ./towers { contracts }
 
 // A straight tower of three bays and twelve lifts, with sound masonry at every third.
 pub const wall = Tower.from_drawing("Wall", "...S\n...#\n...#\n".repeat(4) + "...S")
@@ -77,3 +79,37 @@ pub const walkthroughs: List<Text> = [
     <vvvvvv>vv2$ svsvsvsv123$
     """,
 ]
+
+table action_for(key: Char) -> Action? {
+  '^'  => Action.move(:up)
+  'v'  => Action.move(:down)
+  '<'  => Action.move(:left)
+  '>'  => Action.move(:right)
+  'w'  => Action.fix_or_remove(:up)
+  's'  => Action.fix_or_remove(:down)
+  'a'  => Action.fix_or_remove(:left)
+  'd'  => Action.fix_or_remove(:right)
+  't'  => Action.tie_or_untie
+  '1'  => Action.call(:ada)
+  '2'  => Action.call(:ben)
+  '3'  => Action.call(:col)
+  'm'  => Action.mend
+  else => none
+}
+
+// The job after each key of a walkthrough.
+fn replay(index: Size) -> List<Job> {
+  var job = Job.new(contracts[index].tower), jobs = List<Job>()
+  for key in walkthroughs[index].chars {
+    jobs.push(job)
+    if action_for(key) is some(action) {
+      job.act(action) catch _ { panic("{key} was refused") }
+    }
+
+    while key == '$' and job.is_crew_busy() { job.wait() }
+  }
+
+  jobs
+}
+
+pub const stages: List<Job> = replay(0) + replay(1) + replay(2)

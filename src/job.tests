@@ -1,43 +1,8 @@
 // Plays at random from points along the walkthroughs, and holds each state against a plain model.
 import sim
-import ./helpers { walkthroughs }
+import ./helpers { stages }
 import ./layout { Span, yard }
 import ./tower { Spot }
-import ./towers { contracts }
-
-table action_for(key: Char) -> Action? {
-  '^'  => Action.move(:up)
-  'v'  => Action.move(:down)
-  '<'  => Action.move(:left)
-  '>'  => Action.move(:right)
-  'w'  => Action.fix_or_remove(:up)
-  's'  => Action.fix_or_remove(:down)
-  'a'  => Action.fix_or_remove(:left)
-  'd'  => Action.fix_or_remove(:right)
-  't'  => Action.tie_or_untie
-  '1'  => Action.call(:ada)
-  '2'  => Action.call(:ben)
-  '3'  => Action.call(:col)
-  'm'  => Action.mend
-  else => none
-}
-
-// The job after each key of a walkthrough.
-fn replay(index: Size) -> List<Job> {
-  var job = Job.new(contracts[index].tower), jobs = List<Job>()
-  for key in walkthroughs[index].chars {
-    jobs.push(job)
-    if action_for(key) is some(action) {
-      job.act(action) catch _ { panic("{key} was refused") }
-    }
-
-    while key == '$' and job.is_crew_busy() { job.wait() }
-  }
-
-  jobs
-}
-
-const stages: List<Job> = replay(0) + replay(1) + replay(2)
 
 // The model is a table of how much more can go from each place to each other. The source feeds
 // every weight in, and the layout stands if all of it drains into the earth.

@@ -1,4 +1,6 @@
-import ./helpers { pole, wall }
+import sim
+import ./helpers { pole, stages, wall }
+import ./job { Action }
 
 test "the camera leaves the scaffolder only to show the reason for a refusal" {
   job = Job.new(wall)
@@ -6,4 +8,71 @@ test "the camera leaves the scaffolder only to show the reason for a refusal" {
   expect 1 <= camera_for(job, high, 20).row(11) < 20
   expect camera_for(job, Highlight { ..high, is_lasting: true }, 20).row(0) == 19
   expect camera_for(job, Highlight { breaking: [:piece(pole(2, 5))] }, 20).row(0) == 19
+}
+
+// Tall enough for the whole of any tower.
+const full_height = 50
+
+// The cells of a scene, by rows from the ground up.
+fn picture(job: Job, highlight: Highlight) -> List<List<Char>> {
+  var frame = Frame.new((width, full_height))
+  draw(edit frame, job, highlight)
+  frame.runs().reversed().map(runs => runs.map(run => run.text).join("").char_list())
+}
+
+fn is_label(cell: Char) -> Bool { cell.is_digit() or cell is '↑' | '!' }
+
+// What's written from this cell outward, in the order in which it's read.
+fn label_from(row: [Char], start: Int, step: Int) -> Text {
+  var cells = List<Char>(), at = start
+  while is_label(row[at]) {
+    cells.push(row[at])
+    at += step
+  }
+
+  // This is the count of a stack, whose mark is on its left.
+  if step < 0 and row[at] is '‖' | '≡' { _ = cells.pop() }
+  if step < 0 { cells.reverse() }
+  cells.map(cell => "{cell}").join("")
+}
+
+// What a player would read as this member's load. A bay is 8 cells wide, and a lift 2 rows high.
+fn label_of(rows: [List<Char>], member: Member) -> Text {
+  match member {
+    :tie(spot) => {
+      cells = rows[2 * spot.lift][11 + 8 * spot.bay..15 + 8 * spot.bay]
+      cells.map(cell => "{cell}").join("").trim_chars("[").trim_chars("]").trim()
+    }
+    :piece(span) if span.first.lift == span.second.lift => {
+      label_from(rows[2 * span.first.lift], 11 + 8 * span.first.bay, 1)
+    }
+    :piece(span) => {
+      (row, middle) = (rows[2 * span.first.lift + 1], 7 + 8 * span.first.bay)
+      expect row[middle] == '┃'
+      label_from(row, middle - 1, -1) + label_from(row, middle + 1, 1)
+    }
+  }
+}
+
+fn expect_loads_shown(job: Job) {
+  rows = picture(job, Highlight {})
+  for strain in job.site.strains() {
+    arrow = if strain.is_hanging { "↑" } else { "" }
+    expect label_of(rows, strain.member) == "{arrow}{strain.load}"
+  }
+}
+
+test "at every stage, each pole, board and tie shows its own load" {
+  for stage in stages { expect_loads_shown(stage) }
+}
+
+test "whatever the player does, each pole, board and tie shows its own load" (
+  actions: List<Action>,
+) {
+  var job = copy stages[Sim.below(stages.size)]
+  for action in actions {
+    if job.is_finished() { break }
+    job.act(action) catch _ { continue }
+    expect_loads_shown(job)
+  }
 }

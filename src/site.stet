@@ -51,6 +51,9 @@ pub fn Site.new(take layout: Layout) -> Site {
 pub data Strain { member: Member, load: Int, limit: Int, is_hanging: Bool }
 
 pub fn Site.strains(self) -> List<Strain> {
+  claim statics.are_strains_of(result, @layout, @flows.map(flow => flow.load))
+  claim every strain in result { 0 <= strain.load <= strain.limit }
+
   var strains = List<Strain>()
   for index, member in members(@layout) {
     Flow { link, load } = @flows[index]

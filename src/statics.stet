@@ -2,7 +2,7 @@
 //
 // It judges site.stet, so it mustn't share that module's constants or helpers, or those of Layout.
 import ./layout { Layout, Part, Place, Span }
-import ./site { Collapse, Member }
+import ./site { Collapse, Member, Strain }
 import ./tower { Spot }
 
 // A spare weighs 2 where it's stacked, and a fixed part 1 at each end.
@@ -83,6 +83,19 @@ pub spec fn is_traced(layout: Layout, loads: [Int]) -> Bool {
     and every spot: Spot {
       if spot.lift > 0 { outflow(members, loads, spot) == weight_at(layout, spot) }
     }
+}
+
+// There's a strain for each bearer, with that bearer's load, and its limit for the way the load
+// runs.
+pub spec fn are_strains_of(strains: [Strain], layout: Layout, loads: [Int]) -> Bool {
+  members = bearers(layout)
+  strains.size == members.size and loads.size == members.size and every index, strain in strains {
+    (member, load) = (members[index], loads[index])
+    strain.member == member
+      and strain.load == load.abs()
+      and strain.limit == (if load < 0 { backward_limit(member) } else { forward_limit(member) })
+      and strain.is_hanging == (load < 0 and member is :piece(span) and is_upright(span))
+  }
 }
 
 // One way to share out the weight, with a load for each bearer.
