@@ -97,10 +97,10 @@ table action_for(key: Char) -> Action? {
   else => none
 }
 
-// The job after each key of a walkthrough.
-fn replay(index: Size) -> List<Job> {
-  var job = Job.new(contracts[index].tower), jobs = List<Job>()
-  for key in walkthroughs[index].chars {
+// The job before each of these keys, and then after the last.
+pub fn replay(tower: Tower, keys: Str) -> List<Job> {
+  var job = Job.new(tower), jobs = List<Job>()
+  for key in keys.chars {
     jobs.push(job)
     if action_for(key) is some(action) {
       job.act(action) catch _ { panic("{key} was refused") }
@@ -109,7 +109,11 @@ fn replay(index: Size) -> List<Job> {
     while key == '$' and job.is_crew_busy() { job.wait() }
   }
 
-  jobs
+  jobs + [job]
 }
 
-pub const stages: List<Job> = replay(0) + replay(1) + replay(2)
+fn walkthrough_stages(index: Size) -> List<Job> {
+  replay(contracts[index].tower, walkthroughs[index]).filter(job => not job.is_finished())
+}
+
+pub const stages: List<Job> = walkthrough_stages(0) + walkthrough_stages(1) + walkthrough_stages(2)

@@ -2,7 +2,7 @@
 import extra/tui { Color, Frame, Style }
 import ./backdrop { Camera, bay_width, column, sky, wall_gap }
 import ./job { Job }
-import ./layout { Kind, Layout, Mate }
+import ./layout { Kind, Layout, Mate, Span }
 import ./scaffolder { Refusal }
 import ./site { Member, Strain }
 import ./tower { Spot }
@@ -62,12 +62,13 @@ pub fn draw(edit frame: Frame, job: Job, highlight: Highlight) {
     frame.put(column(spot.bay) + 1, camera.row(spot.lift), "  ─", on_sky(rope))
   }
 
-  for strain in job.site.strains() { draw_member(edit frame, camera, layout, strain, highlight) }
+  strains = job.site.strains()
+  for strain in strains { draw_member(edit frame, camera, layout, strain, highlight) }
 
   spots = job.tower.open_spots()
   for spot in spots {
     draw_joint(edit frame, camera, layout, spot, highlight)
-    draw_spares(edit frame, camera, layout, spot)
+    draw_spares(edit frame, camera, layout, strains, spot)
   }
 
   clock = job.tower.clock()
@@ -180,15 +181,34 @@ fn draw_joint(edit frame: Frame, camera: Camera, layout: Layout, spot: Spot, hig
   }
 }
 
-// On the ground there can be too many to fit beside the people, so they go underneath.
-fn draw_spares(edit frame: Frame, camera: Camera, layout: Layout, spot: Spot) {
+// The cells that a spot's people and spares can take without hiding the next pole or its load.
+fn room_beside(layout: Layout, strains: [Strain], spot: Spot) -> Int {
+  gap = bay_width - 1
+  neighbor = spot.toward(:left) else return gap
+  if crowds_right(layout, spot) or crowds_right(layout, neighbor) { return gap }
+
+  pole = Span.between(neighbor, :up) else return gap
+  strain = strains.first_where(each => each.member == :piece(pole)) else return gap
+  gap - (if strain.is_hanging { "↑99" } else { "99" }).char_count()
+}
+
+// On the ground there can be too many to fit beside the people, so they go underneath. On a crowded
+// board they lose their counts, which the sidebar has too, and then their marks.
+fn draw_spares(edit frame: Frame, camera: Camera, layout: Layout, strains: [Strain], spot: Spot) {
   row = camera.row(spot.lift) - (if spot.is_on_ground() { 0 } else { 1 })
   var offset = if spot.is_on_ground() { 0 } else { people_at(layout, spot).size }
-  for kind in Kind.all {
-    count = layout.spares_at(spot, kind)
-    if count == 0 { continue }
+  kinds = Kind.all.filter(kind => layout.spares_at(spot, kind) > 0)
+  room = if spot.is_on_ground() { bay_width - 1 } else { room_beside(layout, strains, spot) }
+  has_counts = offset + 2 * kinds.size <= room
+  for kind in kinds {
+    if offset >= room { return }
 
-    text = "{spare_mark(kind)}{count}"
+    text = if has_counts {
+      "{spare_mark(kind)}{layout.spares_at(spot, kind)}"
+    } else {
+      "{spare_mark(kind)}"
+    }
+
     frame.put(beside(layout, spot, offset, text), row, text, on_sky(kind_color(kind)))
     offset += text.char_count()
   }

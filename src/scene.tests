@@ -1,5 +1,5 @@
 import sim
-import ./helpers { pole, stages, wall }
+import ./helpers { pole, replay, stages, wall }
 import ./job { Action }
 
 test "the camera leaves the scaffolder only to show the reason for a refusal" {
@@ -20,6 +20,8 @@ fn picture(job: Job, highlight: Highlight) -> List<List<Char>> {
   frame.runs().reversed().map(runs => runs.map(run => run.text).join("").char_list())
 }
 
+fn text_of(cells: [Char]) -> Text { cells.map(cell => "{cell}").join("") }
+
 fn is_label(cell: Char) -> Bool { cell.is_digit() or cell is '↑' | '!' }
 
 // What's written from this cell outward, in the order in which it's read.
@@ -30,10 +32,10 @@ fn label_from(row: [Char], start: Int, step: Int) -> Text {
     at += step
   }
 
-  // This is the count of a stack, whose mark is on its left.
+  // A digit just after a stack's mark is that stack's count.
   if step < 0 and row[at] is '‖' | '≡' { _ = cells.pop() }
   if step < 0 { cells.reverse() }
-  cells.map(cell => "{cell}").join("")
+  text_of(cells)
 }
 
 // What a player would read as this member's load. A bay is 8 cells wide, and a lift 2 rows high.
@@ -41,7 +43,7 @@ fn label_of(rows: [List<Char>], member: Member) -> Text {
   match member {
     :tie(spot) => {
       cells = rows[2 * spot.lift][11 + 8 * spot.bay..15 + 8 * spot.bay]
-      cells.map(cell => "{cell}").join("").trim_chars("[").trim_chars("]").trim()
+      text_of(cells).trim_chars("[").trim_chars("]").trim()
     }
     :piece(span) if span.first.lift == span.second.lift => {
       label_from(rows[2 * span.first.lift], 11 + 8 * span.first.bay, 1)
@@ -75,4 +77,20 @@ test "whatever the player does, each pole, board and tie shows its own load" (
     job.act(action) catch _ { continue }
     expect_loads_shown(job)
   }
+}
+
+test "a crowded platform doesn't hide the next pole, or its load" {
+  keys = each("w^ad>12$<w^w^w^", "w^adw>12$", "w^d>w<1$23$")
+  for job in replay(wall, keys) { expect_loads_shown(job) }
+}
+
+fn row_after(keys: Str, row: Size) -> Text {
+  job = replay(wall, keys).last() else panic("there's always a last job")
+  text_of(picture(job, Highlight {})[row])
+}
+
+test "a stack loses its counts only where there's no room for them" {
+  expect row_after("w^ad>1$<w^w^w^", 3).contains("┃10≡2‖4A")
+  expect row_after("w^ad>12$<w^w^w^", 3).contains("┃10 ≡‖BA")
+  expect row_after("w^d>w<1$23$", 3).contains("@ABC‖≡ ┃1")
 }
