@@ -1,6 +1,8 @@
 import sim
 import ./helpers { pole, replay, stages, wall }
 import ./job { Action }
+import ./site { Collapse }
+import ./tower { Direction }
 
 test "the camera leaves the scaffolder only to show the reason for a refusal" {
   job = Job.new(wall)
@@ -93,4 +95,43 @@ test "a stack loses its counts only where there's no room for them" {
   expect row_after("w^ad>1$<w^w^w^", 3).contains("┃10≡2‖4A")
   expect row_after("w^ad>12$<w^w^w^", 3).contains("┃10 ≡‖BA")
   expect row_after("w^d>w<1$23$", 3).contains("@ABC‖≡ ┃1")
+}
+
+fn expect_collapse_marked(job: Job, collapse: Collapse) {
+  rows = picture(job, Highlight.of(:collapse(collapse)))
+  for spot in job.tower.open_spots() {
+    expect (rows[2 * spot.lift][7 + 8 * spot.bay] == '×') == collapse.spots.has(spot)
+  }
+
+  for strain in job.site.strains() {
+    expect label_of(rows, strain.member).ends_with("!!") == collapse.supports.has(strain.member)
+  }
+
+  expect collapse.spots.all(spot => job.tower.is_open(spot))
+  expect collapse.supports.all(
+    support => job.site.strains().any(strain => strain.member == support)
+  )
+}
+
+test "at every stage, a refusal marks just what would fall and what would give way" {
+  moves = Direction.all.flat_map(direction => [Action.move(direction), :fix_or_remove(direction)])
+  action = each(moves + [:tie_or_untie])
+  for stage in stages {
+    var job = copy stage
+    job.act(action) catch refusal {
+      if refusal is :collapse(collapse) { expect_collapse_marked(job, collapse) }
+    }
+  }
+}
+
+test "whatever the player does, a refusal marks just what would fall and what would give way" (
+  actions: List<Action>,
+) {
+  var job = copy stages[Sim.below(stages.size)]
+  for action in actions {
+    if job.is_finished() { break }
+    job.act(action) catch refusal {
+      if refusal is :collapse(collapse) { expect_collapse_marked(job, collapse) }
+    }
+  }
 }
