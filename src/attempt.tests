@@ -1,4 +1,5 @@
-import ./helpers { stump }
+import sim
+import ./helpers { stages, stump }
 
 fn after(actions: [Action]) -> Attempt {
   var attempt = Attempt.new(stump)
@@ -66,4 +67,31 @@ test "starting again can be undone" {
   expect attempt.job.turns == 0 and attempt.job.site.layout.pieces().is_empty()
   attempt.undo()
   expect attempt.job.turns == 2
+}
+
+type Step = act(Action) | wait_for_crew | change_passing | restart | undo
+
+test "undo goes back through just the jobs that were left, and a refusal leaves none" (
+  steps: List<Step>,
+) {
+  var attempt = Attempt { job: copy stages[Sim.below(stages.size)] }, left = List<Job>()
+  for step in steps {
+    before = copy attempt.job
+    match step {
+      :act(action) => attempt.act(action)
+      :wait_for_crew => attempt.wait_for_crew()
+      :change_passing => attempt.change_passing()
+      :restart => attempt.restart()
+      :undo => attempt.undo()
+    }
+
+    if step is :undo {
+      expect attempt.job == (left.pop() else before)
+    } else if attempt.job.turns != before.turns {
+      left.push(before)
+    }
+
+    was_refused = step is :act(_) and not before.is_finished() and attempt.job == before
+    expect (attempt.refusal is not none) == was_refused
+  }
 }

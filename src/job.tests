@@ -1,7 +1,7 @@
 // Plays at random from points along the walkthroughs, and holds each state against a plain model.
 import sim
-import ./helpers { stages }
-import ./layout { Span, yard }
+import ./helpers { board, stages }
+import ./layout { Kind, Part, Span, yard }
 import ./tower { Spot }
 
 // The model is a table of how much more can go from each place to each other. The source feeds
@@ -182,5 +182,95 @@ test "at every stage, a piece comes out exactly when the rest stands and there's
       is_out = not job.site.layout.has_piece(span)
       expect is_out == stage.tower.open_spots().any(stack => can_take(layout, index, stack))
     }
+  }
+}
+
+// The steps from each spot to this one, found by spreading out until nothing changes.
+fn steps_to(job: Job, goal: Spot) -> Map<Spot, Int> {
+  var ways = job.site.layout.pieces()
+  for bay in 0..job.tower.courses[0].face { ways.push(board(bay, 0)) }
+
+  var steps = Map.of_pairs([(goal, 0)])
+  for count in 0..ways.size {
+    for way in ways {
+      if steps.get(way.first) == count and not steps.has(way.second) {
+        steps[way.second] = count + 1
+      }
+
+      if steps.get(way.second) == count and not steps.has(way.first) {
+        steps[way.first] = count + 1
+      }
+    }
+  }
+
+  steps
+}
+
+fn expect_shortest_ways(before: Job, after: Job) {
+  for index, was in before.site.layout.mates {
+    steps = steps_to(before, was.post)
+    now = after.site.layout.mates[index].at
+    if now != was.at { expect steps[now] == steps[was.at] - 1 }
+  }
+}
+
+fn posts(layout: Layout) -> List<Spot> {
+  layout.mates.filter(mate => mate.at == mate.post).map(mate => mate.at)
+}
+
+fn expect_one_pass_each(before: Layout, after: Layout) {
+  var left = posts(before)
+  for index, part in before.parts {
+    if part == after.parts[index] { continue }
+    giver = left.find_where(post => part.place == :stacked(post)) else panic("one pass too many")
+    _ = left.remove(giver)
+  }
+}
+
+// Whether some mate could pass some spare, by the rules in README.md.
+fn could_pass(layout: Layout, passing: Passing) -> Bool {
+  for from in posts(layout) {
+    for to in posts(layout) {
+      rise = to.lift - from.lift
+      is_called_for =
+        (passing == :upward and 1 <= rise <= 3) or (passing == :downward and -3 <= rise <= -1)
+      if not is_called_for or (to.bay - from.bay).abs() > 2 { continue }
+
+      for (kind, room) in [(Kind.pole, 4), (Kind.board, 2)] {
+        index = layout.parts.find(Part { kind, place: :stacked(from) }) else continue
+        has_room = to.lift == 0 or layout.spares_at(to, kind) < room
+        if has_room and stands_in_model(layout.with_part_at(index, :stacked(to))) { return true }
+      }
+    }
+  }
+
+  false
+}
+
+test "mates take a shortest way, pass one spare a turn, and stop only when they can do no more" (
+  steps: List<Action?>,
+) {
+  var job = copy stages[Sim.below(stages.size)]
+  for step in steps {
+    if job.is_finished() { return }
+    if step is some(action) {
+      job.act(action) catch _ {}
+    } else {
+      job.change_passing()
+    }
+  }
+
+  while job.is_crew_busy() {
+    before = copy job
+    job.wait()
+    expect_shortest_ways(before, job)
+    expect_one_pass_each(before.site.layout, job.site.layout)
+  }
+
+  if job.is_finished() { return }
+  layout = job.site.layout
+  expect not could_pass(layout, job.passing)
+  for mate in Mate.all {
+    expect layout.posting(mate).is_at_post() or crew.holdup(layout, mate) is not none
   }
 }
