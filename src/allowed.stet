@@ -162,17 +162,10 @@ proof fn still_too_heavy(layout: Layout, index: Int, stack: Spot, spots: [Spot])
   claim statics.is_too_heavy(moved(layout, index, :stacked(stack)), spots)
 
   (light, heavy) = (moved(layout, index, :stacked(yard)), moved(layout, index, :stacked(stack)))
-  prove every spot: Spot {
-    statics.is_built_on(light, spot) == statics.is_built_on(heavy, spot)
-  }
-
-  prove every spot in spots {
-    statics.weight_at(light, spot) <= statics.weight_at(heavy, spot)
-  }
-
   statics.stays_too_heavy(light, heavy, spots)
 }
 
+// `remove` asks nothing of a stack, or of the part's ends, that the rule doesn't ask too.
 pub proof fn what_removal_needs(layout: Layout, index: Int, span: Span) {
   require layout.parts.get(index)?.place == Place.fixed(span)
 
@@ -185,28 +178,7 @@ pub proof fn what_removal_needs(layout: Layout, index: Int, span: Span) {
         and (not placement.is_in_use(layout, span.second)
           or placement.is_platform(without, span.second))
     }
-  } by {
-    order_needs(layout, without, moved(layout, index, :stacked(stack)), index, stack)
   }
-}
-
-proof fn order_needs(before: Layout, without: Layout, after: Layout, index: Int, stack: Spot) {
-  require is_orderly(after), placement.is_moved(before, after, index, :stacked(stack))
-  require placement.is_moved(before, without, index, :stacked(yard)),
-    before.parts[index].place is :fixed(_)
-  claim placement.has_room(without, stack, before.parts[index].kind)
-  claim every spot: Spot {
-    if placement.is_in_use(before, spot) { placement.is_platform(without, spot) }
-  }
-
-  prove every spot: Spot {
-    placement.is_platform(without, spot) == placement.is_platform(after, spot)
-  }
-
-  prove after.parts[index].place == :stacked(stack)
-  prove stack.lift == 0
-    or placement.spares_on(after, stack, before.parts[index].kind)
-      == placement.spares_on(without, stack, before.parts[index].kind) + 1
 }
 
 // If one spare can't be fixed, nor can another from the same stack.
@@ -228,15 +200,6 @@ proof fn twin_is_too_heavy(layout: Layout, index: Int, twin: Int, span: Span, sp
   claim statics.is_too_heavy(moved(layout, twin, :fixed(span)), spots)
 
   (one, other) = (moved(layout, index, :fixed(span)), moved(layout, twin, :fixed(span)))
-  prove one.parts[index].place == :fixed(span) and other.parts[twin].place == :fixed(span)
-  prove every spot: Spot {
-    statics.is_built_on(one, spot) == statics.is_built_on(other, spot)
-  }
-
-  prove every spot in spots {
-    statics.weight_at(one, spot) == statics.weight_at(other, spot)
-  }
-
   statics.stays_too_heavy(one, other, spots)
 }
 

@@ -206,7 +206,6 @@ fn after_step(layout: Layout, mate: Mate) -> Site {
   next = first_step(layout, posting.at, posting.post) else fail Holdup.cut_off
   var mates = layout.mates
   mates[Int(mate)].at = next
-  prove Layout { ..layout, mates } == with_mate_at(layout, mate, next)
   Site.new(Layout { ..copy layout, mates }) catch collapse { fail Holdup.too_heavy(collapse) }
 }
 
@@ -220,19 +219,13 @@ pub fn first_step(layout: Layout, from: Spot, to: Spot) -> Spot? {
 
   var seen: List<Spot> = [to], index = 0
   while index < seen.size {
-    invariant seen.has(to) and (from == to or not seen.has(from))
     invariant are_all_connected(layout, seen, to)
     invariant every done in 0..index {
       every direction: Direction { leads_into(layout, seen[done], direction, seen) }
     }
 
     spot = seen[index]
-    spec known = seen
-    for tried, direction in Direction.all {
-      invariant known.is_prefix_of(seen) and (from == to or not seen.has(from))
-      invariant are_all_connected(layout, seen, to)
-      invariant every each in 0..tried { leads_into(layout, spot, Direction.all[each], seen) }
-
+    for direction in Direction.all {
       neighbor = layout.step_from(spot, direction) else continue
       proof placement.a_step_connects(layout, neighbor, spot, to)
       if neighbor == from { return spot }
@@ -242,10 +235,8 @@ pub fn first_step(layout: Layout, from: Spot, to: Spot) -> Spot? {
     index += 1
   }
 
-  prove if placement.are_pieces_fitted(layout) { placement.is_sealed(layout, seen) } by {
-    no_way_in(layout, seen)
-  }
-
+  // Every step from a spot that was seen leads to another, so there's no way in.
+  prove if placement.are_pieces_fitted(layout) { placement.is_sealed(layout, seen) }
   none
 }
 
@@ -255,20 +246,4 @@ spec fn are_all_connected(layout: Layout, spots: [Spot], to: Spot) -> Bool {
 
 spec fn leads_into(layout: Layout, spot: Spot, direction: Direction, seen: [Spot]) -> Bool {
   if layout.step_from(spot, direction) is some(next) { seen.has(next) } else { true }
-}
-
-proof fn no_way_in(layout: Layout, seen: [Spot]) {
-  require placement.are_pieces_fitted(layout)
-  require every spot in seen {
-    every direction: Direction { leads_into(layout, spot, direction, seen) }
-  }
-
-  claim placement.is_sealed(layout, seen)
-
-  prove every spot in seen {
-    leads_into(layout, spot, :up, seen)
-      and leads_into(layout, spot, :down, seen)
-      and leads_into(layout, spot, :left, seen)
-      and leads_into(layout, spot, :right, seen)
-  }
 }

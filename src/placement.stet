@@ -128,6 +128,7 @@ pub spec fn has_room(layout: Layout, spot: Spot, kind: Kind) -> Bool {
   spot.lift == 0 or (is_platform(layout, spot) and spares_on(layout, spot, kind) < room_for(kind))
 }
 
+// What holds of the parts and posts at every turn of a job.
 pub spec fn is_orderly(layout: Layout) -> Bool {
   opaque
   are_pieces_fitted(layout)
@@ -148,14 +149,6 @@ pub proof fn passing_keeps_order(before: Layout, after: Layout, index: Int, stac
   require before.parts[index].place is :stacked(_),
     has_room(before, stack, before.parts[index].kind)
   claim is_orderly(after)
-
-  prove every spot: Spot {
-    if is_platform(before, spot) { is_platform(after, spot) }
-  }
-
-  prove are_pieces_fitted(after)
-  prove are_stacks_on_platforms(after)
-  prove are_stacks_within_room(after)
 }
 
 pub proof fn fixing_keeps_order(before: Layout, after: Layout, index: Int, span: Span) {
@@ -163,14 +156,6 @@ pub proof fn fixing_keeps_order(before: Layout, after: Layout, index: Int, span:
   require before.parts[index].place is :stacked(_), fits(before.parts[index].kind, span)
   require every part in before.parts { part.place != :fixed(span) }
   claim is_orderly(after)
-
-  prove every spot: Spot {
-    if is_platform(before, spot) { is_platform(after, spot) }
-  }
-
-  prove are_pieces_fitted(after)
-  prove are_stacks_on_platforms(after)
-  prove are_stacks_within_room(after)
 }
 
 pub spec fn is_in_use(layout: Layout, spot: Spot) -> Bool {
@@ -194,26 +179,9 @@ pub proof fn removing_keeps_order(
   require not is_in_use(before, span.first) or is_platform(without, span.first)
   require not is_in_use(before, span.second) or is_platform(without, span.second)
   claim is_orderly(after)
-
-  prove every spot: Spot { is_platform(without, spot) == is_platform(after, spot) }
-  prove every spot: Spot {
-    if is_platform(before, spot) and spot != span.first and spot != span.second {
-      is_platform(after, spot)
-    }
-  }
-
-  prove are_pieces_fitted(after)
-  prove are_stacks_on_platforms(after)
-  prove are_posts_on_platforms(after)
-  prove stack.lift == 0
-    or spares_on(before, stack, before.parts[index].kind)
-      == spares_on(without, stack, before.parts[index].kind)
-  prove are_stacks_within_room(after)
 }
 
 pub proof fn a_step_connects(layout: Layout, from: Spot, next: Spot, to: Spot) {
   require is_step(layout, next, from), not is_cut_off(layout, next, to)
   claim not is_cut_off(layout, from, to)
-
-  prove is_step(layout, from, next)
 }

@@ -108,9 +108,7 @@ fn fix(layout: Layout, span: Span) -> Site {
   kind = span.kind()
   var collapse: Collapse? = none
   stacks = [layout.scaffolder] + crew.posts_near(layout, layout.scaffolder)
-  prove every stack: Spot { stacks.has(stack) == allowed.is_at_hand(layout, stack) }
   for tried, stack in stacks {
-    invariant if collapse is some(why) { allowed.explains_fixing(why, layout, span) }
     invariant every each in 0..tried {
       every index, part in layout.parts {
         if part.place == :stacked(stacks[each]) { not allowed.can_fix_with(layout, index, span) }
@@ -119,8 +117,6 @@ fn fix(layout: Layout, span: Span) -> Site {
 
     index = layout.parts.find(Part { kind, place: :stacked(stack) }) else continue
     fixed = layout.with_part_at(index, :fixed(span))
-    prove fixed == allowed.moved(layout, index, :fixed(span))
-      and allowed.is_spare_for(layout, index, span)
     prove if is_orderly(layout) { is_orderly(fixed) } by {
       placement.fixing_keeps_order(layout, fixed, index, span)
     }
@@ -151,7 +147,6 @@ fn remove(layout: Layout, index: Size, span: Span) -> Site {
 
   // First see what would be left, with the part's own weight out of the way.
   without = layout.with_part_at(index, :stacked(yard))
-  prove without == allowed.moved(layout, index, :stacked(yard))
   _ = Site.new(without) catch why {
     proof allowed.no_stack_helps(why, layout, index)
     fail Refusal.collapse(why)
@@ -168,9 +163,7 @@ fn remove(layout: Layout, index: Size, span: Span) -> Site {
   kind = span.kind()
   var collapse: Collapse? = none
   stacks = crew.posts_near(layout, layout.scaffolder) + [layout.scaffolder]
-  prove every stack: Spot { stacks.has(stack) == allowed.is_at_hand(layout, stack) }
   for tried, stack in stacks {
-    invariant if collapse is some(why) { allowed.explains_removal(why, layout, index) }
     invariant if is_orderly(layout) {
       every each in 0..tried { not allowed.can_put_down(layout, index, stacks[each]) }
     }

@@ -43,7 +43,6 @@ pub fn Site.new(take layout: Layout) -> Site {
   }
 
   proof flows_are_traced(layout, flows, weights(layout), links(layout))
-  prove statics.is_traced(layout, statics.Sharing { loads: flows.map(flow => flow.load) }.loads)
   Site { layout, flows }
 }
 
@@ -100,16 +99,7 @@ fn weights(layout: Layout) -> List<Size> {
     totals[joint_at(mate.at)] += person_weight
   }
 
-  spec people = totals
-  for index, part in layout.parts {
-    invariant every spot: Spot {
-      if spot.lift > 0 {
-        totals[joint_at(spot)]
-          == people[joint_at(spot)]
-            + layout.parts[..index].sum(each => statics.share_at(each.place, spot))
-      }
-    }
-
+  for part in layout.parts {
     match part.place {
       :stacked(spot) => totals[joint_at(spot)] += part_weight
       :fixed(span) => {

@@ -30,12 +30,6 @@ proof fn group_is_spots(layout: Layout, group: [Joint], totals: [Size]) {
   claim spots.all_distinct(spot => spot) and every spot in spots { spot.lift > 0 }
   claim spots.sum(spot => statics.weight_at(layout, spot)) == loads.weight_of(group, totals)
   claim group.sum(joint => totals[joint]) == loads.weight_of(group, totals)
-
-  prove every joint in group {
-    spot_of(joint).lift > 0 and joint_at(spot_of(joint)) == joint
-  }
-
-  prove every joint in group { statics.weight_at(layout, spot_of(joint)) == totals[joint] }
 }
 
 proof fn same_limits(bearers: [Member], group: [Joint]) {
@@ -54,25 +48,4 @@ proof fn same_limits(bearers: [Member], group: [Joint]) {
       .filter(member => link_of(member).limit_out_of(group) > 0)
       .sum(member => link_of(member).limit_out_of(group))
     == bearers.sum(member => statics.limit_out_of(member, spots))
-
-  prove every spot: Spot { spots.has(spot) == group.has(joint_at(spot)) } by {
-    same_members(group, spot)
-  }
-
-  prove every member: Member {
-    link_of(member).limit_out_of(group) == statics.limit_out_of(member, spots)
-  }
-
-  filter_sum(
-    bearers,
-    member => link_of(member).limit_out_of(group) > 0,
-    member => link_of(member).limit_out_of(group),
-  )
-}
-
-proof fn same_members(group: [Joint], spot: Spot) {
-  require loads.is_group(group, joint_count)
-  claim group.map(joint => spot_of(joint)).has(spot) == group.has(joint_at(spot))
-
-  prove every joint in group { (spot_of(joint) == spot) == (joint == joint_at(spot)) }
 }

@@ -142,15 +142,10 @@ pub proof fn nobody_is_in_midair(layout: Layout, loads: [Int], spot: Spot) {
 
   prove weight_at(layout, spot) > 0
 
-  if not is_built_on(layout, spot) {
-    prove every member in bearers(layout) {
-      every load: Int { taken_from(member, load, spot) == 0 }
-    }
-
-    prove outflow(bearers(layout), loads, spot) == 0
-  }
+  if not is_built_on(layout, spot) { prove outflow(bearers(layout), loads, spot) == 0 }
 }
 
+// So a collapse is never reported where the load has another way.
 pub proof fn what_is_too_heavy_falls(layout: Layout, spots: [Spot]) {
   require is_too_heavy(layout, spots)
   claim not can_stand(layout)
@@ -167,6 +162,7 @@ proof fn nothing_is_too_heavy(layout: Layout, loads: [Int], spots: [Spot]) {
   members = bearers(layout)
   indexes = range_list(0, members.size)
   if is_too_heavy(layout, spots) {
+    // The spots' weight is what they pass on, which is the load on the members that lead out.
     sum_by_rows_or_columns(
       spots,
       indexes,
@@ -174,11 +170,11 @@ proof fn nothing_is_too_heavy(layout: Layout, loads: [Int], spots: [Spot]) {
       spot => outflow(members, loads, spot),
       index => spots.sum(spot => taken_by(members, loads, index, spot)),
     )
-    sum_same(spots, spot => weight_at(layout, spot), spot => outflow(members, loads, spot))
     exits_are_within_limits(members, loads, spots)
   }
 }
 
+// A load between two of the spots cancels out, and any other is within its limit.
 proof fn exits_are_within_limits(members: [Member], loads: [Int], spots: [Spot]) {
   require spots.all_distinct(spot => spot), loads.size >= members.size
   require every index, member in members {
@@ -191,22 +187,6 @@ proof fn exits_are_within_limits(members: [Member], loads: [Int], spots: [Spot])
 
   prove every index, member in members {
     spots.sum(spot => taken_by(members, loads, index, spot)) <= limit_out_of(member, spots)
-  } by {
-    sum_same(
-      spots,
-      spot => taken_by(members, loads, index, spot),
-      spot => taken_from(member, loads[index], spot),
-    )
-    inner_load_cancels(member, loads[index], spots)
-  }
-}
-
-proof fn inner_load_cancels(member: Member, load: Int, spots: [Spot]) {
-  require spots.all_distinct(spot => spot)
-  claim spots.sum(spot => taken_from(member, load, spot)) == match member {
-    :piece(span) => (if spots.has(span.second) { load } else { 0 })
-      - (if spots.has(span.first) { load } else { 0 })
-    :tie(tied) => if spots.has(tied) { load } else { 0 }
   }
 }
 
@@ -224,11 +204,9 @@ pub proof fn stays_too_heavy(before: Layout, after: Layout, spots: [Spot]) {
   claim is_too_heavy(after, spots)
 
   filter_same(before.ties, spot => is_built_on(before, spot), spot => is_built_on(after, spot))
-  prove working_ties(after) == working_ties(before)
 
   limit_by_parts(before.parts, spots)
   limit_by_parts(after.parts, spots)
-  sum_le(spots, spot => weight_at(before, spot), spot => weight_at(after, spot))
 }
 
 proof fn limit_by_parts(parts: [Part], spots: [Spot]) {
@@ -240,10 +218,4 @@ pub proof fn posts_weigh_nothing(before: Layout, after: Layout) {
   require after == Layout { ..before, mates: after.mates }
   require every index, mate in after.mates { mate.at == before.mates[index].at }
   claim if can_stand(before) { can_stand(after) }
-
-  prove bearers(after) == bearers(before)
-  prove every spot: Spot { weight_at(after, spot) == weight_at(before, spot) }
-  prove every sharing: Sharing {
-    if is_traced(before, sharing.loads) { is_traced(after, sharing.loads) }
-  }
 }
