@@ -15,11 +15,16 @@
 5. There are always twelve poles and six boards: no part is lost, and none appears.
 6. The job ends when the clock is mended and all four of us are on the ground, and not before.
 7. Every tower can be finished.
+8. Nobody goes more than one step in a turn, and only along a piece or the ground.
+9. A span holds one part, of the right kind. A stack or a post is on a platform, and a stack is
+   within its room.
+10. The number on a piece is the load that was traced through that piece.
 
 ## Other rules that a player would notice
 - Each action takes a turn. A refused one doesn't, and nor do `p`, undo or the help.
 - In a turn the scaffolder acts, then the mates pass, and then each mate who's on the way to a post
-  takes one step by a shortest way. A mate on the way neither gives nor takes parts.
+  takes one step by a shortest way. A mate on the way neither gives nor takes parts, even in the
+  turn in which they arrive.
 - A mate whose next step would overload something waits, and the reason is shown. So does one whose
   way has been taken out. Taking it out is allowed, as long as everything still stands.
 - A mate passes to the farthest mate within reach who has room, and picks the kind that the stack is
@@ -29,6 +34,8 @@
   to the nearest mate with room, or else underfoot. Masonry doesn't block a reach.
 - A mate who moves leaves their stack behind. A board can't be removed if a stack or a post would be
   left without a platform.
+- On a crowded board, a stack is drawn without its counts, and then without its marks, rather than
+  hide the next pole or its load.
 - A fixed part's weight rests half on each of its ends. Ties weigh nothing, and spare ones are on
   the scaffolder's belt.
 - A load hangs only when it can't go down or along. A tie holds a pole or a board, and never a

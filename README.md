@@ -43,20 +43,44 @@ board with `a`, call Ben with `2`, and press Enter. He climbs up, and the others
 
 ## What's proved and what's tested
 
+The claims state the rules with their own figures, apart from the code, mostly in src/statics.stet,
+src/placement.stet and src/allowed.stet.
+
 Proved, for every action in every state:
-- At each joint above the ground, the loads that leave equal its own weight plus the loads that
-  arrive. No load is over its limit, which is checked as each unit is traced.
-- When tracing fails, the joints that it names do outweigh their supports, so no other way of
-  sharing the load would have worked. Turning poles, boards and people into weights and limits, for
-  this and the last, is only tested.
-- There are always twelve poles and six boards. At most three ties are in the wall, all in sound
-  masonry.
-- A part that moves in a turn goes just one reach: between two mates at their posts, in the
-  direction that you called, or between a stack within your reach and a piece at your spot.
-- A refused action leaves the job as it was.
-- The job counts as finished exactly when the clock has been mended, from its spot, and all four
+- **It stands.** At each spot above the ground, the loads that leave equal the weight of the people
+  and parts there plus the loads that arrive. Only a fixed piece carries load, or a tie that has a
+  piece at its own spot. Nobody is above the ground without a piece at their spot.
+- **The loads that the screen is given** are those traced ones, each with its own piece or tie, its
+  limit, and whether it hangs.
+- **An action is refused just when the rules say so.** In particular, a piece comes out exactly when
+  there's a stack within reach with room for it, no post or stack loses its platform, and there's
+  some way of sharing the load afterward. A refused action leaves the job as it was. An accepted one
+  fixes, removes or ties just what was asked for.
+- **A collapse is real, and rightly explained.** The spots that it names outweigh their supports, so
+  no other way of sharing the load would work. The supports that it names are just those that hold
+  them, and its weight and limit are right. For a removal, the figures may leave out the part itself.
+- **A mate is said to be cut off** only if no way leads to their post, and to be too heavy only if
+  there's a step of theirs that would bring the collapse that's shown.
+- **Nobody goes more than one step in a turn,** and that's along a piece or the ground. A mate at a
+  post stays there until called.
+- **A part that moves in a turn goes just one reach:** between two mates who are at their posts for
+  the whole turn, in the direction that you called, or between a stack within your reach and a piece
+  at your spot.
+- **Everything is in its place.** There are always twelve poles and six boards. A span holds at most
+  one part, of the right kind, and is clear of the masonry. Every post and stack is on a platform,
+  and a stack above the ground is within its room. At most three ties are in the wall, at different
+  spots, all in sound masonry.
+- **The job counts as finished** exactly when the clock has been mended, from its spot, and all four
   people are on the ground.
 
-Only tested: that actions which should be allowed are, that mates do pass and find their way, that
-people keep to the scaffolding, undo, and the screens and their highlights. Each tower has a
-walkthrough that finishes in par, and random play is compared with a separate model of the loads.
+Checked at run time: no load is over its limit, which is checked as each unit is traced. The proofs
+are about calls that return, so they don't rule out a panic or an endless search.
+
+Only tested:
+- That mates do pass, one spare a turn each, and do walk, by a shortest way that keeps out of the
+  masonry. Random play is compared with plain models of those, of the loads and of undo.
+- Which way a load takes when it has several, which stack a part comes from or goes to, and which
+  reason is given when a refusal isn't a collapse.
+- The keys, the words and the drawing. Along the walkthroughs and in random play, each load and each
+  mark of a refusal is read back from the drawn scene.
+- That each tower can be finished. Each has a walkthrough that does so in par.

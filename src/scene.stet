@@ -193,7 +193,7 @@ fn room_beside(layout: Layout, strains: [Strain], spot: Spot) -> Int {
 }
 
 // On the ground there can be too many to fit beside the people, so they go underneath. On a crowded
-// board they lose their counts, which the sidebar has too, and then their marks.
+// board they lose their counts, and then their marks.
 fn draw_spares(edit frame: Frame, camera: Camera, layout: Layout, strains: [Strain], spot: Spot) {
   row = camera.row(spot.lift) - (if spot.is_on_ground() { 0 } else { 1 })
   var offset = if spot.is_on_ground() { 0 } else { people_at(layout, spot).size }
