@@ -49,6 +49,11 @@ test "nobody can hang from a bare tie" {
   expect collapse.spots == [at(1, 2)] and collapse.supports.is_empty()
 }
 
+test "an overload doesn't hide what has no support at all" {
+  collapse = collapse_of(with_everyone_at(built([pole(1, 1), pole(0, 5)], [at(1, 2)]), at(1, 1)))
+  expect collapse == Collapse { spots: [at(0, 5), at(0, 6)], weight: 2, supports: [], limit: 0 }
+}
+
 test "a pole takes less hanging than standing" {
   expect loads_in(with_everyone_at(built([pole(1, 0)]), at(1, 1))) == [21]
   collapse = collapse_of(with_everyone_at(built([pole(1, 1)], [at(1, 2)]), at(1, 1)))

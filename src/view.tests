@@ -34,6 +34,12 @@ test "a refused removal marks what would fall, until the next action" {
   expect not screen_after("w^ws^").contains("×")
 }
 
+test "a removal that would drop what's at both of the piece's ends marks both" {
+  // The pole below would fall, and so would the scaffolder, who'd be left with a bare tie.
+  refused = screen_after(">w^w^w^t vvs ^^s")
+  expect refused.contains("Unsupported! What's marked × weighs 7") and refused.count("×") == 4
+}
+
 test "the sidebar follows the crew and the stock" {
   called = screen_after("w^a2")
   expect called.contains("2 Ben on the ground") and called.contains("going to lift 1")
