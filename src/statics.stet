@@ -123,12 +123,27 @@ pub spec fn is_too_heavy(layout: Layout, spots: [Spot]) -> Bool {
       > bearers(layout).sum(member => limit_out_of(member, spots))
 }
 
-// The spots that it marks are too heavy, its supports are just what holds them, and its figures are
-// right.
+// These spots are off the ground, and no piece or tie leads out of them.
+pub spec fn is_adrift(layout: Layout, spots: [Spot]) -> Bool {
+  (every spot in spots { spot.lift > 0 })
+    and every member in bearers(layout) { limit_out_of(member, spots) == 0 }
+}
+
+// Something is at this spot, and it has no way to the ground or the wall.
+pub spec fn is_unsupported(layout: Layout, spot: Spot) -> Bool {
+  weight_at(layout, spot) > 0
+    and any spots: List<Spot> { spots.has(spot) and is_adrift(layout, spots) }
+}
+
+// The spots that it marks are too heavy, and leave out nothing that's unsupported. Its supports are
+// just what holds them, and its figures are right.
 pub spec fn explains(collapse: Collapse, layout: Layout) -> Bool {
   opaque
   spots = collapse.spots
   is_too_heavy(layout, spots)
+    and (every spot: Spot {
+      if is_unsupported(layout, spot) { spots.has(spot) }
+    })
     and collapse.weight == spots.sum(spot => weight_at(layout, spot))
     and collapse.supports == bearers(layout).filter(member => limit_out_of(member, spots) > 0)
     and collapse.limit == bearers(layout).sum(member => limit_out_of(member, spots))
