@@ -27,6 +27,8 @@
   turn in which they arrive.
 - A mate whose next step would overload something waits, and the reason is shown. So does one whose
   way has been taken out. Taking it out is allowed, as long as everything still stands.
+- If an action would leave anything unsupported, all of that is marked, and no overload is shown.
+  Otherwise one overload is shown, even if there would be several.
 - A mate passes to the farthest mate within reach who has room, and picks the kind that the stack is
   shorter of. Mates on the same lift don't pass to each other, and a pass that would overload
   something isn't made.

@@ -149,11 +149,46 @@ fn link_of(member: Member) -> Link {
   }
 }
 
+// Every joint that has some weight and no way to the anchor. It starts with all that have weight,
+// which includes both ends of each piece, and drops those that a link leads out from.
+fn unsupported_joints(layout: Layout) -> List<Joint> {
+  claim result.is_empty() or loads.is_too_heavy(result, weights(layout), links(layout))
+  claim has_all_unsupported(layout, result)
+
+  (totals, network) = (weights(layout), links(layout))
+  var group = List<Joint>()
+  for joint in loads.anchor + 1..joint_count {
+    invariant loads.is_group(group, joint)
+    invariant every each in 1..joint { group.has(each) == (totals[each] > 0) }
+
+    if totals[joint] > 0 { group.push(joint) }
+  }
+
+  while network.find_where(link => link.limit_out_of(group) > 0) is some(index) {
+    invariant loads.is_group(group, joint_count) and every joint in group { totals[joint] > 0 }
+    invariant has_all_unsupported(layout, group)
+
+    proof exits_are_supported(layout, statics.bearers(layout)[index], group)
+    link = network[index]
+    group = group.filter(joint => joint != link.from and joint != link.to)
+  }
+
+  group
+}
+
+spec fn has_all_unsupported(layout: Layout, group: [Joint]) -> Bool {
+  every spot: Spot {
+    if statics.is_unsupported(layout, spot) { group.has(joint_at(spot)) }
+  }
+}
+
+// Tracing stops at the first overload that it meets. What has no support at all matters more.
 fn explain(layout: Layout, overload: Overload) -> Collapse {
   proved require loads.is_too_heavy(overload.group, weights(layout), links(layout))
   claim statics.explains(result, layout)
 
-  group = overload.group
+  unsupported = unsupported_joints(layout)
+  group = if unsupported.is_empty() { overload.group } else { unsupported }
   all_weights = weights(layout)
   supports = members(layout).filter(member => link_of(member).limit_out_of(group) > 0)
   proof group_is_spots(layout, group, all_weights)

@@ -30,6 +30,7 @@ proof fn group_is_spots(layout: Layout, group: [Joint], totals: [Size]) {
   claim spots.all_distinct(spot => spot) and every spot in spots { spot.lift > 0 }
   claim spots.sum(spot => statics.weight_at(layout, spot)) == loads.weight_of(group, totals)
   claim group.sum(joint => totals[joint]) == loads.weight_of(group, totals)
+  claim every spot: Spot { spots.has(spot) == group.has(joint_at(spot)) }
 }
 
 proof fn same_limits(bearers: [Member], group: [Joint]) {
@@ -48,4 +49,17 @@ proof fn same_limits(bearers: [Member], group: [Joint]) {
       .filter(member => link_of(member).limit_out_of(group) > 0)
       .sum(member => link_of(member).limit_out_of(group))
     == bearers.sum(member => statics.limit_out_of(member, spots))
+}
+
+// A member that leads away from all that's unsupported has nothing unsupported at either end.
+proof fn exits_are_supported(layout: Layout, member: Member, group: [Joint]) {
+  require statics.bearers(layout).has(member), has_all_unsupported(layout, group)
+  require link_of(member).limit_out_of(group) > 0
+  claim every spot: Spot {
+    if statics.is_unsupported(layout, spot) {
+      joint_at(spot) != link_of(member).from and joint_at(spot) != link_of(member).to
+    }
+  }
+
+  if member is :piece(span) { statics.ends_fall_together(layout, span) }
 }

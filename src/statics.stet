@@ -160,6 +160,13 @@ pub proof fn nobody_is_in_midair(layout: Layout, loads: [Int], spot: Spot) {
   if not is_built_on(layout, spot) { prove outflow(bearers(layout), loads, spot) == 0 }
 }
 
+pub proof fn ends_fall_together(layout: Layout, span: Span) {
+  require bearers(layout).has(:piece(span))
+  claim is_unsupported(layout, span.first) == is_unsupported(layout, span.second)
+
+  prove weight_at(layout, span.first) > 0 and weight_at(layout, span.second) > 0
+}
+
 // So a collapse is never reported where the load has another way.
 pub proof fn what_is_too_heavy_falls(layout: Layout, spots: [Spot]) {
   require is_too_heavy(layout, spots)
