@@ -44,6 +44,14 @@ test "a tie holds the same section, and what's below it hangs" {
   ]
 }
 
+test "a load that has hung up to a board goes down from there, though a tie above is nearer" {
+  frame = built(poles(2, 0, 6) + [board(1, 4), pole(1, 3)], [at(2, 6)])
+  strains = Site.new(Layout { ..frame, scaffolder: at(1, 3) }).strains()
+  expect strains.filter(strain => strain.is_hanging).map(strain => strain.member)
+    == [:piece(pole(1, 3))]
+  expect strains.last() == Strain { member: :tie(at(2, 6)), load: 1, limit: 30, is_hanging: false }
+}
+
 test "nobody can hang from a bare tie" {
   collapse = collapse_of(Layout { ..built([], [at(1, 2)]), scaffolder: at(1, 2) })
   expect collapse.spots == [at(1, 2)] and collapse.supports.is_empty()
