@@ -94,3 +94,50 @@ test "a network stands unless some group outweighs its supports" (
     expect leaving - arriving == weights[joint]
   }
 }
+
+// Whether one more unit could get from this joint to the anchor, going only down and along.
+fn has_way_down(flows: [Flow], start: Joint) -> Bool {
+  var reached = Set.of([start])
+  for _ in flows {
+    for flow in flows {
+      Flow { link, load } = flow
+      if reached.has(link.from) and load < link.limit { reached.add(link.to) }
+      if reached.has(link.to) and not link.is_upright and -load < link.back_limit {
+        reached.add(link.from)
+      }
+    }
+  }
+
+  reached.has(anchor)
+}
+
+// A frame of 3 bays and 5 lifts, which is drawn a joint at a time from the bottom left.
+data Corner { weight: SmallWeight, below: Bool, left: Bool, is_tied: Bool }
+
+test "nothing hangs from a joint that has a way down or along" (corners: [Corner; 15]) {
+  var weights: List<Size> = [0], links = List<Link>()
+  for index, corner in corners {
+    joint = index + 1
+    if corner.below { links.push(pole(joint, max(joint - 3, anchor))) }
+    if corner.left and index % 3 > 0 {
+      links.push(Link { from: joint, to: joint - 1, limit: 6, back_limit: 6 })
+    }
+
+    if corner.is_tied { links.push(tie(joint)) }
+    weights.push(corner.weight)
+  }
+
+  // Take the weight off whatever can't stand, until the rest does.
+  loop {
+    flows = distribute(weights, links) catch e {
+      for joint in e.group { weights[joint] /= 2 }
+      continue
+    }
+
+    for flow in flows {
+      if flow.link.is_upright and flow.load < 0 { expect not has_way_down(flows, flow.link.to) }
+    }
+
+    return
+  }
+}
