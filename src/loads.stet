@@ -86,10 +86,7 @@ pub fn distribute(weights: [Size], links: [Link]) -> List<Flow> {
       outflow(flows, joint) + waiting[joint] == weights[joint]
     }
 
-    var found = search(flows, start, may_hang: false)
-    if found is :stuck(_) { found = search(flows, start, may_hang: true) }
-
-    match found {
+    match search(flows, start) {
       :route(hops) => carry_along(edit flows, edit waiting, hops)
       :stuck(group) => {
         proof full_exits_mean_too_heavy(flows, weights, links, group, start)
@@ -132,8 +129,9 @@ fn carry_along(edit flows: List<Flow>, edit waiting: List<Size>, route: [Hop]) {
   }
 }
 
-// Finds the shortest route with room for one more unit, or else every joint that it can get to.
-fn search(flows: [Flow], start: Joint, may_hang: Bool) -> Search {
+// Finds a route with room for one more unit, or else every joint that it can get to. It tries every
+// way down or along before each hop that hangs.
+fn search(flows: [Flow], start: Joint) -> Search {
   claim if result is :stuck(group) {
     group.has(start) and not group.has(anchor) and group.all_distinct(joint => joint)
   }
@@ -142,13 +140,14 @@ fn search(flows: [Flow], start: Joint, may_hang: Bool) -> Search {
     every joint in group { joint == start or is_linked(flows, joint) }
   }
 
-  claim if may_hang and result is :stuck(group) {
+  claim if result is :stuck(group) {
     every flow in flows { load_out_of(flow, group) == room_out_of(flow.link, group) }
   }
 
   var reached: List<Joint> = [start], taken = List<Hop>()
   while not reached.has(anchor) {
-    exits = ways_out(flows, reached, may_hang)
+    var exits = ways_out(flows, reached, may_hang: false)
+    if exits.is_empty() { exits = ways_out(flows, reached, may_hang: true) }
     if exits.is_empty() { return :stuck(reached) }
 
     for hop in exits {
