@@ -97,6 +97,11 @@ test "a stack loses its counts only where there's no room for them" {
   expect row_after("w^d>w<1$23$", 3).contains("@ABC‖≡ ┃1")
 }
 
+test "the stacks at the two ends of a board don't hide each other" {
+  // Ada and Ben both have poles and boards.
+  expect row_after("w^d1$>2$<v", 3).contains("A‖≡ ≡‖B")
+}
+
 fn expect_collapse_marked(job: Job, collapse: Collapse) {
   rows = picture(job, Highlight.of(:collapse(collapse)))
   for spot in job.tower.open_spots() {
