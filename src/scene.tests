@@ -102,6 +102,73 @@ test "the stacks at the two ends of a board don't hide each other" {
   expect row_after("w^d1$>2$<v", 3).contains("A‖≡ ≡‖B")
 }
 
+// Each spot's people and spares stand against its pole, apart from those of any other spot. A stack
+// leaves out its counts, or a mark, only if there's no room.
+fn expect_crowds_shown(job: Job) {
+  (layout, rows) = (job.site.layout, picture(job, Highlight {}))
+  boards = layout.pieces().filter(span => span.kind() == :board)
+  for spot in job.tower.open_spots() {
+    letters = people_at(layout, spot).map(((letter, _)) => letter)
+    kinds = Kind.all.filter(kind => layout.spares_at(spot, kind) > 0)
+    if spot.is_on_ground() or (letters.is_empty() and kinds.is_empty()) { continue }
+
+    is_to_right =
+      boards.any(span => span.first == spot) and not boards.any(span => span.second == spot)
+    start = 8 * (spot.bay + Int(is_to_right))
+    gap = text_of(rows[2 * spot.lift + 1][start..start + 7])
+    shown = if is_to_right { gap.cut(' ').0 } else { last_word(gap) }
+
+    marks = kinds.map(kind => "{spare_mark(kind)}")
+    counted = kinds.map(kind => "{spare_mark(kind)}{layout.spares_at(spot, kind)}")
+    stacks: List<List<Text>> = [counted, marks, marks.first_items(1), []]
+    readings = stacks.map(stack => outward(letters + stack, is_to_right))
+    expect readings.has(shown) and not shown.is_empty()
+
+    if shown != readings[0] {
+      expect gap.count(" ") <= max(gap.count("‖") + gap.count("≡"), 1)
+    }
+
+    if shown != readings[0] and shown != readings[1] { expect gap.count(" ") <= 1 }
+  }
+}
+
+// What comes after the last blank, without the load of the pole on its left.
+fn last_word(gap: Str) -> Text {
+  cells = gap.char_list()
+  var start = cells.size
+  while start > 0 and cells[start - 1] != ' ' { start -= 1 }
+  while start < cells.size and is_label(cells[start]) { start += 1 }
+  text_of(cells[start..])
+}
+
+fn outward(items: [Text], is_to_right: Bool) -> Text {
+  if is_to_right { items.join("") } else { items.reversed().join("") }
+}
+
+test "at every stage, each platform shows its own people and spares" {
+  for stage in stages { expect_crowds_shown(stage) }
+}
+
+test "however a board is crowded, each end shows its own people and spares" {
+  keys = each("w^d", "w^dw>w<", "w^adw")
+  var job = copy replay(wall, keys)[keys.size]
+
+  // Each mate stays in the yard, or is called to the near end of the board, or to the far one.
+  var actions = List<Action>()
+  for mate in Mate.all {
+    end = each("neither", "near", "far")
+    if end == "near" { actions.push(:call(mate)) }
+    if end == "far" { actions.extend([:move(:right), :call(mate), :move(:left)]) }
+    actions.grow_by(6, :wait)
+  }
+
+  // A step onto a board that's full is refused.
+  for action in actions + [:move(:right)] {
+    job.act(action) catch _ { continue }
+    expect_crowds_shown(job)
+  }
+}
+
 fn expect_collapse_marked(job: Job, collapse: Collapse) {
   rows = picture(job, Highlight.of(:collapse(collapse)))
   for spot in job.tower.open_spots() {
