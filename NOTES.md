@@ -37,7 +37,7 @@
 - A mate who moves leaves their stack behind. A board can't be removed if a stack or a post would be
   left without a platform.
 - On a crowded board, a stack is drawn without its counts, and then without its marks, rather than
-  hide the next pole or its load.
+  hide the next pole, its load, or what's at the board's other end.
 - A fixed part's weight rests half on each of its ends. Ties weigh nothing, and spare ones are on
   the scaffolder's belt.
 - A load hangs only when it can't go down or along. A tie holds a pole or a board, and never a

@@ -181,15 +181,37 @@ fn draw_joint(edit frame: Frame, camera: Camera, layout: Layout, spot: Spot, hig
   }
 }
 
-// The cells that a spot's people and spares can take without hiding the next pole or its load.
+// The cells that a spot's people and spares can take without hiding the next pole, its load, or
+// what's at the board's other end.
 fn room_beside(layout: Layout, strains: [Strain], spot: Spot) -> Int {
   gap = bay_width - 1
-  neighbor = spot.toward(:left) else return gap
-  if crowds_right(layout, spot) or crowds_right(layout, neighbor) { return gap }
+  neighbor = spot.toward(if crowds_right(layout, spot) { :right } else { :left }) else return gap
+  if crowds_right(layout, spot) or crowds_right(layout, neighbor) {
+    return share_of_board(layout, spot, neighbor)
+  }
 
   pole = Span.between(neighbor, :up) else return gap
   strain = strains.first_where(each => each.member == :piece(pole)) else return gap
   gap - (if strain.is_hanging { "↑99" } else { "99" }).char_count()
+}
+
+// Both ends of this board are drawn above it, with a blank between them. Their stacks give up their
+// counts together, and if that isn't enough, each gets half of the room for its marks.
+fn share_of_board(layout: Layout, spot: Spot, other: Spot) -> Int {
+  gap = bay_width - 1
+  (people, other_people) = (people_at(layout, spot).size, people_at(layout, other).size)
+  (marks, other_marks) = (kinds_at(layout, spot).size, kinds_at(layout, other).size)
+  if other_people + other_marks == 0 { return gap }
+
+  free = gap - 1 - people - other_people
+  if 2 * (marks + other_marks) <= free { return people + 2 * marks }
+
+  half = if spot.bay < other.bay { free.ceil_div(2) } else { free / 2 }
+  people + min(marks, max(free - other_marks, half))
+}
+
+fn kinds_at(layout: Layout, spot: Spot) -> List<Kind> {
+  Kind.all.filter(kind => layout.spares_at(spot, kind) > 0)
 }
 
 // On the ground there can be too many to fit beside the people, so they go underneath. On a crowded
@@ -197,7 +219,7 @@ fn room_beside(layout: Layout, strains: [Strain], spot: Spot) -> Int {
 fn draw_spares(edit frame: Frame, camera: Camera, layout: Layout, strains: [Strain], spot: Spot) {
   row = camera.row(spot.lift) - (if spot.is_on_ground() { 0 } else { 1 })
   var offset = if spot.is_on_ground() { 0 } else { people_at(layout, spot).size }
-  kinds = Kind.all.filter(kind => layout.spares_at(spot, kind) > 0)
+  kinds = kinds_at(layout, spot)
   room = if spot.is_on_ground() { bay_width - 1 } else { room_beside(layout, strains, spot) }
   has_counts = offset + 2 * kinds.size <= room
   for kind in kinds {
