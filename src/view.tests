@@ -40,6 +40,14 @@ test "a removal that would drop what's at both of the piece's ends marks both" {
   expect refused.contains("Unsupported! What's marked × weighs 7") and refused.count("×") == 4
 }
 
+test "an overload of two supports shows both, though they're far apart" {
+  screen = screen_after(
+    walkthroughs[0].lines()[0] + "v".repeat(11) + "s^s^ ^^^^^^^^^>t2$ 32wsv_aw2w3<wvv<>t"
+  )
+  expect screen.contains("the pole hanging from lift 12 and") and screen.contains("tie at lift 3")
+  expect screen.contains("┃!!") and screen.contains("[!!]")
+}
+
 test "the sidebar follows the crew and the stock" {
   called = screen_after("w^a2")
   expect called.contains("2 Ben on the ground") and called.contains("going to lift 1")
