@@ -1,8 +1,9 @@
 import sim
-import ./helpers { pole, replay, stages, wall }
+import ./helpers { pole, replay, stages, walkthroughs, wall }
 import ./job { Action }
 import ./site { Collapse }
 import ./tower { Direction }
+import ./towers { contracts }
 
 test "the camera leaves the scaffolder only to show the reason for a refusal" {
   job = Job.new(wall)
@@ -204,6 +205,48 @@ test "whatever the player does, a refusal marks just what would fall and what wo
     if job.is_finished() { break }
     job.act(action) catch refusal {
       if refusal is :collapse(collapse) { expect_collapse_marked(job, collapse) }
+    }
+  }
+}
+
+// The lift that a member's mark is drawn at, or just above.
+fn marked_lift(member: Member) -> Int {
+  match member {
+    :piece(span) => span.first.lift
+    :tie(spot) => spot.lift
+  }
+}
+
+fn fit_in_ten_lifts(lifts: [Int]) -> Bool { lifts.all(a => lifts.all(b => a - b < 10)) }
+
+fn expect_supports_in_sight(job: Job, breaking: [Member], is_lasting: Bool) {
+  var frame = Frame.new((width, 20))
+  draw(edit frame, job, Highlight { breaking, is_lasting })
+  (marks, shows_scaffolder) = (frame.text().count("!!"), frame.text().contains("@"))
+
+  lifts = breaking.map(member => marked_lift(member))
+  if fit_in_ten_lifts(lifts + [job.site.layout.scaffolder.lift]) {
+    expect marks == breaking.size and shows_scaffolder
+  } else if is_lasting {
+    expect shows_scaffolder
+  } else if fit_in_ten_lifts(lifts) {
+    expect marks == breaking.size
+  } else {
+    expect marks == 1
+  }
+}
+
+test "the smallest screen shows all of the supports that would give way, if they fit on it" {
+  is_lasting = each(false, true)
+
+  // All twelve poles are in one column, and the scaffolder climbs down it.
+  keys = walkthroughs[0].lines()[0] + "v".repeat(12)
+  for job in replay(contracts[0].tower, keys).last_items(13) {
+    members = job.site.strains().map(strain => strain.member)
+    for first in members {
+      for second in members {
+        expect_supports_in_sight(job, Set.of([first, second]).keys(), is_lasting)
+      }
     }
   }
 }
