@@ -29,6 +29,8 @@
   way has been taken out. Taking it out is allowed, as long as everything still stands.
 - If an action would leave anything unsupported, all of that is marked, and no overload is shown.
   Otherwise one overload is shown, even if there would be several.
+- The view scrolls to the supports that would give way, or to the first if they don't all fit. For a
+  mate who's held up, it does so only as far as keeps the scaffolder in sight.
 - A mate passes to the farthest mate within reach who has room, and picks the kind that the stack is
   shorter of. Mates on the same lift don't pass to each other, and a pass that would overload
   something isn't made.

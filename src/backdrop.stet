@@ -38,9 +38,10 @@ const hand_positions: List<(Int, Int, Text)> = [
 // Says where the grid falls on a frame. The ground's row may be below the frame's last.
 pub data Camera { ground_row: Int }
 
-// Centers this lift in a frame of so many rows, as far as the ground and the roof allow.
-pub fn Camera.on(tower: Tower, lift: Int, rows: Int) -> Camera {
-  centered = rows / 2 + lift * lift_height
+// Centers these lifts in a frame of so many rows, as far as the ground and the roof allow.
+pub fn Camera.on(tower: Tower, lifts: [Int], rows: Int) -> Camera {
+  (some(low), some(high)) = (lifts.min(), lifts.max()) else panic("there's no lift to center")
+  centered = rows / 2 + (low + high) * lift_height / 2
   highest = tower.clock().lift * lift_height + roof_height
   Camera { ground_row: max(min(centered, highest), rows - 1) }
 }
@@ -48,7 +49,9 @@ pub fn Camera.on(tower: Tower, lift: Int, rows: Int) -> Camera {
 // The row of a lift's boards. People stand in the row above it.
 pub fn Camera.row(self, lift: Int) -> Int { @ground_row - lift * lift_height }
 
-pub fn Camera.shows(self, lift: Int, rows: Int) -> Bool { 1 <= @row(lift) < rows }
+pub fn Camera.shows(self, lifts: [Int], rows: Int) -> Bool {
+  lifts.all(lift => 1 <= @row(lift) < rows)
+}
 
 pub fn column(bay: Int) -> Int { first_bay_column + bay * bay_width }
 

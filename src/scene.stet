@@ -87,18 +87,27 @@ pub fn draw(edit frame: Frame, job: Job, highlight: Highlight) {
 // Follows the scaffolder, unless that would leave the reason for a refusal out of sight.
 fn camera_for(job: Job, highlight: Highlight, rows: Int) -> Camera {
   here = job.site.layout.scaffolder.lift
-  camera = Camera.on(job.tower, here, rows)
-  lift = match highlight.breaking.first() {
-    some(:piece(span)) => span.first.lift
-    some(:tie(spot)) => spot.lift
-    none => return camera
+  usual = Camera.on(job.tower, [here], rows)
+  marked = highlight.breaking.map(member => lift_of(member))
+  if usual.shows(marked, rows) { return usual }
+
+  // If they don't all fit, the supports come before the scaffolder.
+  first = marked[0]
+  choices: List<List<Int>> = [marked + [here], marked, [first, here], [first]]
+  for lifts in choices {
+    if highlight.is_lasting and not lifts.has(here) { continue }
+    camera = Camera.on(job.tower, lifts, rows)
+    if camera.shows(lifts, rows) { return camera }
   }
 
-  if camera.shows(lift, rows) { return camera }
+  usual
+}
 
-  between = Camera.on(job.tower, (lift + here) / 2, rows)
-  if between.shows(lift, rows) and between.shows(here, rows) { return between }
-  if highlight.is_lasting { camera } else { Camera.on(job.tower, lift, rows) }
+fn lift_of(member: Member) -> Int {
+  match member {
+    :piece(span) => span.first.lift
+    :tie(spot) => spot.lift
+  }
 }
 
 fn on_sky(color: Color) -> Style { Style { color, background: sky } }
