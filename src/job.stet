@@ -99,6 +99,9 @@ pub fn Job.act(edit self, action: Action) {
   claim @is_mended == (old @is_mended or (succeeds and action is :mend))
   claim if succeeds and action is :mend { is_at_clock(@tower, old @site.layout.scaffolder) }
 
+  // The mates pass in the direction that was called, until mending the clock turns it downward.
+  claim @passing == if succeeds and action is :mend { Passing.downward } else { old @passing }
+
   // A part that moves in a turn goes one reach: between two mates, or to or from the scaffolder.
   claim every index, part in @site.layout.parts {
     (old @site.layout.parts).get(index) is some(was)
