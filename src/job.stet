@@ -159,6 +159,8 @@ pub fn Job.act(edit self, action: Action) {
 
   spec handled = @site.layout.parts
   crew.pass_spares(edit @site, start, @passing)
+
+  // Passing moves only spares, so the piece that was asked for is still the only one changed.
   proof allowed.stays_toggled(before, handled, @site.layout.parts)
   crew.walk(edit @site)
 

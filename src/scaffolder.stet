@@ -117,6 +117,8 @@ fn fix(layout: Layout, span: Span) -> Site {
 
     index = layout.parts.find(Part { kind, place: :stacked(stack) }) else continue
     fixed = layout.with_part_at(index, :fixed(span))
+
+    // The span was empty, and fixing a spare takes no platform away.
     prove if is_orderly(layout) { is_orderly(fixed) } by {
       placement.fixing_keeps_order(layout, fixed, index, span)
     }

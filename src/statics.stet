@@ -164,6 +164,7 @@ pub proof fn ends_fall_together(layout: Layout, span: Span) {
   require bearers(layout).has(:piece(span))
   claim is_unsupported(layout, span.first) == is_unsupported(layout, span.second)
 
+  // Spots that are adrift have both ends or neither, and the piece itself weighs on each.
   prove weight_at(layout, span.first) > 0 and weight_at(layout, span.second) > 0
 }
 
@@ -224,8 +225,6 @@ pub proof fn stays_too_heavy(before: Layout, after: Layout, spots: [Spot]) {
   require after.parts.sum(part => limit_of_part(part.place, spots))
     <= before.parts.sum(part => limit_of_part(part.place, spots))
   claim is_too_heavy(after, spots)
-
-  filter_same(before.ties, spot => is_built_on(before, spot), spot => is_built_on(after, spot))
 
   limit_by_parts(before.parts, spots)
   limit_by_parts(after.parts, spots)
