@@ -5,6 +5,12 @@
   below them. So the player can also tell them to pass downward, or to hold.
 - Loads are "traced down", but a section whose foot is being taken out has nothing under it. So a
   pole may also hang from what's above it, and takes less that way than when it stands.
+- Should the game say why the mates have stopped passing? It gives no reason when a pass would
+  overload something, and its advice then asks for a chain of mates, as it does when they're holding.
+- Should a refused removal say where the part would have gone? Its weight is in the figure if it's
+  what overloads a stack's supports, and left out otherwise, and the screen doesn't say which.
+- Should a mate look for another way when their next step is too heavy? They try just one shortest
+  way, and wait.
 
 ## Rules that must always hold
 1. Nothing and nobody is ever left unsupported or overloaded, whatever I or my mates do.
@@ -46,6 +52,7 @@
   person alone.
 - Nothing can be fixed above the clock's lift, and no board along the ground.
 - Mending the clock sets the mates to pass downward. Scaffolding may be left on the tower at the end.
-- Undo has no limit. It takes back a whole wait by Enter, and also a restart.
+- Undo has no limit. It takes back a whole wait by Enter, and also a restart. Any `p` since then goes
+  with it. At turn 0, starting again does nothing, and leaves the passing as it's set.
 - Each tower keeps its progress while the program runs. Par is the walkthrough's time, and isn't
   known to be the best.

@@ -58,7 +58,9 @@ Proved, for every action in every state:
   fixes, removes or ties just what was asked for.
 - **A collapse is real, and rightly explained.** The spots that it names outweigh their supports, so
   no other way of sharing the load would work. The supports that it names are just those that hold
-  them, and its weight and limit are right. For a removal, the figures may leave out the part itself.
+  them, and its weight and limit are right. It names everything that would have no support at all,
+  but of several overloads it may name only one. For a removal, the figures may leave out the part
+  itself.
 - **A mate is said to be cut off** only if no way leads to their post, and to be too heavy only if
   there's a step of theirs that would bring the collapse that's shown.
 - **Nobody goes more than one step in a turn,** and that's along a piece or the ground. A mate at a
@@ -79,8 +81,8 @@ are about calls that return, so they don't rule out a panic or an endless search
 Only tested:
 - That mates do pass, one spare a turn each, and do walk, by a shortest way that keeps out of the
   masonry. Random play is compared with plain models of those, of the loads and of undo.
-- Which way a load takes when it has several, which stack a part comes from or goes to, and which
-  reason is given when a refusal isn't a collapse.
+- Which way a load takes when it has several, and that it hangs only where it can't go down or along.
+- Which stack a part comes from or goes to, and which reason is given when a refusal isn't a collapse.
 - The keys, the words and the drawing. Along the walkthroughs and in random play, each load and each
-  mark of a refusal is read back from the drawn scene.
+  mark of a refusal is read back from the drawn scene. So are the people and spares on crowded boards.
 - That each tower can be finished. Each has a walkthrough that does so in par.
