@@ -1,16 +1,7 @@
 # Notes
 
 ## Open questions about the spec
-- The spec has helpers pass parts upward, but the crew can't get down again without rebuilding
-  below them. So the player can also tell them to pass downward, or to hold.
-- Loads are "traced down", but a section whose foot is being taken out has nothing under it. So a
-  pole may also hang from what's above it, and takes less that way than when it stands.
-- Should the game say why the mates have stopped passing? It gives no reason when a pass would
-  overload something, and its advice then asks for a chain of mates, as it does when they're holding.
-- Should a refused removal say where the part would have gone? Its weight is in the figure if it's
-  what overloads a stack's supports, and left out otherwise, and the screen doesn't say which.
-- Should a mate look for another way when their next step is too heavy? They try just one shortest
-  way, and wait.
+None.
 
 ## Rules that must always hold
 1. Nothing and nobody is ever left unsupported or overloaded, whatever I or my mates do.
@@ -25,14 +16,18 @@
 9. A span holds one part, of the right kind. A stack or a post is on a platform, and a stack is
    within its room.
 10. The number on a piece is the load that was traced through that piece.
+11. A reason that I'm given is true, and its figures are those that the named pass or removal would
+    bring.
 
 ## Other rules that a player would notice
 - Each action takes a turn. A refused one doesn't, and nor do `p`, undo or the help.
 - In a turn the scaffolder acts, then the mates pass, and then each mate who's on the way to a post
   takes one step by a shortest way. A mate on the way neither gives nor takes parts, even in the
   turn in which they arrive.
-- A mate whose next step would overload something waits, and the reason is shown. So does one whose
-  way has been taken out. Taking it out is allowed, as long as everything still stands.
+- A mate tries just one shortest way. If their next step would overload something, they wait, and the
+  reason is shown. So does one whose way has been taken out. Taking it out is allowed, as long as
+  everything still stands.
+- The mates can be told to hold their spares, or to pass them down, as well as up.
 - If an action would leave anything unsupported, all of that is marked, and no overload is shown.
   Otherwise one overload is shown, even if there would be several.
 - The view scrolls to the supports that would give way, or to the first if they don't all fit. For a
@@ -42,14 +37,18 @@
   something isn't made.
 - A part to fix comes from the stack underfoot, or else from the nearest mate. A removed part goes
   to the nearest mate with room, or else underfoot. Masonry doesn't block a reach.
+- If everything would stand without a piece, but it would overload something on every stack that has
+  room, I'm told that it could come out but is too heavy to stack. The stack that's named is the one
+  that it would go to first, and the overload and marks are that stack's.
+- A stack is named for the lowest-numbered mate who's at their post there. If there's none, it's mine.
 - A mate who moves leaves their stack behind. A board can't be removed if a stack or a post would be
   left without a platform.
 - On a crowded board, a stack is drawn without its counts, and then without its marks, rather than
   hide the next pole, its load, or what's at the board's other end.
 - A fixed part's weight rests half on each of its ends. Ties weigh nothing, and spare ones are on
   the scaffolder's belt.
-- A load hangs only when it can't go down or along. A tie holds a pole or a board, and never a
-  person alone.
+- A pole may hang from what's above it, with its lower limit, but a load hangs only when it can't go
+  down or along. A tie holds a pole or a board, and never a person alone.
 - Nothing can be fixed above the clock's lift, and no board along the ground.
 - Mending the clock sets the mates to pass downward. Scaffolding may be left on the tower at the end.
 - Undo has no limit. It takes back a whole wait by Enter, and also a restart. Any `p` since then goes
