@@ -76,8 +76,12 @@ fn show_job(attempt: Attempt, par: Size) {
     ui.column(width: :fixed(sidebar.width), () => sidebar.show(job))
   })
 
-  ui.column(height: :fixed(2), padding: (1, 0), () => ui.text(message, style: style))
+  show_message(message, style)
   ui.label(key_summary, style: Style { reverse: true })
+}
+
+fn show_message(message: Str, style: Style) {
+  ui.column(height: :fixed(2), padding: (1, 0), () => ui.text(message, style: style))
 }
 
 // The most pressing thing that there is to say, and what to highlight with it.

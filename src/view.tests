@@ -1,6 +1,7 @@
 // A Session runs the view with no terminal.
 import sim
-import ./helpers { typed, walkthroughs }
+import ./helpers { at, board, pole, typed, walkthroughs }
+import ./site { Collapse, Member }
 import ./towers
 
 // Returns the text on the screen after these keys are typed at the first tower.
@@ -116,6 +117,27 @@ test "a mate who's held up says why, and the pole at fault is marked" {
 
   // 11 of poles, 4 of boards, 12 of spares and three people.
   expect screen.contains("42 on the") and screen.contains("┃!!")
+}
+
+fn expect_whole(message: Str) {
+  var session = ui.Session.new((80, 24))
+  frame = session.render((edit provider) => with ui.View = edit provider {
+    show_message(message, Style {})
+  })
+
+  expect frame.text().words().list() == message.words().list()
+}
+
+// Each way of naming a support, with a lift of one digit and of two. The poles on bay 1 hang.
+const supports: List<Member> = [4, 14].flat_map(lift => {
+  [Member.tie(at(1, lift)), :piece(board(0, lift)), :piece(pole(0, lift)), :piece(pole(1, lift))]
+})
+
+test "every overload is whole on a screen of 80 by 24" {
+  named = [each(supports), each(supports), supports[0]].first_items(each(1..=3))
+  why = Collapse { spots: [at(1, 4), at(1, 14)], weight: 56, supports: named, limit: 54 }
+  expect_whole(words.refusal(:collapse(why)))
+  expect_whole(words.holdup(:ada, :too_heavy(why)))
 }
 
 test "any keys can be pressed on a screen of any size" (columns: u8, rows: u8, choices: List<u8>) {
