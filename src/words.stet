@@ -4,6 +4,9 @@ import ./layout { Mate, tie_count }
 import ./scaffolder { Refusal }
 import ./site { Collapse, Member }
 
+// Two rows of the smallest screen hold this many characters, wherever the words break.
+const message_room = 150
+
 pub fn refusal(reason: Refusal) -> Text {
   match reason {
     :no_way(:up | :down) => "There's no pole there to climb."
@@ -30,8 +33,14 @@ fn reach() -> Text {
 pub fn holdup(mate: Mate, reason: Holdup) -> Text {
   match reason {
     :cut_off => "{mate.title} has no way to their post. Rebuild it, or call them somewhere else."
-    :too_heavy(why) => "{mate.title} can't take the next step. {collapse(why)}"
+    :too_heavy(why) => with_overload("{mate.title} can't take the next step", why)
   }
+}
+
+// Says what can't be done, and then why: in full if there's room, or else by the figures alone.
+fn with_overload(trouble: Str, why: Collapse) -> Text {
+  in_full = "{trouble}. {collapse(why)}"
+  if in_full.char_count() <= message_room { in_full } else { "{trouble}: {figures(why)}" }
 }
 
 fn collapse(why: Collapse) -> Text {
@@ -39,6 +48,10 @@ fn collapse(why: Collapse) -> Text {
     return "Unsupported! What's marked × weighs {why.weight}, and would have no way to the ground or a tie."
   }
 
+  "Overloaded! What's marked × would put {figures(why)}"
+}
+
+fn figures(why: Collapse) -> Text {
   // A long list wouldn't fit, and each of them is marked on the screen.
   names = if why.supports.size > 2 {
     "the {why.supports.size} supports marked !!"
@@ -46,7 +59,7 @@ fn collapse(why: Collapse) -> Text {
     why.supports.map(support => member(support, why)).join(" and ")
   }
 
-  "Overloaded! What's marked × would put {why.weight} on {names}, which can take {why.limit}."
+  "{why.weight} on {names}, which can take {why.limit}."
 }
 
 fn member(support: Member, why: Collapse) -> Text {
