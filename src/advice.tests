@@ -1,7 +1,12 @@
 // These tests type keys at a screen of 80 by 24, and read the message under the scene.
+import sim
 import extra/term_ui as ui
 import ./app { App }
-import ./helpers { typed }
+import ./crew { Passing }
+import ./helpers { typed, walkthroughs }
+import ./layout { Kind, Mate, Part }
+import ./site { Collapse, Site }
+import ./tower { Spot }
 import ./view
 
 type Game { app: App, session: ui.Session, screen: Text = "" }
@@ -49,4 +54,154 @@ test "with poles in reach, a pass that's too heavy is shown only until the next 
   game = Game.new(gatehouse, "w^d1$>2$" + each("<", "ppp", "_u", "??", "q$", "x"))
   expect not game.message().contains("can't pass")
   expect not game.screen.contains("!!") and not game.screen.contains("×")
+}
+
+// Places where the mates are near a limit, to play on from.
+const tight_spots: List<Text> = [
+  "w^a<1$w^w^w^w",
+  "w^d1$>2$",
+  "w^a<1$2$3$>w^w",
+  "w^d2$>w^w^a3$w^w^w^w^",
+  ">w^w^w^a2p$w^",
+]
+
+// What a player might do next. Climbing, calling and waiting come up most.
+const moves: List<Text> =
+  "w^ w^ w^ $ $ _ 1$ 2$ 3$ 1 2 3 p p a< d> a d w s t ^ v v < > u".words().map(move => "{move}")
+
+// Plays from a tight spot or a point along a walkthrough, and checks the game after each key.
+fn play(choices: [u8], check: fn(Game, Char)) {
+  tower = Sim.below(walkthroughs.size)
+  start = if Sim.below(2) == 0 {
+    tight_spots[Sim.below(tight_spots.size)]
+  } else {
+    walkthroughs[tower].first_bytes(Sim.below(walkthroughs[tower].size))
+  }
+
+  var game = Game.new(tower, start)
+  for choice in choices {
+    for key in moves[choice % moves.size].chars {
+      game.press("{key}")
+      check(game, key)
+    }
+  }
+}
+
+// The rest is a plain model of what the player should be told.
+
+fn is_near(a: Spot, b: Spot) -> Bool { (a.lift - b.lift).abs() <= 3 and (a.bay - b.bay).abs() <= 2 }
+
+// The mates who are at their posts, in order.
+fn workers(layout: Layout) -> List<(Mate, Spot)> {
+  Mate.all
+    .filter(mate => layout.posting(mate).at == layout.posting(mate).post)
+    .map(mate => (mate, layout.posting(mate).at))
+}
+
+fn first_worker_at(layout: Layout, stack: Spot) -> Mate? {
+  workers(layout).filter(((_, post)) => post == stack).map(((mate, _)) => mate).first()
+}
+
+fn has_room_on(layout: Layout, stack: Spot, kind: Kind) -> Bool {
+  room = if kind == :pole { 4 } else { 2 }
+  stack.lift == 0 or (layout.is_platform(stack) and layout.spares_at(stack, kind) < room)
+}
+
+fn collapse_of(layout: Layout) -> Collapse? {
+  _ = Site.new(layout) catch why { return why }
+  none
+}
+
+data Try { kind: Kind, to: Spot, collapse: Collapse? }
+
+// Each pass that this stack's mate could make, weight aside, in the order that they'd try them.
+fn tries_from(layout: Layout, from: Spot, passing: Passing) -> List<Try> {
+  farthest_first = workers(layout).sorted_by(((mate, post)) => {
+    (-(post.lift - from.lift).abs(), -(post.bay - from.bay).abs(), -Int(mate))
+  })
+
+  var tries = List<Try>()
+  for (_, to) in farthest_first {
+    is_called_for =
+      (passing == :upward and to.lift > from.lift) or (passing == :downward and to.lift < from.lift)
+    if not is_called_for or not is_near(from, to) { continue }
+
+    needs_boards = layout.spares_at(to, :pole) > 2 * layout.spares_at(to, :board)
+    for kind in if needs_boards { [Kind.board, :pole] } else { [Kind.pole, :board] } {
+      index = layout.parts.find(Part { kind, place: :stacked(from) }) else continue
+      if not has_room_on(layout, to, kind) { continue }
+      tries.push(Try { kind, to, collapse: collapse_of(layout.with_part_at(index, :stacked(to))) })
+    }
+  }
+
+  tries
+}
+
+// How the message should begin, and the overload that it should give.
+fn stopped_by_weight(job: Job) -> (Text, Collapse)? {
+  if job.is_crew_busy() { return none }
+
+  layout = job.site.layout
+  for (mate, post) in workers(layout) {
+    tries = tries_from(layout, post, job.passing)
+    if tries.is_empty() or tries.any(each => each.collapse is none) { continue }
+    taker = try first_worker_at(layout, tries[0].to)
+    return (
+      "{mate.title} can't pass a {tries[0].kind.name} to {taker.title}",
+      try tries[0].collapse,
+    )
+  }
+
+  none
+}
+
+fn can_reach_pole(layout: Layout) -> Bool {
+  layout.parts.any(
+    part => part.kind == :pole
+      and part.place is :stacked(stack)
+      and (stack == layout.scaffolder
+        or (first_worker_at(layout, stack) is not none and is_near(stack, layout.scaffolder)))
+  )
+}
+
+// There are spare poles, but none is in reach or coming, and there's no better advice to give.
+fn is_short_of_poles(job: Job) -> Bool {
+  layout = job.site.layout
+  here = layout.scaffolder
+  can_tie = job.tower.is_sound_beside(here) and not layout.ties.has(here) and layout.ties.size < 3
+  not (job.is_mended or here == job.tower.clock() or layout.pieces().is_empty() or can_tie)
+    and layout.pieces().count(span => span.kind() == :pole) < 12
+    and not can_reach_pole(layout)
+    and not job.is_crew_busy()
+}
+
+// The ending, a refusal and a mate who's held up come before all advice.
+fn Game.has_news(self) -> Bool {
+  @job().is_finished()
+    or @app.attempt().refusal is not none
+    or crew.first_holdup(@job().site.layout) is not none
+}
+
+fn Game.expect_overload(self, trouble: Str, why: Collapse) {
+  message = @message()
+  expect message.starts_with(trouble) and message.contains(" {why.weight} on the ")
+  expect message.ends_with("which can take {why.limit}.")
+}
+
+fn expect_true_reason(game: Game, key: Char) {
+  (job, message) = (game.job(), game.message())
+  is_short = not game.has_news() and is_short_of_poles(job)
+  is_asked = is_short or (not game.has_news() and key is '$' | '_')
+  if is_asked and stopped_by_weight(job) is some((trouble, why)) {
+    return game.expect_overload(trouble, why)
+  }
+
+  expect not message.contains("can't pass")
+  expect message.contains("chain") == is_short
+}
+
+test "whatever the player does, they're told the true reason why no spares come" (
+  choices: List<u8>,
+) {
+  play(choices, (game, key) => expect_true_reason(game, key))
 }
