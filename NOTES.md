@@ -31,10 +31,15 @@ None.
 - If an action would leave anything unsupported, all of that is marked, and no overload is shown.
   Otherwise one overload is shown, even if there would be several.
 - The view scrolls to the supports that would give way, or to the first if they don't all fit. For a
-  mate who's held up, it does so only as far as keeps the scaffolder in sight.
+  mate who's held up or stopped by weight, it does so only as far as keeps the scaffolder in sight.
 - A mate passes to the farthest mate within reach who has room, and picks the kind that the stack is
   shorter of. Mates on the same lift don't pass to each other, and a pass that would overload
   something isn't made.
+- A mate is stopped by weight when they're at their post and every pass that they could make would
+  overload something. Once the mates have nothing left to do, I'm told of the lowest-numbered such
+  mate and the pass that they'd try first, with its overload and marks. That's shown after Enter or
+  Space until the next key, whatever that is, and in place of the advice that asks for a chain. The
+  ending, a refusal and a mate who's held up all come before it.
 - A part to fix comes from the stack underfoot, or else from the nearest mate. A removed part goes
   to the nearest mate with room, or else underfoot. Masonry doesn't block a reach.
 - If everything would stand without a piece, but it would overload something on every stack that has

@@ -1,40 +1,52 @@
 // Suggests what to do next, for the line under the scene.
-import ./crew { reach_lifts }
+import ./crew { HeavyPass, reach_lifts }
 import ./job { Job }
-import ./layout { Layout, tie_count }
+import ./layout { Layout, Mate, tie_count }
 
-pub fn next_step(job: Job) -> Text {
-  layout = job.site.layout
-  if job.is_mended { return going_down(job) }
-  if layout.scaffolder == job.tower.clock() { return "You're at the clock. Press m to mend it." }
-  going_up(job)
+// A mate who's stopped by weight needs marks on the scene, as well as words.
+pub type Advice = tip(Text) | stopped(Mate, HeavyPass)
+
+pub fn next_step(job: Job) -> Advice {
+  if job.is_mended { :tip(going_down(job)) } else { going_up(job) }
 }
 
-fn going_up(job: Job) -> Text {
+fn going_up(job: Job) -> Advice {
   layout = job.site.layout
   here = layout.scaffolder
+  if here == job.tower.clock() { return :tip("You're at the clock. Press m to mend it.") }
   if layout.pieces().is_empty() {
-    return "Get to the clock. Walk with ← and →, press w to fix a pole, and ↑ to climb it."
+    return :tip("Get to the clock. Walk with ← and →, press w to fix a pole, and ↑ to climb it.")
   }
 
   if job.tower.is_sound_beside(here)
       and not layout.ties.has(here)
       and layout.ties.size < tie_count {
-    return "This masonry is sound. Press t to tie to it, and give the load another way."
+    return :tip("This masonry is sound. Press t to tie to it, and give the load another way.")
   }
 
   if not layout.parts.any(part => part.kind == :pole and part.place is :stacked(_)) {
-    return "No poles are left. Once a tie can take the load, go to just above the lowest and press s."
+    return :tip(
+      "No poles are left. Once a tie can take the load, go to just above the lowest and press s."
+    )
   }
 
-  if not is_pole_in_reach(layout) {
-    if job.is_crew_busy() {
-      return "No pole is in reach yet. Press Enter to wait for your mates."
-    }
+  if is_pole_in_reach(layout) { :tip(building(job)) } else { getting_poles(job) }
+}
 
-    return "No pole is in reach. Spares need a chain of mates, each within {reach_lifts} lifts of the next."
+fn getting_poles(job: Job) -> Advice {
+  if job.is_crew_busy() {
+    return :tip("No pole is in reach yet. Press Enter to wait for your mates.")
   }
 
+  if job.stopped_mate() is some((mate, pass)) { return :stopped(mate, pass) }
+  :tip(
+    "No pole is in reach. Spares need a chain of mates, each within {reach_lifts} lifts of the next."
+  )
+}
+
+fn building(job: Job) -> Text {
+  layout = job.site.layout
+  here = layout.scaffolder
   if layout.mates.all(mate => mate.post.lift + reach_lifts <= here.lift) {
     if layout.is_platform(here) {
       return "Any higher is out of reach. Call a mate here with 1, 2 or 3, and wait with Enter."

@@ -1,10 +1,12 @@
 // These tests type keys at a screen of 80 by 24, and read the message under the scene.
 import sim
 import extra/term_ui as ui
+import extra/tui { Frame }
 import ./app { App }
 import ./crew { Passing }
 import ./helpers { typed, walkthroughs }
 import ./layout { Kind, Mate, Part }
+import ./scene { Highlight }
 import ./site { Collapse, Site }
 import ./tower { Spot }
 import ./view
@@ -182,7 +184,15 @@ fn Game.has_news(self) -> Bool {
     or crew.first_holdup(@job().site.layout) is not none
 }
 
-fn Game.expect_overload(self, trouble: Str, why: Collapse) {
+fn Game.expect_marks(self, highlight: Highlight) {
+  var frame = Frame.new((scene.width, 20))
+  scene.draw(edit frame, @job(), highlight)
+  rows = @screen.lines()
+  for index, row in frame.text().lines() { expect rows[1 + index].starts_with(row) }
+}
+
+fn Game.expect_overload(self, trouble: Str, why: Collapse, is_lasting: Bool) {
+  @expect_marks(Highlight { spots: why.spots, breaking: why.supports, is_lasting })
   message = @message()
   expect message.starts_with(trouble) and message.contains(" {why.weight} on the ")
   expect message.ends_with("which can take {why.limit}.")
@@ -193,11 +203,12 @@ fn expect_true_reason(game: Game, key: Char) {
   is_short = not game.has_news() and is_short_of_poles(job)
   is_asked = is_short or (not game.has_news() and key is '$' | '_')
   if is_asked and stopped_by_weight(job) is some((trouble, why)) {
-    return game.expect_overload(trouble, why)
+    return game.expect_overload(trouble, why, is_lasting: true)
   }
 
   expect not message.contains("can't pass")
   expect message.contains("chain") == is_short
+  if not game.has_news() { game.expect_marks(Highlight {}) }
 }
 
 test "whatever the player does, they're told the true reason why no spares come" (

@@ -8,6 +8,7 @@ pub type Screen = menu | job
 pub type App {
   pub screen: Screen = :menu,
   pub is_help_open: Bool = false,
+  pub has_just_waited: Bool = false,  // whether the last key was Enter or Space, at a job
   pub readonly chosen: Size = 0,
   pub attempts: List<Attempt>,
 }

@@ -48,6 +48,15 @@ pub fn posts_near(layout: Layout, spot: Spot) -> List<Spot> {
     .sorted_by(post => ((post.lift - spot.lift).abs(), (post.bay - spot.bay).abs()))
 }
 
+// The lowest-numbered mate who's at their post at this stack.
+pub fn keeper_of(layout: Layout, stack: Spot) -> Mate? {
+  for mate in Mate.all {
+    if layout.posting(mate) == Posting { at: stack, post: stack } { return mate }
+  }
+
+  none
+}
+
 // Whether another spare can be stacked here.
 pub fn has_room(layout: Layout, spot: Spot, kind: Kind) -> Bool {
   claim if placement.are_pieces_fitted(layout) { result == placement.has_room(layout, spot, kind) }
@@ -81,19 +90,24 @@ pub fn pass_spares(edit site: Site, start: [Part], passing: Passing) {
   // The head of the chain goes first, to make room for those behind.
   for giver in site.layout.mates.sorted_by(mate => -passing.sign * mate.at.lift) {
     if not giver.is_at_post() { continue }
-    site = after_pass(site.layout, start, giver.at, passing) else continue
+    after = after_pass(site.layout, start, giver.at, passing) catch _ { continue }
+    site = after else continue
   }
 }
 
-// A spare goes to the farthest mate within reach who can take it without overloading anything.
+// A pass that only its weight prevents.
+pub data HeavyPass { kind: Kind, taker: Mate, collapse: Collapse }
+
+// A spare goes to the farthest mate within reach who can take it without overloading anything. If
+// there are passes to try and they're all too heavy, it fails with the first.
 fn after_pass(layout: Layout, start: [Part], from: Spot, passing: Passing) -> Site? {
-  claim if result is some(after) {
+  claim if succeeds and result is some(after) {
     after.layout == Layout { ..layout, parts: after.layout.parts }
       and are_same_parts(layout.parts, after.layout.parts)
   }
 
-  claim if is_orderly(layout) and result is some(after) { is_orderly(after.layout) }
-  claim if is_manned(layout, from) and result is some(after) {
+  claim if is_orderly(layout) and succeeds and result is some(after) { is_orderly(after.layout) }
+  claim if is_manned(layout, from) and succeeds and result is some(after) {
     every index, part in after.layout.parts {
       part == layout.parts[index]
         or (start.get(index) == layout.parts[index]
@@ -101,6 +115,7 @@ fn after_pass(layout: Layout, start: [Part], from: Spot, passing: Passing) -> Si
     }
   }
 
+  var first_tried: HeavyPass? = none
   for to in reverse posts_near(layout, from) {
     if (to.lift - from.lift) * passing.sign <= 0 { continue }
 
@@ -112,8 +127,24 @@ fn after_pass(layout: Layout, start: [Part], from: Spot, passing: Passing) -> Si
         placement.passing_keeps_order(layout, passed, index, to)
       }
 
-      return Site.new(passed) catch _ { continue }
+      return Site.new(passed) catch collapse {
+        taker = keeper_of(layout, to) else panic("a mate is at each of these posts")
+        if first_tried is none { first_tried = HeavyPass { kind, taker, collapse } }
+        continue
+      }
     }
+  }
+
+  if first_tried is some(pass) { fail pass }
+  none
+}
+
+// The first mate who's stopped by weight, and the pass that they'd try first.
+pub fn first_stopped(layout: Layout, passing: Passing) -> (Mate, HeavyPass)? {
+  for mate in Mate.all {
+    posting = layout.posting(mate)
+    if not posting.is_at_post() { continue }
+    _ = after_pass(layout, layout.parts, posting.at, passing) catch pass { return (mate, pass) }
   }
 
   none

@@ -1,6 +1,6 @@
 // One job on one tower: what the player can do, and what each turn brings.
 import ./allowed
-import ./crew { Passing }
+import ./crew { HeavyPass, Passing }
 import ./layout { Layout, Mate, Place, has_full_stock }
 import ./placement { are_pieces_clear_of, is_next, is_orderly, is_step }
 import ./scaffolder { Refusal }
@@ -182,4 +182,9 @@ pub fn Job.is_crew_busy(self) -> Bool {
   var later = copy self
   later.wait()
   later.site.layout != @site.layout
+}
+
+// The first mate who's stopped by weight, once the mates have nothing left to do.
+pub fn Job.stopped_mate(self) -> (Mate, HeavyPass)? {
+  if @is_crew_busy() { none } else { crew.first_stopped(@site.layout, @passing) }
 }

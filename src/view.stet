@@ -4,9 +4,10 @@ import extra/tui { Key, Style }
 import ./advice
 import ./app { App }
 import ./attempt { Attempt }
-import ./crew
+import ./crew { HeavyPass }
 import ./help
 import ./job { Action }
+import ./layout { Mate }
 import ./menu
 import ./overview
 import ./scene { Highlight }
@@ -34,6 +35,13 @@ const key_summary = " ←↑↓→ move  wasd fix/remove  t tie  123 call  enter
 
 // This runs again after every key, so it changes the state only inside a handler.
 pub fn show(edit app: App) {
+  // This notes every key, and leaves it for its own handler.
+  ui.intercept_keys(event => {
+    is_at_job = app.screen == :job and not app.is_help_open
+    app.has_just_waited = is_at_job and event is :key(:enter | :char(' '), :plain)
+    false
+  })
+
   if ui.is_pressed(:char('?')) { app.is_help_open = not app.is_help_open }
   if app.is_help_open {
     if ui.is_pressed(:char('q')) or ui.is_pressed(:escape) { app.is_help_open = false }
@@ -46,7 +54,7 @@ pub fn show(edit app: App) {
       // q is next to the building keys, so it goes to the menu and doesn't end the game.
       if ui.is_pressed(:char('q')) or ui.is_pressed(:escape) { app.screen = :menu }
       handle_job_keys(edit app.attempt())
-      show_job(app.attempt(), app.contract().par)
+      show_job(app)
     }
   }
 }
@@ -62,9 +70,9 @@ fn handle_job_keys(edit attempt: Attempt) {
   if ui.is_pressed(:char('r')) { attempt.restart() }
 }
 
-fn show_job(attempt: Attempt, par: Size) {
-  job = attempt.job
-  (message, style, highlight) = news(attempt, par)
+fn show_job(app: App) {
+  (job, par) = (app.attempt().job, app.contract().par)
+  (message, style, highlight) = news(app)
 
   ui.label(" {job.tower.name} · turn {job.turns} · par {par}", style: Style { bold: true })
   ui.row(height: :fill, () => {
@@ -85,24 +93,35 @@ fn show_message(message: Str, style: Style) {
 }
 
 // The most pressing thing that there is to say, and what to highlight with it.
-fn news(attempt: Attempt, par: Size) -> (Text, Style, Highlight) {
-  job = attempt.job
+fn news(app: App) -> (Text, Style, Highlight) {
+  (job, par) = (app.attempt().job, app.contract().par)
   if job.is_finished() {
     return (words.ending(job.turns, par), Style { color: :green, bold: true }, Highlight {})
   }
 
-  if attempt.refusal is some(reason) {
+  if app.attempt().refusal is some(reason) {
     return (words.refusal(reason), Style { color: scene.red }, Highlight.of(reason))
   }
 
   if crew.first_holdup(job.site.layout) is some((mate, reason)) {
     highlight = if reason is :too_heavy(why) { Highlight.of(:collapse(why)) } else { Highlight {} }
-    return (
-      words.holdup(mate, reason),
-      Style { color: :yellow },
-      Highlight { ..highlight, is_lasting: true },
-    )
+    return mate_news(words.holdup(mate, reason), highlight)
   }
 
-  (advice.next_step(job), Style {}, Highlight {})
+  if app.has_just_waited and job.stopped_mate() is some((mate, pass)) {
+    return pass_news(mate, pass)
+  }
+
+  match advice.next_step(job) {
+    :tip(text) => (text, Style {}, Highlight {})
+    :stopped(mate, pass) => pass_news(mate, pass)
+  }
+}
+
+fn pass_news(giver: Mate, pass: HeavyPass) -> (Text, Style, Highlight) {
+  mate_news(words.heavy_pass(giver, pass), Highlight.of(:collapse(pass.collapse)))
+}
+
+fn mate_news(take message: Text, highlight: Highlight) -> (Text, Style, Highlight) {
+  (message, Style { color: :yellow }, Highlight { ..highlight, is_lasting: true })
 }

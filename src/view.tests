@@ -1,6 +1,7 @@
 // A Session runs the view with no terminal.
 import sim
 import ./helpers { at, board, pole, typed, walkthroughs }
+import ./layout { Kind }
 import ./site { Collapse, Member }
 import ./towers
 
@@ -138,6 +139,11 @@ test "every overload is whole on a screen of 80 by 24" {
   why = Collapse { spots: [at(1, 4), at(1, 14)], weight: 56, supports: named, limit: 54 }
   expect_whole(words.refusal(:collapse(why)))
   expect_whole(words.holdup(:ada, :too_heavy(why)))
+  expect_whole(words.heavy_pass(:ada, HeavyPass {
+    kind: each(Kind.all),
+    taker: :ben,
+    collapse: why,
+  }))
 }
 
 test "any keys can be pressed on a screen of any size" (columns: u8, rows: u8, choices: List<u8>) {

@@ -1,5 +1,5 @@
 // What the game says to the player.
-import ./crew { Holdup, reach_bays, reach_lifts }
+import ./crew { HeavyPass, Holdup, reach_bays, reach_lifts }
 import ./layout { Mate, tie_count }
 import ./scaffolder { Refusal }
 import ./site { Collapse, Member }
@@ -35,6 +35,11 @@ pub fn holdup(mate: Mate, reason: Holdup) -> Text {
     :cut_off => "{mate.title} has no way to their post. Rebuild it, or call them somewhere else."
     :too_heavy(why) => with_overload("{mate.title} can't take the next step", why)
   }
+}
+
+pub fn heavy_pass(giver: Mate, pass: HeavyPass) -> Text {
+  trouble = "{giver.title} can't pass a {pass.kind.name} to {pass.taker.title}"
+  with_overload(trouble, pass.collapse)
 }
 
 // Says what can't be done, and then why: in full if there's room, or else by the figures alone.
