@@ -58,6 +58,25 @@ test "with poles in reach, a pass that's too heavy is shown only until the next 
   expect not game.screen.contains("!!") and not game.screen.contains("×")
 }
 
+const pass_up =
+  "No pole is in reach. Press p until your mates are passing up, and then wait with Enter."
+
+test "holding isn't blamed on the chain" {
+  var game = Game.new(gatehouse, ">w^w^w^a2p$w^")
+  expect game.message() == pass_up
+  game.press("p")
+  expect game.job().passing == :downward and game.message() == pass_up
+  game.press("p")
+  expect game.message().contains("Press Enter to wait")
+  game.press("$")
+  expect game.job().turns == 18 and game.screen.contains("4 poles, 2 boards")
+}
+
+test "a chain is asked for when no way of passing would help" {
+  expect message_after(">w^w^w^w^" + each("", "p", "pp"))
+    == "No pole is in reach. Spares need a chain of mates, each within 3 lifts of the next."
+}
+
 // Places where the mates are near a limit, to play on from.
 const tight_spots: List<Text> = [
   "w^a<1$w^w^w^w",
