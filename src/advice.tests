@@ -196,6 +196,19 @@ fn is_short_of_poles(job: Job) -> Bool {
     and not job.is_crew_busy()
 }
 
+// The setting that would bring a pole within reach, found by pressing p and Enter.
+fn Game.helpful_setting(self) -> Passing? {
+  var helpful = List<Passing>()
+  for presses in 1..=2 {
+    var attempt = copy @app.attempt()
+    for _ in 0..presses { attempt.change_passing() }
+    attempt.wait_for_crew()
+    if can_reach_pole(attempt.job.site.layout) { helpful.push(attempt.job.passing) }
+  }
+
+  if helpful.has(:upward) { Passing.upward } else { helpful.first() }
+}
+
 // The ending, a refusal and a mate who's held up come before all advice.
 fn Game.has_news(self) -> Bool {
   @job().is_finished()
@@ -220,13 +233,17 @@ fn Game.expect_overload(self, trouble: Str, why: Collapse, is_lasting: Bool) {
 fn expect_true_reason(game: Game, key: Char) {
   (job, message) = (game.job(), game.message())
   is_short = not game.has_news() and is_short_of_poles(job)
-  is_asked = is_short or (not game.has_news() and key is '$' | '_')
+  setting = if is_short { game.helpful_setting() } else { none }
+  is_stuck = is_short and setting is none
+  is_asked = is_stuck or (not game.has_news() and key is '$' | '_')
   if is_asked and stopped_by_weight(job) is some((trouble, why)) {
     return game.expect_overload(trouble, why, is_lasting: true)
   }
 
   expect not message.contains("can't pass")
-  expect message.contains("chain") == is_short
+  expect message.contains("Press p until your mates are passing up") == (setting == :upward)
+  expect message.contains("Press p until your mates are passing down") == (setting == :downward)
+  expect message.contains("chain") == is_stuck
   if not game.has_news() { game.expect_marks(Highlight {}) }
 }
 
