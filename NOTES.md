@@ -40,6 +40,9 @@ None.
   mate and the pass that they'd try first, with its overload and marks. That's shown after Enter or
   Space until the next key, whatever that is, and in place of the advice that asks for a chain. The
   ending, a refusal and a mate who's held up all come before it.
+- Before the advice asks for a chain, it sees whether another setting of `p`, followed by Enter,
+  would leave a pole within reach. If so it names that setting, upward if both would do. That comes
+  before a pass that's stopped by weight, except just after Enter or Space.
 - A part to fix comes from the stack underfoot, or else from the nearest mate. A removed part goes
   to the nearest mate with room, or else underfoot. Masonry doesn't block a reach.
 - If everything would stand without a piece, but it would overload something on every stack that has

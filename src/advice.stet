@@ -1,5 +1,5 @@
 // Suggests what to do next, for the line under the scene.
-import ./crew { HeavyPass, reach_lifts }
+import ./crew { HeavyPass, Passing, reach_lifts }
 import ./job { Job }
 import ./layout { Layout, Mate, tie_count }
 
@@ -38,10 +38,26 @@ fn getting_poles(job: Job) -> Advice {
     return :tip("No pole is in reach yet. Press Enter to wait for your mates.")
   }
 
+  for (passing, way) in [(Passing.upward, "up"), (Passing.downward, "down")] {
+    if would_bring_pole(job, passing) {
+      return :tip(
+        "No pole is in reach. Press p until your mates are passing {way}, and then wait with Enter."
+      )
+    }
+  }
+
   if job.stopped_mate() is some((mate, pass)) { return :stopped(mate, pass) }
   :tip(
     "No pole is in reach. Spares need a chain of mates, each within {reach_lifts} lifts of the next."
   )
+}
+
+// Whether Enter would leave a pole within reach, if the mates were passing this way.
+fn would_bring_pole(job: Job, passing: Passing) -> Bool {
+  var later = copy job
+  while later.passing != passing { later.change_passing() }
+  later.wait_for_crew()
+  is_pole_in_reach(later.site.layout)
 }
 
 fn building(job: Job) -> Text {

@@ -72,6 +72,18 @@ test "holding isn't blamed on the chain" {
   expect game.job().turns == 18 and game.screen.contains("4 poles, 2 boards")
 }
 
+test "passing down is named when the poles are above" {
+  expect message_after(">w^w^w^a2$ w^w^w^a3$ vvvvvv1$") == pass_up.replace("up,", "down,")
+}
+
+// Passing up is stopped by weight, and passing down would bring a pole.
+const stopped_above = ">w^w^w^a2t$ w^w^w^a3$ w^w^w^at1$ putpp$ 1$ vvvv$ p$"
+
+test "a setting that would help comes before a heavy pass, except just after Enter or Space" {
+  expect message_after(stopped_above + each("", "_")).contains("can't pass")
+  expect message_after(stopped_above + "ppp").contains("Press p until your mates are passing down")
+}
+
 test "a chain is asked for when no way of passing would help" {
   expect message_after(">w^w^w^w^" + each("", "p", "pp"))
     == "No pole is in reach. Spares need a chain of mates, each within 3 lifts of the next."
@@ -84,6 +96,7 @@ const tight_spots: List<Text> = [
   "w^a<1$2$3$>w^w",
   "w^d2$>w^w^a3$w^w^w^w^",
   ">w^w^w^a2p$w^",
+  stopped_above,
 ]
 
 // What a player might do next. Climbing, calling and waiting come up most.

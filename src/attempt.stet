@@ -30,7 +30,7 @@ pub fn Attempt.wait_for_crew(edit self) {
   if not @job.is_crew_busy() { return }
 
   @past.push(@job)
-  while @job.is_crew_busy() { @job.wait() }
+  @job.wait_for_crew()
 }
 
 pub fn Attempt.change_passing(edit self) {

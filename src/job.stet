@@ -184,6 +184,10 @@ pub fn Job.is_crew_busy(self) -> Bool {
   later.site.layout != @site.layout
 }
 
+pub fn Job.wait_for_crew(edit self) {
+  while @is_crew_busy() { @wait() }
+}
+
 // The first mate who's stopped by weight, once the mates have nothing left to do.
 pub fn Job.stopped_mate(self) -> (Mate, HeavyPass)? {
   if @is_crew_busy() { none } else { crew.first_stopped(@site.layout, @passing) }
