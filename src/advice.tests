@@ -14,6 +14,7 @@ import ./view
 type Game { app: App, session: ui.Session, screen: Text = "" }
 
 const gatehouse = 0
+const old_crooked = 2
 
 fn Game.new(tower: Size, keys: Str) -> Game {
   var game = Game { app: App.new(), session: ui.Session.new((80, 24)) }
@@ -87,6 +88,28 @@ test "a setting that would help comes before a heavy pass, except just after Ent
 test "a chain is asked for when no way of passing would help" {
   expect message_after(">w^w^w^w^" + each("", "p", "pp"))
     == "No pole is in reach. Spares need a chain of mates, each within 3 lifts of the next."
+}
+
+test "under a pole, the advice is to climb it" {
+  expect message_after(">w") == "There's a pole above you. Press ↑ to climb it."
+  expect message_after(">w^").starts_with("Press w to fix a pole")
+}
+
+test "under an overhang, the advice says that the masonry is in the way" {
+  expect Game.new(old_crooked, ">w^w^w^d2$>").message()
+    == "The masonry is in the way above you. Go on up from farther left."
+}
+
+test "a board is offered only on a side where it would go" {
+  expect message_after("w^w^w^").contains("Fix a board with a or d,")
+  expect message_after(">w^w^w^t").contains("Fix a board with a,")
+  expect message_after("<w^w^w^").contains("Fix a board with d,")
+}
+
+test "with the only pole taken out again, w isn't offered out of reach of the spares" {
+  expect Game.new(old_crooked, "ww>").message().contains("press w to fix a pole")
+  expect Game.new(old_crooked, "ww>>").message()
+    == "No pole is in reach. Walk to the spares with ← and →."
 }
 
 // Places where the mates are near a limit, to play on from.
