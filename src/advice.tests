@@ -4,11 +4,13 @@ import extra/term_ui as ui
 import extra/tui { Frame }
 import ./app { App }
 import ./crew { Passing }
-import ./helpers { typed, walkthroughs }
-import ./layout { Kind, Mate, Part }
+import ./helpers { replay, stages, typed, walkthroughs }
+import ./job { Action }
+import ./layout { Kind, Mate, Part, Span }
 import ./scene { Highlight }
 import ./site { Collapse, Site }
-import ./tower { Spot }
+import ./tower { Direction, Spot }
+import ./towers { contracts }
 import ./view
 
 type Game { app: App, session: ui.Session, screen: Text = "" }
@@ -287,4 +289,63 @@ test "whatever the player does, they're told the true reason why no spares come"
   choices: List<u8>,
 ) {
   play(choices, (game, key) => expect_true_reason(game, key))
+}
+
+fn Job.after(self, action: Action) -> Job {
+  var later = copy self
+  later.act(action)
+  later
+}
+
+// Presses each key that the message offers, and expects it to do what was said.
+fn expect_offers_kept(job: Job, message: Str) {
+  layout = job.site.layout
+  here = layout.scaffolder
+  said = message.lower_ascii().replace(",", " ").replace(".", " ").words().list()
+  offers = [
+    (Direction.up, said.has("w")),
+    (Direction.left, message.contains("with a,") or message.contains("with a or")),
+    (Direction.right, said.has("d")),
+  ]
+
+  for (direction, is_offered) in offers {
+    if not is_offered { continue }
+    span = Span.between(here, direction) else panic("it offers a span that's off the grid")
+    expect not layout.has_piece(span)
+    expect job.after(:fix_or_remove(direction)).site.layout.has_piece(span)
+  }
+
+  if said.has("t") {
+    expect job.after(:tie_or_untie).site.layout.ties == layout.ties + [here]
+  }
+}
+
+fn expect_good_advice(job: Job) {
+  if job.is_mended { return }
+  :tip(message) = next_step(job) else return
+  expect_offers_kept(job, message)
+}
+
+test "at every stage, and after any one action, a key that's offered does just what's said" {
+  moves_and_fixes = Direction.all.flat_map(way => [Action.move(way), :fix_or_remove(way)])
+  action = each(moves_and_fixes + [:tie_or_untie])
+  for stage in stages {
+    if stage.site.layout.pieces().is_empty() { continue }
+    expect_good_advice(stage)
+    expect_good_advice(stage.after(action) catch _ { continue })
+  }
+}
+
+test "whatever the player does, a key that's offered does just what's said" (choices: List<u8>) {
+  play(choices, (game, _) => {
+    if not game.job().site.layout.pieces().is_empty() { expect_good_advice(game.job()) }
+  })
+}
+
+test "that holds too once the first piece has come out again" (actions: List<Action>) {
+  var job = copy replay(contracts[Sim.below(contracts.size)].tower, "ww")[2]
+  for action in actions {
+    job.act(action) catch _ { continue }
+    expect_good_advice(job)
+  }
 }
