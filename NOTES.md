@@ -43,6 +43,9 @@ None.
 - Before the advice asks for a chain, it sees whether another setting of `p`, followed by Enter,
   would leave a pole within reach. If so it names that setting, upward if both would do. That comes
   before a pass that's stopped by weight, except just after Enter or Space.
+- From the first piece fixed until the clock is mended, the advice offers to fix a pole, a board or a
+  tie only with a key that would do just that. Otherwise it says to climb or walk on, or what's in
+  the way: masonry, weight, or no spare in reach.
 - A part to fix comes from the stack underfoot, or else from the nearest mate. A removed part goes
   to the nearest mate with room, or else underfoot. Masonry doesn't block a reach.
 - If everything would stand without a piece, but it would overload something on every stack that has

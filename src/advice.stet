@@ -1,7 +1,11 @@
 // Suggests what to do next, for the line under the scene.
 import ./crew { HeavyPass, Passing, reach_lifts }
-import ./job { Job }
-import ./layout { Layout, Mate, tie_count }
+import ./job { Action, Job }
+import ./layout { Layout, Mate, Span }
+import ./scaffolder { Refusal }
+import ./tower { Direction }
+
+const ease_the_load = "Lighten the load, or give it another way."
 
 // A mate who's stopped by weight needs marks on the scene, as well as words.
 pub type Advice = tip(Text) | stopped(Mate, HeavyPass)
@@ -15,12 +19,16 @@ fn going_up(job: Job) -> Advice {
   here = layout.scaffolder
   if here == job.tower.clock() { return :tip("You're at the clock. Press m to mend it.") }
   if layout.pieces().is_empty() {
-    return :tip("Get to the clock. Walk with ← and →, press w to fix a pole, and ↑ to climb it.")
+    if not job.has_built or can_fix(job, :up) {
+      return :tip("Get to the clock. Walk with ← and →, press w to fix a pole, and ↑ to climb it.")
+    }
+
+    if not is_pole_in_reach(layout) {
+      return :tip("No pole is in reach. Walk to the spares with ← and →.")
+    }
   }
 
-  if job.tower.is_sound_beside(here)
-      and not layout.ties.has(here)
-      and layout.ties.size < tie_count {
+  if not layout.ties.has(here) and refusal_of(job, :tie_or_untie) is none {
     return :tip("This masonry is sound. Press t to tie to it, and give the load another way.")
   }
 
@@ -64,14 +72,70 @@ fn building(job: Job) -> Text {
   layout = job.site.layout
   here = layout.scaffolder
   if layout.mates.all(mate => mate.post.lift + reach_lifts <= here.lift) {
-    if layout.is_platform(here) {
-      return "Any higher is out of reach. Call a mate here with 1, 2 or 3, and wait with Enter."
-    }
-
-    return "Any higher is out of reach. Fix a board with a or d, for a mate to work from."
+    return "Any higher is out of reach. {posting_a_mate(job)}"
   }
 
-  "Press w to fix a pole and ↑ to climb. The same key takes a piece out again."
+  if here.lift == job.tower.clock().lift { crossing_to_clock(job) } else { climbing(job) }
+}
+
+fn posting_a_mate(job: Job) -> Text {
+  layout = job.site.layout
+  if layout.is_platform(layout.scaffolder) {
+    return "Call a mate here with 1, 2 or 3, and wait with Enter."
+  }
+
+  keys = match (can_fix(job, :left), can_fix(job, :right)) {
+    (true, true) => "a or d"
+    (true, false) => "a"
+    (false, true) => "d"
+    (false, false) => {
+      side = if layout.scaffolder.bay == 0 { Direction.right } else { Direction.left }
+      return "A mate needs a board to work from, but {why_no_board(job, side)}"
+    }
+  }
+
+  "Fix a board with {keys}, for a mate to work from."
+}
+
+fn crossing_to_clock(job: Job) -> Text {
+  if can_fix(job, :right) {
+    return "The clock is on this lift. Press d to fix a board toward it."
+  }
+
+  if not has_piece(job, :right) {
+    return "The clock is on this lift. You need a board to get to it, but {why_no_board(job, :right)}"
+  }
+
+  if refusal_of(job, :move(:right)) is none {
+    return "The clock is on this lift. Walk to it with →."
+  }
+
+  "A step toward the clock would overload something. {ease_the_load}"
+}
+
+fn climbing(job: Job) -> Text {
+  if has_piece(job, :up) {
+    if refusal_of(job, :move(:up)) is none {
+      return "There's a pole above you. Press ↑ to climb it."
+    }
+
+    return "Climbing the pole above you would overload something. {ease_the_load}"
+  }
+
+  // A pole is in reach, and this isn't the top lift, so only masonry or weight can prevent one.
+  match refusal_of(job, :fix_or_remove(:up)) {
+    none => "Press w to fix a pole and ↑ to climb. The same key takes a piece out again."
+    some(:no_space) => "The masonry is in the way above you. Go on up from farther left."
+    some(_) => "Another pole here would overload something. {ease_the_load}"
+  }
+}
+
+fn why_no_board(job: Job, side: Direction) -> Text {
+  match refusal_of(job, :fix_or_remove(side)) {
+    some(:no_spare(_)) => "no spare one is in reach."
+    some(:collapse(_)) => "one here would overload something. {ease_the_load}"
+    else => "there's no space for one here."
+  }
 }
 
 fn going_down(job: Job) -> Text {
@@ -86,4 +150,23 @@ fn going_down(job: Job) -> Text {
 fn is_pole_in_reach(layout: Layout) -> Bool {
   stacks = [layout.scaffolder] + crew.posts_near(layout, layout.scaffolder)
   stacks.any(stack => layout.spares_at(stack, :pole) > 0)
+}
+
+// Whether the key for this direction would fix a piece, and not remove one or be refused.
+fn can_fix(job: Job, direction: Direction) -> Bool {
+  not has_piece(job, direction) and refusal_of(job, :fix_or_remove(direction)) is none
+}
+
+fn has_piece(job: Job, direction: Direction) -> Bool {
+  layout = job.site.layout
+  Span.between(layout.scaffolder, direction) is some(span) and layout.has_piece(span)
+}
+
+// Tries the action on a copy of the job, so that the advice can't disagree with the keys.
+fn refusal_of(job: Job, action: Action) -> Refusal? {
+  var later = copy job
+
+  // allow(slow-guard): it only looks at three mates.
+  later.act(action) catch refusal { return refusal }
+  none
 }

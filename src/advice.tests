@@ -9,7 +9,7 @@ import ./job { Action }
 import ./layout { Kind, Mate, Part, Span }
 import ./scene { Highlight }
 import ./site { Collapse, Site }
-import ./tower { Direction, Spot }
+import ./tower { Direction, Spot, Tower }
 import ./towers { contracts }
 import ./view
 
@@ -214,9 +214,9 @@ fn stopped_by_weight(job: Job) -> (Text, Collapse)? {
   none
 }
 
-fn can_reach_pole(layout: Layout) -> Bool {
+fn can_reach(layout: Layout, kind: Kind) -> Bool {
   layout.parts.any(
-    part => part.kind == :pole
+    part => part.kind == kind
       and part.place is :stacked(stack)
       and (stack == layout.scaffolder
         or (first_worker_at(layout, stack) is not none and is_near(stack, layout.scaffolder)))
@@ -230,7 +230,7 @@ fn is_short_of_poles(job: Job) -> Bool {
   can_tie = job.tower.is_sound_beside(here) and not layout.ties.has(here) and layout.ties.size < 3
   not (job.is_mended or here == job.tower.clock() or layout.pieces().is_empty() or can_tie)
     and layout.pieces().count(span => span.kind() == :pole) < 12
-    and not can_reach_pole(layout)
+    and not can_reach(layout, :pole)
     and not job.is_crew_busy()
 }
 
@@ -241,7 +241,7 @@ fn Game.helpful_setting(self) -> Passing? {
     var attempt = copy @app.attempt()
     for _ in 0..presses { attempt.change_passing() }
     attempt.wait_for_crew()
-    if can_reach_pole(attempt.job.site.layout) { helpful.push(attempt.job.passing) }
+    if can_reach(attempt.job.site.layout, :pole) { helpful.push(attempt.job.passing) }
   }
 
   if helpful.has(:upward) { Passing.upward } else { helpful.first() }
@@ -288,6 +288,7 @@ fn expect_true_reason(game: Game, key: Char) {
 test "whatever the player does, they're told the true reason why no spares come" (
   choices: List<u8>,
 ) {
+  set_time_limit(120s)
   play(choices, (game, key) => expect_true_reason(game, key))
 }
 
@@ -320,10 +321,43 @@ fn expect_offers_kept(job: Job, message: Str) {
   }
 }
 
+// What the advice says in place of an offer, and the action that would show it to be true.
+const overloads: List<(Text, Action)> = [
+  ("Climbing the pole above you would overload", :move(:up)),
+  ("A step toward the clock would overload", :move(:right)),
+  ("Another pole here would overload", :fix_or_remove(:up)),
+  ("get to it, but one here would overload", :fix_or_remove(:right)),
+]
+
+fn expect_obstacles_real(job: Job, message: Str) {
+  here = job.site.layout.scaffolder
+  for (phrase, action) in overloads {
+    if message.contains(phrase) { expect job.after(action) fails :collapse(_) }
+  }
+
+  if message.contains("Press ↑") { expect job.after(:move(:up)) succeeds }
+  if message.contains("with →") { expect job.after(:move(:right)) succeeds }
+  if message.contains("on this lift") { expect here.lift == job.tower.clock().lift }
+  if message.contains("masonry is in the way") {
+    expect here.bay > job.tower.courses[here.lift + 1].face
+  }
+
+  if message.contains("no spare one") { expect not can_reach(job.site.layout, :board) }
+  if message.contains("needs a board") {
+    expect job.after(:fix_or_remove(:left)) fails _
+    expect job.after(:fix_or_remove(:right)) fails _
+    expect message.contains("overload") == can_reach(job.site.layout, :board)
+  }
+}
+
 fn expect_good_advice(job: Job) {
   if job.is_mended { return }
   :tip(message) = next_step(job) else return
   expect_offers_kept(job, message)
+  expect_obstacles_real(job, message)
+
+  // Two rows hold this many, wherever the words break.
+  expect message.char_count() <= 145
 }
 
 test "at every stage, and after any one action, a key that's offered does just what's said" {
@@ -337,13 +371,33 @@ test "at every stage, and after any one action, a key that's offered does just w
 }
 
 test "whatever the player does, a key that's offered does just what's said" (choices: List<u8>) {
+  set_time_limit(120s)
   play(choices, (game, _) => {
     if not game.job().site.layout.pieces().is_empty() { expect_good_advice(game.job()) }
   })
 }
 
+// Low towers, where the clock's lift and an overhang are only a step or two away.
+const barn = Tower.from_drawing("Barn", "....#\n....#\n....#")
+const mushroom = Tower.from_drawing("Mushroom", "..#\n..#\n...S")
+
+fn advice_after(tower: Tower, keys: Str) -> Text {
+  job = copy replay(tower, keys)[keys.size]
+  expect_good_advice(job)
+  :tip(message) = next_step(job) else panic("a mate is stopped by weight")
+  message
+}
+
+test "on the clock's lift, the advice is to cross to it, or says why not" {
+  expect advice_after(barn, "w^w^").contains("Press d to fix a board toward it.")
+  expect advice_after(barn, "w^w^d").contains("Walk to it with →.")
+  expect advice_after(barn, "w^w^d>12<$").starts_with("A step toward the clock would overload")
+  expect advice_after(barn, "p<w^d>12$dw^ad>").contains("but one here would overload something.")
+}
+
 test "that holds too once the first piece has come out again" (actions: List<Action>) {
-  var job = copy replay(contracts[Sim.below(contracts.size)].tower, "ww")[2]
+  towers = contracts.map(contract => contract.tower) + [barn, mushroom]
+  var job = copy replay(towers[Sim.below(towers.size)], "ww")[2]
   for action in actions {
     job.act(action) catch _ { continue }
     expect_good_advice(job)

@@ -106,7 +106,8 @@ pub fn replay(tower: Tower, keys: Str) -> List<Job> {
       job.act(action) catch _ { panic("{key} was refused") }
     }
 
-    while key == '$' and job.is_crew_busy() { job.wait() }
+    if key == 'p' { job.change_passing() }
+    if key == '$' { job.wait_for_crew() }
   }
 
   jobs + [job]

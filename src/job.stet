@@ -20,6 +20,8 @@ pub type Job {
   pub readonly tower: Tower,
   pub readonly site: Site,
   pub readonly passing: Passing = :upward,
+  // whether a piece has been fixed, even one that's out again
+  pub readonly has_built: Bool = false,
   pub readonly is_mended: Bool = false,
   pub readonly turns: Size = 0,
 }
@@ -153,6 +155,8 @@ pub fn Job.act(edit self, action: Action) {
     :mend if @site.layout.scaffolder != @tower.clock() => fail Refusal.not_at_clock
     :mend | :wait => @site
   }
+
+  if action is :fix_or_remove(_) { @has_built = true }
 
   // From here on the spares are needed below.
   if action is :mend { (@is_mended, @passing) = (true, :downward) }
