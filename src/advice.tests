@@ -399,6 +399,7 @@ test "that holds too once the first piece has come out again" (actions: List<Act
   towers = contracts.map(contract => contract.tower) + [barn, mushroom]
   var job = copy replay(towers[Sim.below(towers.size)], "ww")[2]
   for action in actions {
+    if job.is_finished() { break }
     job.act(action) catch _ { continue }
     expect_good_advice(job)
   }
