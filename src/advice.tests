@@ -6,7 +6,7 @@ import ./app { App }
 import ./crew { Passing }
 import ./helpers { replay, stages, typed, walkthroughs }
 import ./job { Action }
-import ./layout { Kind, Mate, Part, Span }
+import ./layout { Kind, Mate, Part, Span, yard }
 import ./scene { Highlight }
 import ./site { Collapse, Site }
 import ./tower { Direction, Spot, Tower }
@@ -108,10 +108,39 @@ test "a board is offered only on a side where it would go" {
   expect message_after("<w^w^w^").contains("Fix a board with d,")
 }
 
+test "where no board would go, the advice says why" {
+  expect message_after("w^a<3w^w^dd$p$dw^").contains("but no spare one is in reach.")
+  expect message_after("3$w^w^dd_a3$<1$w^w^w$d>dw^").contains("but one here would overload")
+}
+
 test "with the only pole taken out again, w isn't offered out of reach of the spares" {
   expect Game.new(old_crooked, "ww>").message().contains("press w to fix a pole")
   expect Game.new(old_crooked, "ww>>").message()
     == "No pole is in reach. Walk to the spares with ← and →."
+}
+
+test "a piece that could come out is said to be too heavy to stack" {
+  game = Game.new(gatehouse, "w^a<1$2$3$>w^ww")
+  expect game.message()
+    == "The pole could come out, but is too heavy for Ada's stack. Overloaded! What's marked × would "
+      + "put 26 on the board at lift 1, which can take 24."
+  expect game.job().turns == 18 and game.screen.contains("═!!═")
+}
+
+test "of two stacks that are too heavy, the figures are for the one that's tried first" {
+  // The other stack would put 25 on a board.
+  message = message_after(">w^a<3$a<3$1$s>2$>s")
+  expect message.contains("for Ada's stack.") and message.contains("41 on the pole under lift 1")
+}
+
+test "a stack that only the scaffolder is at is theirs" {
+  message = Game.new(old_crooked, ">w^w^w^a2$ w^tvww^$ a<3$ 2ww>s").message()
+  expect message.contains("for your stack.") and message.contains("31 on the tie at lift 4")
+}
+
+test "a piece that holds something up is refused with no stack named" {
+  expect message_after(">w^w^w^tvvs^^s")
+    == "Unsupported! What's marked × weighs 7, and would have no way to the ground or a tie."
 }
 
 // Places where the mates are near a limit, to play on from.
@@ -290,6 +319,50 @@ test "whatever the player does, they're told the true reason why no spares come"
 ) {
   set_time_limit(120s)
   play(choices, (game, key) => expect_true_reason(game, key))
+}
+
+// How a refusal to take out this piece should begin, if the only trouble is where it would go.
+fn too_heavy_to_stack(layout: Layout, span: Span) -> (Text, Collapse)? {
+  index = try layout.parts.find_where(part => part.place == :fixed(span))
+  (here, kind) = (layout.scaffolder, span.kind())
+  without = layout.with_part_at(index, :stacked(yard))
+  stranded = [span.first, span.second].filter(end => not without.is_platform(end))
+  if collapse_of(without) is not none or stranded.any(end => layout.needs_platform(end)) {
+    return none
+  }
+
+  nearest_first = workers(layout)
+    .map(((_, post)) => post)
+    .sorted_by(post => ((post.lift - here.lift).abs(), (post.bay - here.bay).abs()))
+  stacks = (nearest_first + [here]).filter(
+    stack => is_near(stack, here) and has_room_on(without, stack, kind)
+  )
+  collapses = stacks.filter_map(stack => collapse_of(layout.with_part_at(index, :stacked(stack))))
+  if stacks.is_empty() or collapses.size < stacks.size { return none }
+
+  whose = if first_worker_at(layout, stacks[0]) is some(mate) { "{mate.title}'s" } else { "your" }
+  ("The {kind.name} could come out, but is too heavy for {whose} stack", collapses[0])
+}
+
+test "whatever the player does, they're told when a piece is only too heavy to stack" (
+  choices: List<u8>,
+) {
+  set_time_limit(120s)
+  play(choices, (game, _) => {
+    layout = game.job().site.layout
+    for (key, direction) in [("w", Direction.up), ("s", :down), ("a", :left), ("d", :right)] {
+      span = Span.between(layout.scaffolder, direction) else continue
+      if game.job().is_finished() or not layout.has_piece(span) { continue }
+
+      var tried = Game { app: copy game.app, session: ui.Session.new((80, 24)) }
+      tried.press(key)
+      if too_heavy_to_stack(layout, span) is some((trouble, why)) {
+        tried.expect_overload(trouble, why, is_lasting: false)
+      } else {
+        expect not tried.message().contains("could come out")
+      }
+    }
+  })
 }
 
 fn Job.after(self, action: Action) -> Job {

@@ -21,6 +21,11 @@ pub type Refusal =
   | not_at_clock
   | already_mended
   | collapse(Collapse)
+  | too_heavy_to_stack(HeavyPart)
+
+// A piece that holds nothing up, but would overload something on every stack with room for it. The
+// collapse is for the first of those stacks, which is the scaffolder's own if it has no keeper.
+pub data HeavyPart { kind: Kind, keeper: Mate?, collapse: Collapse }
 
 // The scaffolder fixes or removes a part at their own spot, and its stack is within reach.
 pub spec fn is_handled(layout: Layout, before: Place, after: Place) -> Bool {
@@ -163,7 +168,7 @@ fn remove(layout: Layout, index: Size, span: Span) -> Site {
   }
 
   kind = span.kind()
-  var collapse: Collapse? = none
+  var first_tried: HeavyPart? = none
   stacks = crew.posts_near(layout, layout.scaffolder) + [layout.scaffolder]
   for tried, stack in stacks {
     invariant if is_orderly(layout) {
@@ -177,13 +182,17 @@ fn remove(layout: Layout, index: Size, span: Span) -> Site {
       placement.removing_keeps_order(layout, without, removed, index, span, stack)
     }
 
-    return Site.new(removed) catch e {
-      collapse = e
+    return Site.new(removed) catch collapse {
+      if first_tried is none {
+        first_tried = HeavyPart { kind, keeper: crew.keeper_of(layout, stack), collapse }
+      }
+
       continue
     }
   }
 
-  fail if collapse is some(reason) { Refusal.collapse(reason) } else { Refusal.no_taker(kind) }
+  if first_tried is some(heavy) { fail Refusal.too_heavy_to_stack(heavy) }
+  fail Refusal.no_taker(kind)
 }
 
 pub fn tie_or_untie(take layout: Layout, tower: Tower) -> Site {

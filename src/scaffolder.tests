@@ -83,6 +83,25 @@ test "a mate whose stack is full takes no more" {
   expect fix_or_remove(layout, wall, :up) fails :no_taker(:pole)
 }
 
+test "a stack that's too heavy is named for the first mate who's at their post there" {
+  // All three mates and four spares are out on a board, which is at its limit.
+  pieces = poles(2, 0, 6) + [board(1, 4), board(1, 5)]
+  var layout = standing_at(at(2, 5), built(pieces, [at(2, 6)]))
+  layout.mates = [Posting { at: at(1, 4), post: at(1, 4) }; 3]
+  for index in 8..12 { layout.parts[index].place = :stacked(at(1, 4)) }
+  expect fix_or_remove(layout, wall, :left) fails :too_heavy_to_stack(HeavyPart {
+    kind: :board,
+    keeper: some(:ada),
+    collapse: Collapse { weight: 26, limit: 24, .. },
+  })
+
+  layout.mates[0].post = yard
+  expect fix_or_remove(layout, wall, :left) fails :too_heavy_to_stack(HeavyPart {
+    keeper: some(:ben),
+    ..,
+  })
+}
+
 test "a tie needs sound masonry, and there are three" {
   column = built(poles(2, 0, 12))
   expect tie_or_untie(standing_at(at(2, 2), column), wall) fails :unsound

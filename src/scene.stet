@@ -4,7 +4,7 @@ import ./backdrop { Camera, bay_width, column, sky, wall_gap }
 import ./job { Job }
 import ./layout { Kind, Layout, Mate, Span }
 import ./scaffolder { Refusal }
-import ./site { Member, Strain }
+import ./site { Collapse, Member, Strain }
 import ./tower { Spot }
 
 pub const width = 49
@@ -42,10 +42,15 @@ pub data Highlight {
 
 pub fn Highlight.of(refusal: Refusal) -> Highlight {
   match refusal {
-    :collapse(collapse) => Highlight { spots: collapse.spots, breaking: collapse.supports }
+    :collapse(collapse) => Highlight.of_collapse(collapse)
+    :too_heavy_to_stack(heavy) => Highlight.of_collapse(heavy.collapse)
     :platform_in_use(spot) => Highlight { spots: [spot] }
     else => Highlight {}
   }
+}
+
+pub fn Highlight.of_collapse(collapse: Collapse) -> Highlight {
+  Highlight { spots: collapse.spots, breaking: collapse.supports }
 }
 
 pub fn Highlight.covers(self, member: Member) -> Bool {

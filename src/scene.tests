@@ -1,7 +1,6 @@
 import sim
 import ./helpers { pole, replay, stages, walkthroughs, wall }
 import ./job { Action }
-import ./site { Collapse }
 import ./tower { Direction }
 import ./towers { contracts }
 
@@ -170,8 +169,14 @@ test "however a board is crowded, each end shows its own people and spares" {
   }
 }
 
-fn expect_collapse_marked(job: Job, collapse: Collapse) {
-  rows = picture(job, Highlight.of(:collapse(collapse)))
+fn expect_collapse_marked(job: Job, refusal: Refusal) {
+  collapse = match refusal {
+    :collapse(why) => why
+    :too_heavy_to_stack(heavy) => heavy.collapse
+    else => return
+  }
+
+  rows = picture(job, Highlight.of(refusal))
   for spot in job.tower.open_spots() {
     expect (rows[2 * spot.lift][7 + 8 * spot.bay] == '×') == collapse.spots.has(spot)
   }
@@ -191,9 +196,7 @@ test "at every stage, a refusal marks just what would fall and what would give w
   action = each(moves + [:tie_or_untie])
   for stage in stages {
     var job = copy stage
-    job.act(action) catch refusal {
-      if refusal is :collapse(collapse) { expect_collapse_marked(job, collapse) }
-    }
+    job.act(action) catch refusal { expect_collapse_marked(job, refusal) }
   }
 }
 
@@ -203,9 +206,7 @@ test "whatever the player does, a refusal marks just what would fall and what wo
   var job = copy stages[Sim.below(stages.size)]
   for action in actions {
     if job.is_finished() { break }
-    job.act(action) catch refusal {
-      if refusal is :collapse(collapse) { expect_collapse_marked(job, collapse) }
-    }
+    job.act(action) catch refusal { expect_collapse_marked(job, refusal) }
   }
 }
 

@@ -104,7 +104,7 @@ fn news(app: App) -> (Text, Style, Highlight) {
   }
 
   if crew.first_holdup(job.site.layout) is some((mate, reason)) {
-    highlight = if reason is :too_heavy(why) { Highlight.of(:collapse(why)) } else { Highlight {} }
+    highlight = if reason is :too_heavy(why) { Highlight.of_collapse(why) } else { Highlight {} }
     return mate_news(words.holdup(mate, reason), highlight)
   }
 
@@ -119,7 +119,7 @@ fn news(app: App) -> (Text, Style, Highlight) {
 }
 
 fn pass_news(giver: Mate, pass: HeavyPass) -> (Text, Style, Highlight) {
-  mate_news(words.heavy_pass(giver, pass), Highlight.of(:collapse(pass.collapse)))
+  mate_news(words.heavy_pass(giver, pass), Highlight.of_collapse(pass.collapse))
 }
 
 fn mate_news(take message: Text, highlight: Highlight) -> (Text, Style, Highlight) {

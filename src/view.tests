@@ -2,6 +2,7 @@
 import sim
 import ./helpers { at, board, pole, typed, walkthroughs }
 import ./layout { Kind }
+import ./scaffolder { HeavyPart }
 import ./site { Collapse, Member }
 import ./towers
 
@@ -139,11 +140,11 @@ test "every overload is whole on a screen of 80 by 24" {
   why = Collapse { spots: [at(1, 4), at(1, 14)], weight: 56, supports: named, limit: 54 }
   expect_whole(words.refusal(:collapse(why)))
   expect_whole(words.holdup(:ada, :too_heavy(why)))
-  expect_whole(words.heavy_pass(:ada, HeavyPass {
-    kind: each(Kind.all),
-    taker: :ben,
-    collapse: why,
-  }))
+
+  kind = each(Kind.all)
+  expect_whole(words.heavy_pass(:ada, HeavyPass { kind, taker: :ben, collapse: why }))
+  keeper = if each(true, false) { Mate.ada } else { none }
+  expect_whole(words.refusal(:too_heavy_to_stack(HeavyPart { kind, keeper, collapse: why })))
 }
 
 test "any keys can be pressed on a screen of any size" (columns: u8, rows: u8, choices: List<u8>) {

@@ -1,7 +1,7 @@
 // What the game says to the player.
 import ./crew { HeavyPass, Holdup, reach_bays, reach_lifts }
 import ./layout { Mate, tie_count }
-import ./scaffolder { Refusal }
+import ./scaffolder { HeavyPart, Refusal }
 import ./site { Collapse, Member }
 
 // Two rows of the smallest screen hold this many characters, wherever the words break.
@@ -23,7 +23,14 @@ pub fn refusal(reason: Refusal) -> Text {
     :not_at_clock => "The clock is mended from the spot marked ◎, right beside it."
     :already_mended => "The clock is going. Now get everyone down."
     :collapse(why) => collapse(why)
+    :too_heavy_to_stack(heavy) => heavy_part(heavy)
   }
+}
+
+fn heavy_part(heavy: HeavyPart) -> Text {
+  whose = if heavy.keeper is some(mate) { "{mate.title}'s" } else { "your" }
+  trouble = "The {heavy.kind.name} could come out, but is too heavy for {whose} stack"
+  with_overload(trouble, heavy.collapse)
 }
 
 fn reach() -> Text {
