@@ -2,6 +2,7 @@
 import ./crew { are_close, is_manned }
 import ./layout { Layout, Mate, Part, Place, Span, yard }
 import ./placement { fits, is_filled, is_in_open_air, is_next, is_orderly, is_step }
+import ./scaffolder { HeavyPart }
 import ./site { Collapse }
 import ./statics { can_stand, explains }
 import ./tower { Direction, Spot, Tower }
@@ -25,11 +26,32 @@ pub spec fn can_remove(layout: Layout, index: Int) -> Bool {
   any stack: Spot { can_put_down(layout, index, stack) }
 }
 
-// It's about the layout with the part on a stack at hand, or else out of the way on the ground.
+// It's about the layout with the part out of the way on the ground, so the piece is really needed.
 pub spec fn explains_removal(collapse: Collapse, layout: Layout, index: Int) -> Bool {
-  any stack: Spot {
-    (stack == yard or is_at_hand(layout, stack))
-      and explains(collapse, moved(layout, index, :stacked(stack)))
+  explains(collapse, moved(layout, index, :stacked(yard)))
+}
+
+// All would stand without the part. The stack that's named is at hand and has room for it, and the
+// collapse is the one that the part would bring there.
+pub spec fn explains_stacking(heavy: HeavyPart, layout: Layout, index: Int) -> Bool {
+  layout.parts.get(index)?.kind == heavy.kind
+    and can_stand(moved(layout, index, :stacked(yard)))
+    and any stack: Spot {
+      after = moved(layout, index, :stacked(stack))
+      is_at_hand(layout, stack)
+        and crew.is_kept_by(layout, stack, heavy.keeper)
+        and is_orderly(after)
+        and explains(heavy.collapse, after)
+    }
+}
+
+// The same, of the piece in that direction.
+pub spec fn explains_heavy_part(heavy: HeavyPart, layout: Layout, direction: Direction) -> Bool {
+  opaque
+  any index, part in layout.parts {
+    part.place is :fixed(span)
+      and leads(span, layout.scaffolder, direction)
+      and explains_stacking(heavy, layout, index)
   }
 }
 

@@ -1,4 +1,5 @@
 // What the mates do.
+import ./allowed
 import ./layout { Kind, Layout, Mate, Part, Place, Posting, are_same_parts }
 import ./placement { is_orderly, is_step }
 import ./site { Collapse, Site }
@@ -48,8 +49,21 @@ pub fn posts_near(layout: Layout, spot: Spot) -> List<Spot> {
     .sorted_by(post => ((post.lift - spot.lift).abs(), (post.bay - spot.bay).abs()))
 }
 
-// The lowest-numbered mate who's at their post at this stack.
+// The keeper is the lowest-numbered mate who's at their post at this stack, or none if nobody is.
+pub spec fn is_kept_by(layout: Layout, stack: Spot, keeper: Mate?) -> Bool {
+  every index, mate in layout.mates {
+    is_there = mate.at == stack and mate.post == stack
+    if keeper is some(first) {
+      index > Int(first) or is_there == (index == Int(first))
+    } else {
+      not is_there
+    }
+  }
+}
+
 pub fn keeper_of(layout: Layout, stack: Spot) -> Mate? {
+  claim is_kept_by(layout, stack, result)
+
   for mate in Mate.all {
     if layout.posting(mate) == Posting { at: stack, post: stack } { return mate }
   }
@@ -98,6 +112,20 @@ pub fn pass_spares(edit site: Site, start: [Part], passing: Passing) {
 // A pass that only its weight prevents.
 pub data HeavyPass { kind: Kind, taker: Mate, collapse: Collapse }
 
+// The rules would let a spare of that kind go from this stack to the one that the taker keeps, and
+// the collapse is the one that it would bring there.
+spec fn explains_pass(pass: HeavyPass, layout: Layout, from: Spot, passing: Passing) -> Bool {
+  to = layout.mates[Int(pass.taker)].at
+  is_kept_by(layout, to, pass.taker)
+    and is_passed(layout, :stacked(from), :stacked(to), passing)
+    and placement.has_room(layout, to, pass.kind)
+    and any index, part in layout.parts {
+      part.kind == pass.kind
+        and part.place == :stacked(from)
+        and statics.explains(pass.collapse, allowed.moved(layout, index, :stacked(to)))
+    }
+}
+
 // A spare goes to the farthest mate within reach who can take it without overloading anything. If
 // there are passes to try and they're all too heavy, it fails with the first.
 fn after_pass(layout: Layout, start: [Part], from: Spot, passing: Passing) -> Site? {
@@ -113,6 +141,10 @@ fn after_pass(layout: Layout, start: [Part], from: Spot, passing: Passing) -> Si
         or (start.get(index) == layout.parts[index]
           and is_passed(layout, layout.parts[index].place, part.place, passing))
     }
+  }
+
+  claim if is_orderly(layout) and is_manned(layout, from) and fails HeavyPass(pass) {
+    explains_pass(pass, layout, from, passing)
   }
 
   var first_tried: HeavyPass? = none
@@ -139,8 +171,17 @@ fn after_pass(layout: Layout, start: [Part], from: Spot, passing: Passing) -> Si
   none
 }
 
+pub spec fn is_stopped(layout: Layout, passing: Passing, giver: Mate, pass: HeavyPass) -> Bool {
+  Posting { at, post } = layout.mates[Int(giver)]
+  at == post and explains_pass(pass, layout, at, passing)
+}
+
 // The first mate who's stopped by weight, and the pass that they'd try first.
 pub fn first_stopped(layout: Layout, passing: Passing) -> (Mate, HeavyPass)? {
+  claim if is_orderly(layout) and result is some((mate, pass)) {
+    is_stopped(layout, passing, mate, pass)
+  }
+
   for mate in Mate.all {
     posting = layout.posting(mate)
     if not posting.is_at_post() { continue }

@@ -96,6 +96,10 @@ pub fn Job.act(edit self, action: Action) {
   // An action is refused just when the rules say so, and a collapse that's shown is the true one.
   claim succeeds == is_allowed(old self, action)
   claim if fails Refusal.collapse(why) { is_caused_by(why, old @site.layout, action) }
+  claim if fails Refusal.too_heavy_to_stack(heavy) {
+    action is :fix_or_remove(direction)
+      and allowed.explains_heavy_part(heavy, old @site.layout, direction)
+  }
 
   // The clock is mended only by the scaffolder, at the clock, and stays so.
   claim @is_mended == (old @is_mended or (succeeds and action is :mend))
@@ -194,5 +198,7 @@ pub fn Job.wait_for_crew(edit self) {
 
 // The first mate who's stopped by weight, once the mates have nothing left to do.
 pub fn Job.stopped_mate(self) -> (Mate, HeavyPass)? {
+  claim if result is some((mate, pass)) { crew.is_stopped(@site.layout, @passing, mate, pass) }
+
   if @is_crew_busy() { none } else { crew.first_stopped(@site.layout, @passing) }
 }

@@ -81,6 +81,9 @@ pub fn fix_or_remove(layout: Layout, tower: Tower, direction: Direction) -> Site
   }
 
   claim if fails Refusal.collapse(why) { allowed.explains_fix_or_remove(why, layout, direction) }
+  claim if is_orderly(layout) and fails Refusal.too_heavy_to_stack(heavy) {
+    allowed.explains_heavy_part(heavy, layout, direction)
+  }
 
   span = Span.between(layout.scaffolder, direction) else fail Refusal.no_space
   prove allowed.leads(span, layout.scaffolder, direction)
@@ -151,6 +154,9 @@ fn remove(layout: Layout, index: Size, span: Span) -> Site {
   claim if succeeds and is_orderly(layout) { is_orderly(result.layout) }
   claim if is_orderly(layout) { succeeds == allowed.can_remove(layout, index) }
   claim if fails Refusal.collapse(why) { allowed.explains_removal(why, layout, index) }
+  claim if is_orderly(layout) and fails Refusal.too_heavy_to_stack(heavy) {
+    allowed.explains_stacking(heavy, layout, index)
+  }
 
   // First see what would be left, with the part's own weight out of the way.
   without = layout.with_part_at(index, :stacked(yard))
@@ -173,6 +179,10 @@ fn remove(layout: Layout, index: Size, span: Span) -> Site {
   for tried, stack in stacks {
     invariant if is_orderly(layout) {
       every each in 0..tried { not allowed.can_put_down(layout, index, stacks[each]) }
+    }
+
+    invariant if is_orderly(layout) and first_tried is some(heavy) {
+      allowed.explains_stacking(heavy, layout, index)
     }
 
     if not crew.has_room(without, stack, kind) { continue }
