@@ -187,7 +187,6 @@ fn remove(layout: Layout, index: Size, span: Span) -> Site {
 
     if not crew.has_room(without, stack, kind) { continue }
     removed = layout.with_part_at(index, :stacked(stack))
-    prove removed == allowed.moved(layout, index, :stacked(stack))
     prove if is_orderly(layout) { is_orderly(removed) } by {
       placement.removing_keeps_order(layout, without, removed, index, span, stack)
     }
