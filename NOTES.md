@@ -30,16 +30,18 @@ None.
 - The mates can be told to hold their spares, or to pass them down, as well as up.
 - If an action would leave anything unsupported, all of that is marked, and no overload is shown.
   Otherwise one overload is shown, even if there would be several.
+- Each message is whole on a screen of 80 by 24. A long overload is cut down to its figures and
+  supports.
 - The view scrolls to the supports that would give way, or to the first if they don't all fit. For a
   mate who's held up or stopped by weight, it does so only as far as keeps the scaffolder in sight.
 - A mate passes to the farthest mate within reach who has room, and picks the kind that the stack is
   shorter of. Mates on the same lift don't pass to each other, and a pass that would overload
   something isn't made.
-- A mate is stopped by weight when they're at their post and every pass that they could make would
-  overload something. Once the mates have nothing left to do, I'm told of the lowest-numbered such
-  mate and the pass that they'd try first, with its overload and marks. That's shown after Enter or
-  Space until the next key, whatever that is, and in place of the advice that asks for a chain. The
-  ending, a refusal and a mate who's held up all come before it.
+- A mate is stopped by weight when they're at their post and could pass a spare, but for overloading
+  something, and have no other pass to make. Once the mates have nothing left to do, I'm told of the
+  lowest-numbered such mate and the pass that they'd try first, with its overload and marks. That's
+  shown after Enter or Space until the next key, whatever that is, and in place of the advice that
+  asks for a chain. The ending, a refusal and a mate who's held up all come before it.
 - Before the advice asks for a chain, it sees whether another setting of `p`, followed by Enter,
   would leave a pole within reach. If so it names that setting, upward if both would do. That comes
   before a pass that's stopped by weight, except just after Enter or Space.

@@ -34,7 +34,8 @@ board with `a`, call Ben with `2`, and press Enter. He climbs up, and the others
   a tie 30. The number on each piece is its load. When one way to the ground or the wall is full,
   the rest of the load takes another.
 - **Refusals.** Anything that would leave something unsupported or overloaded is refused. What
-  would fall is marked `×`, and what would give way is marked `!!`.
+  would fall is marked `×`, and what would give way is marked `!!`. If a piece could come
+  out but is too heavy to stack, the message says so. It also says when weight stops a mate's pass.
 - **Reach.** Nobody climbs with a part in hand. A mate at a post hands you parts and takes them from
   you, up to 3 lifts and 2 bays away, and passes one a turn to another mate within that reach. You
   can also use the stack that you're standing by.
@@ -59,8 +60,14 @@ Proved, for every action in every state:
 - **A collapse is real, and rightly explained.** The spots that it names outweigh their supports, so
   no other way of sharing the load would work. The supports that it names are just those that hold
   them, and its weight and limit are right. It names everything that would have no support at all,
-  but of several overloads it may name only one. For a removal, the figures may leave out the part
-  itself.
+  but of several overloads it may name only one. For a removal, it happens even without the weight
+  of the part itself.
+- **A piece is said to be too heavy to stack** only if everything would stand without it, and no
+  stack can take it. The stack that's named is within reach and has room, and the overload is the
+  one that the part would bring there.
+- **A pass is said to be too heavy** only if the rules would allow it but for its weight, and the
+  overload is the one that it would bring. Whoever is named for receiving a pass or keeping a stack
+  is the lowest-numbered mate at their post there.
 - **A mate is said to be cut off** only if no way leads to their post, and to be too heavy only if
   there's a step of theirs that would bring the collapse that's shown.
 - **Nobody goes more than one step in a turn,** and that's along a piece or the ground. A mate at a
@@ -83,6 +90,11 @@ Only tested:
   masonry. Random play is compared with plain models of those, of the loads and of undo.
 - Which way a load takes when it has several, and that it hangs only where it can't go down or along.
 - Which stack a part comes from or goes to, and which reason is given when a refusal isn't a collapse.
+- That a mate who's stopped by weight is reported at all, and has no other pass to make, and which
+  mate and pass come first. Random play is compared with a plain model.
+- The advice: that `p` is named just when it would bring a pole, that a chain is asked for only when
+  nothing else applies, and that a key that's offered for a pole, a board or a tie does fix one.
+- That each kind of overload is whole on a screen of 80 by 24.
 - The keys, the words and the drawing. Along the walkthroughs and in random play, each load and each
   mark of a refusal is read back from the drawn scene. So are the people and spares on crowded boards.
 - That each tower can be finished. Each has a walkthrough that does so in par.
