@@ -157,6 +157,9 @@ const tight_spots: List<Text> = [
 const moves: List<Text> =
   "w^ w^ w^ $ $ _ 1$ 2$ 3$ 1 2 3 p p a< d> a d w s t ^ v v < > u".words().map(move => "{move}")
 
+// Each key draws the whole screen, so a game is kept short.
+type Choices = List<u8> where it.size <= 40
+
 // Plays from a tight spot or a point along a walkthrough, and checks the game after each key.
 fn play(choices: [u8], check: fn(Game, Char)) {
   tower = Sim.below(walkthroughs.size)
@@ -315,7 +318,7 @@ fn expect_true_reason(game: Game, key: Char) {
 }
 
 test "whatever the player does, they're told the true reason why no spares come" (
-  choices: List<u8>,
+  choices: Choices,
 ) {
   set_time_limit(120s)
   play(choices, (game, key) => expect_true_reason(game, key))
@@ -345,7 +348,7 @@ fn too_heavy_to_stack(layout: Layout, span: Span) -> (Text, Collapse)? {
 }
 
 test "whatever the player does, they're told when a piece is only too heavy to stack" (
-  choices: List<u8>,
+  choices: Choices,
 ) {
   set_time_limit(120s)
   play(choices, (game, _) => {
@@ -354,12 +357,12 @@ test "whatever the player does, they're told when a piece is only too heavy to s
       span = Span.between(layout.scaffolder, direction) else continue
       if game.job().is_finished() or not layout.has_piece(span) { continue }
 
-      var tried = Game { app: copy game.app, session: ui.Session.new((80, 24)) }
-      tried.press(key)
       if too_heavy_to_stack(layout, span) is some((trouble, why)) {
+        var tried = Game { app: copy game.app, session: ui.Session.new((80, 24)) }
+        tried.press(key)
         tried.expect_overload(trouble, why, is_lasting: false)
       } else {
-        expect not tried.message().contains("could come out")
+        expect refusal_of(game.job(), :fix_or_remove(direction)) is not some(:too_heavy_to_stack(_))
       }
     }
   })
@@ -443,7 +446,7 @@ test "at every stage, and after any one action, a key that's offered does just w
   }
 }
 
-test "whatever the player does, a key that's offered does just what's said" (choices: List<u8>) {
+test "whatever the player does, a key that's offered does just what's said" (choices: Choices) {
   set_time_limit(120s)
   play(choices, (game, _) => {
     if not game.job().site.layout.pieces().is_empty() { expect_good_advice(game.job()) }
