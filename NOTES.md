@@ -11,13 +11,19 @@ None.
 4. A mate passes a part only to someone within reach, and a part travels one reach in a turn.
 5. There are always twelve poles and six boards: no part is lost, and none appears.
 6. The job ends when the clock is mended and all four of us are on the ground, and not before.
-7. Every tower can be finished.
+7. Every par and best is the turns of a real finish of that tower, in its present shape. So every
+   tower but a draft can be finished.
 8. Nobody goes more than one step in a turn, and only along a piece or the ground.
 9. A span holds one part, of the right kind. A stack or a post is on a platform, and a stack is
    within its room.
 10. The number on a piece is the load that was traced through that piece.
 11. A reason that I'm given is true, and its figures are those that the named pass or removal would
     bring.
+12. Quitting or being killed, and opening the book again, changes nothing: every job plays on and
+    undoes exactly as it would have. A change is in the book before the screen shows it, or else the
+    screen says that my work isn't saved.
+13. Nothing that I do to one tower changes another.
+14. A book that can't be opened, is damaged, breaks the rules or is in use is left untouched.
 
 ## Other rules that a player would notice
 - Each action takes a turn. A refused one doesn't, and nor do `p`, undo or the help.
@@ -66,5 +72,19 @@ None.
 - Mending the clock sets the mates to pass downward. Scaffolding may be left on the tower at the end.
 - Undo has no limit. It takes back a whole wait by Enter, and also a restart. Any `p` since then goes
   with it. At turn 0, starting again does nothing, and leaves the passing as it's set.
-- Each tower keeps its progress while the program runs. Par is the walkthrough's time, and isn't
-  known to be the best.
+- An original tower's par is its walkthrough's time, and isn't known to be the best.
+- The ending says that a finish set a draft's par, or beat the best, until my next finish of that
+  tower. A first finish or a tie beats nothing.
+- A tower's shape is its walls and its masonry, so switching one lift makes it a draft again. A
+  redrawn tower keeps its place in the menu.
+- While drawing, the cursor is refused above the clock's lift and below the ground, and `q` does
+  nothing. While naming, `q` and `?` are letters, and a refused name stays to be mended.
+- Names that differ only in capitals are different names.
+- After `x`, any key but `y` keeps the tower, and does nothing else, except that Ctrl-C and Ctrl-Z
+  still work. Once a tower is deleted the next one is chosen, or the one before if it was the last.
+- A missing book is made when the game opens, but its folder isn't. An empty file is a damaged book.
+- A book is in use under its own name and through any symbolic link to it. The working file for
+  that is the book's name with `.lock` added, and it's left there.
+- A refusal's message, the help and an unkept drawing aren't in the book.
+- If my work isn't saved when I quit, the game tries once more. If that fails it says why on standard
+  error, and exits as it would have.
