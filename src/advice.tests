@@ -454,8 +454,8 @@ test "whatever the player does, a key that's offered does just what's said" (cho
 }
 
 // Low towers, where the clock's lift and an overhang are only a step or two away.
-const barn = Tower.from_drawing("Barn", "....#\n....#\n....#")
-const mushroom = Tower.from_drawing("Mushroom", "..#\n..#\n...S")
+const barn = Tower.from_drawing("....#\n....#\n....#")
+const mushroom = Tower.from_drawing("..#\n..#\n...S")
 
 fn advice_after(tower: Tower, keys: Str) -> Text {
   job = copy replay(tower, keys)[keys.size]

@@ -5,10 +5,10 @@ import ./tower { Spot, Tower }
 import ./towers { contracts }
 
 // A straight tower of three bays and twelve lifts, with sound masonry at every third.
-pub const wall = Tower.from_drawing("Wall", "...S\n...#\n...#\n".repeat(4) + "...S")
+pub const wall = Tower.from_drawing("...S\n...#\n...#\n".repeat(4) + "...S")
 
 // A tower whose clock is one pole above where the scaffolder starts.
-pub const stump = Tower.from_drawing("Stump", "..#\n..#")
+pub const stump = Tower.from_drawing("..#\n..#")
 
 pub fn at(bay: Int, lift: Int) -> Spot { Spot { bay, lift } }
 

@@ -40,7 +40,7 @@ pub fn show(edit app: App) {
 fn show_contract(app: App, index: Size) {
   contract = contracts[index]
   is_chosen = index == app.chosen
-  heading = "{contract.tower.name}, {contract.tower.clock().lift} lifts, par {contract.par}"
+  heading = "{contract.name}, {contract.tower.clock().lift} lifts, par {contract.par}"
   ui.column(() => {
     ui.label(
       "{if is_chosen { "▶" } else { " " }} {heading}{progress(app.attempts[index].job)}",

@@ -28,16 +28,16 @@ pub fn Spot.is_on_ground(self) -> Bool { @lift == 0 }
 pub data Course { face: Bay, is_sound: Bool }
 
 // The courses run from the ground up, and the clock is in the last one.
-pub data Tower { name: Text, courses: List<Course> } where 1 <= courses.size <= max_lift + 1
+pub data Tower { courses: List<Course> } where 1 <= courses.size <= max_lift + 1
 
 // Reads a drawing that has a row for each lift, from the clock down. A row has a dot for each open
 // bay, and then S for sound masonry or # for rotten.
-pub fn Tower.from_drawing(name: Str, drawing: Str) -> Tower {
+pub fn Tower.from_drawing(drawing: Str) -> Tower {
   courses = drawing.lines().reversed().map(row => {
     Course { face: row.count(".") - 1, is_sound: row.ends_with("S") }
   })
 
-  Tower { name, courses }
+  Tower { courses }
 }
 
 // The spot from which the clock can be mended.
@@ -65,7 +65,7 @@ pub fn Tower.is_sound_beside(self, spot: Spot) -> Bool {
 }
 
 test "a drawing is read from the clock down" {
-  tower = Tower.from_drawing("Stump", "..#\n...S\n...#")
+  tower = Tower.from_drawing("..#\n...S\n...#")
   expect tower.clock() == Spot { bay: 1, lift: 2 }
   expect tower.is_open(Spot { bay: 2, lift: 1 })
   expect not tower.is_open(Spot { bay: 2, lift: 2 }) and not tower.is_open(Spot { bay: 0, lift: 3 })

@@ -74,7 +74,7 @@ fn show_job(app: App) {
   (job, par) = (app.attempt().job, app.contract().par)
   (message, style, highlight) = news(app)
 
-  ui.label(" {job.tower.name} · turn {job.turns} · par {par}", style: Style { bold: true })
+  ui.label(" {app.contract().name} · turn {job.turns} · par {par}", style: Style { bold: true })
   ui.row(height: :fill, () => {
     ui.canvas(width: :fixed(scene.width), (edit frame) => scene.draw(edit frame, job, highlight))
     ui.canvas(
