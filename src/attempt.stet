@@ -3,13 +3,29 @@ import ./job { Action, Job }
 import ./scaffolder { Refusal }
 import ./tower { Tower }
 
+// Something that the player does to a job, other than undo.
+pub type Move = act(Action) | wait_for_crew | change_passing | restart
+
 pub type Attempt {
   pub readonly job: Job,
   pub readonly refusal: Refusal? = none,  // why the last action was refused
   past: List<Job> = [],
+
+  // Playing these on a new attempt gives this job and this past. It leaves out those that were
+  // refused, did nothing or have been undone.
+  pub readonly moves: List<Move> = [],
 }
 
 pub fn Attempt.new(take tower: Tower) -> Attempt { Attempt { job: Job.new(tower) } }
+
+pub fn Attempt.play(edit self, move: Move) {
+  match move {
+    :act(action) => @act(action)
+    :wait_for_crew => @wait_for_crew()
+    :change_passing => @change_passing()
+    :restart => @restart()
+  }
+}
 
 pub fn Attempt.act(edit self, action: Action) {
   if @job.is_finished() { return }
@@ -21,6 +37,7 @@ pub fn Attempt.act(edit self, action: Action) {
   }
 
   @past.push(before)
+  @moves.push(:act(action))
   @refusal = none
 }
 
@@ -30,11 +47,13 @@ pub fn Attempt.wait_for_crew(edit self) {
   if not @job.is_crew_busy() { return }
 
   @past.push(@job)
+  @moves.push(:wait_for_crew)
   @job.wait_for_crew()
 }
 
 pub fn Attempt.change_passing(edit self) {
   @job.change_passing()
+  @moves.push(:change_passing)
   @refusal = none
 }
 
@@ -44,10 +63,20 @@ pub fn Attempt.restart(edit self) {
   if @job.turns == 0 { return }
 
   @past.push(@job)
+  @moves.push(:restart)
   @job = Job.new(@job.tower)
 }
 
 pub fn Attempt.undo(edit self) {
   @refusal = none
   @job = @past.pop() else return
+  undone = @moves.find_last_where(move => move != :change_passing)
+    else panic("a move left each job in the past")
+  @moves.truncate(undone)
+}
+
+// The moves since the job was last started again.
+pub fn Attempt.latest_try(self) -> List<Move> {
+  start = if @moves.find_last_where(move => move == :restart) is some(at) { at + 1 } else { 0 }
+  copy @moves[start..]
 }

@@ -95,3 +95,23 @@ test "undo goes back through just the jobs that were left, and a refusal leaves 
     expect (attempt.refusal is not none) == was_refused
   }
 }
+
+fn replayed(moves: [Move]) -> Attempt {
+  var attempt = Attempt.new(stump)
+  for move in moves { attempt.play(move) }
+  attempt
+}
+
+// A step that's none is an undo.
+test "an attempt's moves give its job and its past again, and its latest try gives its job" (
+  steps: List<Move?>,
+) {
+  var attempt = after(to_the_clock.first_items(Sim.below(3)))
+  for step in steps {
+    if step is some(move) { attempt.play(move) } else { attempt.undo() }
+  }
+
+  expect replayed(attempt.moves) == Attempt { ..attempt, refusal: none }
+  expect replayed(attempt.latest_try()).job == attempt.job
+  expect not attempt.latest_try().has(:restart)
+}
