@@ -1,4 +1,5 @@
 // Ways for tests to set a scene.
+import ./attempt { Move }
 import ./job { Action, Job }
 import ./layout { Layout, Part, Span, yard }
 import ./tower { Spot, Tower }
@@ -95,6 +96,18 @@ table action_for(key: Char) -> Action? {
   '3'  => Action.call(:col)
   'm'  => Action.mend
   else => none
+}
+
+// The move that a key makes, which is none for undo.
+pub fn move_for(key: Char) -> Move? {
+  match key {
+    '_' => Move.act(:wait)
+    '$' => Move.wait_for_crew
+    'p' => Move.change_passing
+    'r' => Move.restart
+    'u' => none
+    else => Move.act(action_for(key) else panic("{key} isn't a move"))
+  }
 }
 
 // The job before each of these keys, and then after the last.

@@ -4,8 +4,8 @@ import extra/tui { Style }
 import ./app { App }
 import ./job { Job }
 import ./overview
+import ./page { Page }
 import ./scene { Highlight }
-import ./towers { contracts }
 
 const title = [
   "▀█▀ █ █ █ █▀▀ █   █ █ █▀▀   █▀█ █▀█ █   █▀▀ █▀▀   █ █ █▀█",
@@ -16,17 +16,19 @@ const title = [
 const story = "The clock has stopped, and you have twelve poles, six boards, three ties and three "
   + "mates. It isn't enough. Take down what's below you, pass it up, and bring everyone home."
 
+const list_width = 58
+
 pub fn show(edit app: App) {
-  if ui.is_pressed(:up) { app.choose_next(-1) }
-  if ui.is_pressed(:down) { app.choose_next(1) }
+  if ui.is_pressed(:up) { app.book.choose_next(-1) }
+  if ui.is_pressed(:down) { app.book.choose_next(1) }
   if ui.is_pressed(:enter) { app.screen = :job }
   if ui.is_pressed(:char('q')) { ui.quit() }
 
   ui.row(height: :fill, gap: 4, padding: (3, 1), () => {
-    ui.column(width: :fixed(58), gap: 1, () => {
+    ui.column(width: :fixed(list_width), gap: 1, () => {
       ui.column(() => for line in title { ui.label(line, style: Style { color: :yellow }) })
       ui.text(story)
-      for index in 0..contracts.size { show_contract(app, index) }
+      for index, page in app.book.pages { show_page(page.value, index == app.book.chosen) }
     })
 
     ui.canvas(width: :fixed(overview.width), height: :at_most(20), (edit frame) => {
@@ -37,16 +39,22 @@ pub fn show(edit app: App) {
   ui.label(" ↑↓ choose  enter climb  ? help  q quit", style: Style { reverse: true })
 }
 
-fn show_contract(app: App, index: Size) {
-  contract = contracts[index]
-  is_chosen = index == app.chosen
-  heading = "{contract.name}, {contract.tower.clock().lift} lifts, par {contract.par}"
+fn show_page(page: Page, is_chosen: Bool) {
+  best = if page.best() is some(turns) { ", best {turns}" } else { "" }
+  heading = "{if is_chosen { "▶" } else { " " }} {page.name}, {page.tower().clock().lift} lifts, "
+    + "par {page.par()}{best}"
+  status = progress(page.attempt.job)
+
+  // Where the figures don't fit on one row, they take the place of the brief.
+  (first, second) = if (heading + status).char_count() <= list_width {
+    (heading + status, "  {page.contract.brief}")
+  } else {
+    (heading, " {status}")
+  }
+
   ui.column(() => {
-    ui.label(
-      "{if is_chosen { "▶" } else { " " }} {heading}{progress(app.attempts[index].job)}",
-      style: Style { bold: is_chosen },
-    )
-    ui.label("  {contract.brief}", style: Style { dim: not is_chosen })
+    ui.label(first, style: Style { bold: is_chosen })
+    ui.label(second, style: Style { dim: not is_chosen })
   })
 }
 

@@ -3,7 +3,7 @@ import extra/term_ui as ui
 import extra/tui { Key, Style }
 import ./advice
 import ./app { App }
-import ./attempt { Attempt }
+import ./book { Book }
 import ./crew { HeavyPass }
 import ./help
 import ./job { Action }
@@ -53,28 +53,28 @@ pub fn show(edit app: App) {
     :job => {
       // q is next to the building keys, so it goes to the menu and doesn't end the game.
       if ui.is_pressed(:char('q')) or ui.is_pressed(:escape) { app.screen = :menu }
-      handle_job_keys(edit app.attempt())
+      handle_job_keys(edit app.book)
       show_job(app)
     }
   }
 }
 
-fn handle_job_keys(edit attempt: Attempt) {
+fn handle_job_keys(edit book: Book) {
   for (key, action) in action_keys {
-    if ui.is_pressed(key) { attempt.act(action) }
+    if ui.is_pressed(key) { book.play(:act(action)) }
   }
 
-  if ui.is_pressed(:char('p')) { attempt.change_passing() }
-  if ui.is_pressed(:enter) { attempt.wait_for_crew() }
-  if ui.is_pressed(:char('u')) or ui.is_pressed(:backspace) { attempt.undo() }
-  if ui.is_pressed(:char('r')) { attempt.restart() }
+  if ui.is_pressed(:char('p')) { book.play(:change_passing) }
+  if ui.is_pressed(:enter) { book.play(:wait_for_crew) }
+  if ui.is_pressed(:char('u')) or ui.is_pressed(:backspace) { book.undo() }
+  if ui.is_pressed(:char('r')) { book.play(:restart) }
 }
 
 fn show_job(app: App) {
-  (job, par) = (app.attempt().job, app.contract().par)
+  (page, job) = (app.book.page(), app.attempt().job)
   (message, style, highlight) = news(app)
 
-  ui.label(" {app.contract().name} · turn {job.turns} · par {par}", style: Style { bold: true })
+  ui.label(" {page.name} · turn {job.turns} · par {page.par()}", style: Style { bold: true })
   ui.row(height: :fill, () => {
     ui.canvas(width: :fixed(scene.width), (edit frame) => scene.draw(edit frame, job, highlight))
     ui.canvas(
@@ -94,9 +94,10 @@ fn show_message(message: Str, style: Style) {
 
 // The most pressing thing that there is to say, and what to highlight with it.
 fn news(app: App) -> (Text, Style, Highlight) {
-  (job, par) = (app.attempt().job, app.contract().par)
+  (page, job) = (app.book.page(), app.attempt().job)
   if job.is_finished() {
-    return (words.ending(job.turns, par), Style { color: :green, bold: true }, Highlight {})
+    ending = words.ending(job.turns, page.par(), page.milestone())
+    return (ending, Style { color: :green, bold: true }, Highlight {})
   }
 
   if app.attempt().refusal is some(reason) {

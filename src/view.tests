@@ -96,6 +96,20 @@ test "a finished job is scored against par" {
   expect screen_after(walkthroughs[0] + "q").contains("done in 155")
 }
 
+test "the menu shows the best, and the ending says when it's beaten" {
+  slow = "_" + walkthroughs[0]
+  expect not screen_after(slow).contains("best")
+  expect screen_after(slow + "uq").contains("par 155, best 156 · at turn")
+  expect screen_after(slow + "r" + walkthroughs[0]).contains("Right on par, and a new")
+  expect screen_after(slow + "r" + walkthroughs[0] + "q")
+    .contains("▶ The Gatehouse, 14 lifts, par 155, best 155 · done in 155")
+}
+
+test "a row of the menu that would be too long takes two" {
+  screen = screen_after("_".repeat(845) + walkthroughs[0] + "q")
+  expect screen.contains("14 lifts, par 155, best 1000") and screen.contains("· done in 1000")
+}
+
 test "help fits on the screen, and takes no turn" {
   expect screen_after("?").contains("arrows") and screen_after("?").contains("back on the ground.")
   expect screen_after("?w?").contains("turn 0") and screen_after("?q").contains("turn 0")

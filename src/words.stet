@@ -1,6 +1,7 @@
 // What the game says to the player.
 import ./crew { HeavyPass, Holdup, reach_bays, reach_lifts }
 import ./layout { Mate, tie_count }
+import ./page { Milestone }
 import ./scaffolder { HeavyPart, Refusal }
 import ./site { Collapse, Member }
 
@@ -83,7 +84,7 @@ fn member(support: Member, why: Collapse) -> Text {
   }
 }
 
-pub fn ending(turns: Size, par: Size) -> Text {
+pub fn ending(turns: Size, par: Size, milestone: Milestone?) -> Text {
   margin = (turns - par).abs().with_noun("turn", "turns")
   score = if turns == par {
     "Right on par"
@@ -93,5 +94,10 @@ pub fn ending(turns: Size, par: Size) -> Text {
     "{margin} over par"
   }
 
-  "DONG! The clock is going, and everyone is safely down. {score}. Press q for another tower, or r to try again."
+  verdict = match milestone {
+    some(:beat_best) => "{score}, and a new best!"
+    none => "{score}."
+  }
+
+  "DONG! The clock is going, and everyone is safely down. {verdict} Press q for another tower, or r to try again."
 }
