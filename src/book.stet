@@ -1,7 +1,12 @@
 // The site book, which has a page for each tower. This module knows nothing about files.
 import ./attempt { Move }
+import ./drawing { Shape }
 import ./page { Page }
 import ./towers { contracts }
+
+pub const max_name_size = 20
+
+pub type BadName = empty | unprintable | too_long | taken
 
 // The screen copies the book at every key. The pages are frozen so that it doesn't copy their jobs.
 pub type Book { pub readonly pages: List<Frozen<Page>>, pub readonly chosen: Size = 0 }
@@ -18,3 +23,39 @@ pub fn Book.choose_next(edit self, step: Int) { @chosen = (@chosen + step).floor
 pub fn Book.play(edit self, move: Move) { @pages[@chosen].edit_value(page => page.play(move)) }
 
 pub fn Book.undo(edit self) { @pages[@chosen].edit_value(page => page.undo()) }
+
+// Adds a draft at the end and chooses it, or fails with a BadName.
+pub fn Book.add(edit self, typed_name: Str, shape: Shape) {
+  name = @checked_name(typed_name, owner: @pages.size)
+  @pages.push(Frozen.of(Page.draft(name, shape)))
+  @chosen = @pages.size - 1
+}
+
+// Gives the chosen tower this name and shape, or fails with a BadName.
+pub fn Book.redraw(edit self, typed_name: Str, shape: Shape) {
+  require @page().is_own()
+
+  name = @checked_name(typed_name, owner: @chosen)
+  @pages[@chosen].edit_value(page => page.redraw(name, shape))
+}
+
+// Deletes the chosen tower, and chooses the next, or else the last.
+pub fn Book.delete(edit self) {
+  require @page().is_own()
+
+  _ = @pages.remove(@chosen)
+  @chosen = min(@chosen, @pages.size - 1)
+}
+
+// `owner` is the place in the book of the tower that's being named.
+fn Book.checked_name(self, typed_name: Str, owner: Size) -> Text {
+  name = typed_name.trim_chars(" ")
+  if name.is_empty() { fail BadName.empty }
+  if not name.bytes.all(byte => byte is ' '..='~') { fail BadName.unprintable }
+  if name.size > max_name_size { fail BadName.too_long }
+  for index, page in @pages {
+    if index != owner and page.name == name { fail BadName.taken }
+  }
+
+  name
+}

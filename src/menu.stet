@@ -6,6 +6,7 @@ import ./job { Job }
 import ./overview
 import ./page { Page }
 import ./scene { Highlight }
+import ./words
 
 const title = [
   "▀█▀ █ █ █ █▀▀ █   █ █ █▀▀   █▀█ █▀█ █   █▀▀ █▀▀   █ █ █▀█",
@@ -41,13 +42,14 @@ pub fn show(edit app: App) {
 
 fn show_page(page: Page, is_chosen: Bool) {
   best = if page.best() is some(turns) { ", best {turns}" } else { "" }
-  heading = "{if is_chosen { "▶" } else { " " }} {page.name}, {page.tower().clock().lift} lifts, "
-    + "par {page.par()}{best}"
+  mark = if is_chosen { "▶" } else { " " }
+  lifts = page.tower().clock().lift.with_noun("lift", "lifts")
+  heading = "{mark} {page.name}, {lifts}, {words.par_or_draft(page)}{best}"
   status = progress(page.attempt.job)
 
   // Where the figures don't fit on one row, they take the place of the brief.
   (first, second) = if (heading + status).char_count() <= list_width {
-    (heading + status, "  {page.contract.brief}")
+    (heading + status, "  {brief(page)}")
   } else {
     (heading, " {status}")
   }
@@ -56,6 +58,11 @@ fn show_page(page: Page, is_chosen: Bool) {
     ui.label(first, style: Style { bold: is_chosen })
     ui.label(second, style: Style { dim: not is_chosen })
   })
+}
+
+fn brief(page: Page) -> Str {
+  if page.contract is some(contract) { return contract.brief }
+  if page.par() is none { "One of yours. It may be impossible." } else { "One of yours." }
 }
 
 fn progress(job: Job) -> Text {

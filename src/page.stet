@@ -1,5 +1,6 @@
 // One tower's page in the site book: its job, and its scores.
 import ./attempt { Attempt, Move }
+import ./drawing { Shape }
 import ./job { Job }
 import ./tower { Tower }
 import ./towers { Contract }
@@ -7,12 +8,13 @@ import ./towers { Contract }
 // A job that was finished, and the moves that finished it from the start.
 data Finish { job: Job, moves: List<Move> }
 
-pub type Milestone = beat_best
+pub type Milestone = set_par | beat_best
 
 pub type Page {
   pub readonly name: Text,
-  pub readonly contract: Contract,
+  pub readonly contract: Contract? = none,  // none for one of the player's own towers
   pub readonly attempt: Attempt,
+  first: Finish? = none,  // the finish that set the par, if there's no contract to give one
   fastest: Finish? = none,
   latest_milestone: Milestone? = none,  // what the latest finish did
 }
@@ -21,9 +23,14 @@ pub fn Page.original(contract: Contract) -> Page {
   Page { name: contract.name, contract, attempt: Attempt.new(contract.tower) }
 }
 
+pub fn Page.draft(name: Str, shape: Shape) -> Page { Page { name, attempt: Attempt.new(shape) } }
+
+pub fn Page.is_own(self) -> Bool { @contract is none }
+
 pub fn Page.tower(self) -> read Tower { @attempt.job.tower }
 
-pub fn Page.par(self) -> Size { @contract.par }
+// A draft has none.
+pub fn Page.par(self) -> Size? { @contract?.par else @first?.job.turns }
 
 pub fn Page.best(self) -> Size? { @fastest?.job.turns }
 
@@ -41,13 +48,22 @@ pub fn Page.play(edit self, move: Move) {
   @attempt.play(move)
   if was_finished or not @attempt.job.is_finished() { return }
 
+  finish = Finish { job: @attempt.job, moves: @attempt.latest_try() }
   @latest_milestone = none
+  if @par() is none { (@first, @latest_milestone) = (finish, :set_par) }
   if @best() is some(best) {
-    if @attempt.job.turns >= best { return }
+    if finish.job.turns >= best { return }
     @latest_milestone = :beat_best
   }
 
-  @fastest = Finish { job: @attempt.job, moves: @attempt.latest_try() }
+  @fastest = finish
 }
 
 pub fn Page.undo(edit self) { @attempt.undo() }
+
+// A different shape makes it a draft again.
+pub fn Page.redraw(edit self, name: Str, shape: Shape) {
+  require @is_own()
+
+  if shape == @tower() { @name = name } else { self = Page.draft(name, shape) }
+}

@@ -33,3 +33,28 @@ test "only a finish in fewer turns beats the best" {
   // These are a tie, a slower finish, and the finish that was beaten.
   expect original_after("_w^mvrw^mv" + each("uv", "rw^mv", "u_v", "uuuuu")).milestone() is none
 }
+
+fn own_after(keys: Str) -> Page {
+  var page = Page.draft("Stump", stump)
+  page.press(keys)
+  page
+}
+
+test "a draft's first finish sets its par, which later ones don't change" {
+  expect own_after("_w^m").par() is none
+  expect own_after("_w^mv").milestone() == :set_par
+  expect own_after("_w^mv" + each("", "u", "r", "rw^mv", "u_v")).par() == 5
+  expect own_after("_w^mvrw^mv").milestone() == :beat_best and own_after("_w^mvrw^mv").best() == 4
+  expect own_after("_w^mvuv").milestone() is none
+}
+
+test "the same shape loses nothing under a new name, and another shape is a draft again" {
+  played = own_after("_w^mvrwp")
+  var page = copy played
+  page.redraw("Stub", stump)
+  expect page == Page { ..played, name: "Stub" }
+
+  shape = Tower.from_drawing(each("..S\n..#", "...#\n..#", "..#\n..#\n..#"))
+  page.redraw("Stub", shape)
+  expect page == Page { name: "Stub", attempt: Attempt.new(shape) }
+}

@@ -74,7 +74,10 @@ fn show_job(app: App) {
   (page, job) = (app.book.page(), app.attempt().job)
   (message, style, highlight) = news(app)
 
-  ui.label(" {page.name} · turn {job.turns} · par {page.par()}", style: Style { bold: true })
+  ui.label(" {page.name} · turn {job.turns} · {words.par_or_draft(page)}", style: Style {
+    bold: true,
+  })
+
   ui.row(height: :fill, () => {
     ui.canvas(width: :fixed(scene.width), (edit frame) => scene.draw(edit frame, job, highlight))
     ui.canvas(
@@ -96,8 +99,7 @@ fn show_message(message: Str, style: Style) {
 fn news(app: App) -> (Text, Style, Highlight) {
   (page, job) = (app.book.page(), app.attempt().job)
   if job.is_finished() {
-    ending = words.ending(job.turns, page.par(), page.milestone())
-    return (ending, Style { color: :green, bold: true }, Highlight {})
+    return (words.ending(page), Style { color: :green, bold: true }, Highlight {})
   }
 
   if app.attempt().refusal is some(reason) {

@@ -1,7 +1,7 @@
 // What the game says to the player.
 import ./crew { HeavyPass, Holdup, reach_bays, reach_lifts }
 import ./layout { Mate, tie_count }
-import ./page { Milestone }
+import ./page { Page }
 import ./scaffolder { HeavyPart, Refusal }
 import ./site { Collapse, Member }
 
@@ -84,7 +84,13 @@ fn member(support: Member, why: Collapse) -> Text {
   }
 }
 
-pub fn ending(turns: Size, par: Size, milestone: Milestone?) -> Text {
+pub fn par_or_draft(page: Page) -> Text {
+  if page.par() is some(par) { "par {par}" } else { "draft" }
+}
+
+pub fn ending(page: Page) -> Text {
+  turns = page.attempt.job.turns
+  par = page.par() else panic("a tower that's been finished has a par")
   margin = (turns - par).abs().with_noun("turn", "turns")
   score = if turns == par {
     "Right on par"
@@ -94,7 +100,8 @@ pub fn ending(turns: Size, par: Size, milestone: Milestone?) -> Text {
     "{margin} over par"
   }
 
-  verdict = match milestone {
+  verdict = match page.milestone() {
+    some(:set_par) => "That sets its par at {par}."
     some(:beat_best) => "{score}, and a new best!"
     none => "{score}."
   }
