@@ -1,16 +1,50 @@
 // The state of the whole program. This module knows nothing about drawing.
 import ./attempt { Attempt }
-import ./book { Book }
+import ./book { BadName, Book }
+import ./drawing { Drawing, Limit }
 
-pub type Screen = menu | job
+// A drawing that isn't in the book yet. Unless it's new, it's of the chosen tower.
+pub data Sheet { drawing: Drawing, is_new: Bool, name: Text, is_naming: Bool = false }
+
+pub type Screen = menu | job | drawing(Sheet)
+
+// What the menu or a drawing has to say until the next key.
+pub type Notice = is_original | limit(Limit) | bad_name(BadName)
 
 pub type App {
   pub screen: Screen = :menu,
   pub is_help_open: Bool = false,
   pub has_just_waited: Bool = false,  // whether the last key was Enter or Space, at a job
+  pub notice: Notice? = none,
   pub book: Book,
 }
 
 pub fn App.new() -> App { App { book: Book.new() } }
 
 pub fn App.attempt(self) -> read Attempt { @book.page().attempt }
+
+pub fn App.is_naming(self) -> Bool { @screen is :drawing(sheet) and sheet.is_naming }
+
+pub fn App.begin_drawing(edit self, is_new: Bool) {
+  page = @book.page()
+  if not is_new and not page.is_own() {
+    @notice = :is_original
+    return
+  }
+
+  name = if is_new { "" } else { copy page.name }
+  @screen = :drawing(Sheet { drawing: Drawing.new(page.tower()), is_new, name })
+}
+
+// Puts the drawing in the book and goes back to the menu, unless its name is refused.
+pub fn App.keep(edit self, sheet: Sheet) {
+  shape = sheet.drawing.tower
+  {
+    if sheet.is_new { @book.add(sheet.name, shape) } else { @book.redraw(sheet.name, shape) }
+  } catch reason {
+    @notice = :bad_name(reason)
+    return
+  }
+
+  @screen = :menu
+}

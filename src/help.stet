@@ -14,6 +14,9 @@ const keys: List<(Text, Text)> = [
   ("m", "mend the clock, from the spot marked ◎"),
   ("space, enter", "wait one turn, or until the mates have nothing to do"),
   ("u  r  q", "undo, start again, go to the menu"),
+  ("n  e", "in the menu: draw a new tower, or redraw one of yours"),
+  ("while drawing", "↑↓ choose a lift, ←→ move its wall, s switches its masonry,"),
+  ("", "+ copies it, - removes it, enter names the tower, esc abandons"),
 ]
 
 pub fn show() {
@@ -38,9 +41,8 @@ pub fn show() {
         "Each number is the load on a piece, whose own weight rests half on each of its ends. A "
           + "load runs down and along to the ground or a tie, and hangs (↑) if it must. When one "
           + "way is full, it takes another. Amber means that there's no room that way for one "
-          + "more person."
+          + "more person.\nMend the clock, and then get all four of you back on the ground."
       )
-      ui.text("Mend the clock, and then get all four of you back on the ground.")
     })
   }))
 }

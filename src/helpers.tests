@@ -1,9 +1,12 @@
 // Ways for tests to set a scene.
+import extra/term_ui as ui
+import ./app { App }
 import ./attempt { Move }
 import ./job { Action, Job }
 import ./layout { Layout, Part, Span, yard }
 import ./tower { Spot, Tower }
 import ./towers { contracts }
+import ./view
 
 // A straight tower of three bays and twelve lifts, with sound masonry at every third.
 pub const wall = Tower.from_drawing("...S\n...#\n...#\n".repeat(4) + "...S")
@@ -59,6 +62,26 @@ pub fn typed(keys: Str) -> Text {
 
   bytes
 }
+
+// Someone at a screen of 80 by 24, who starts at the menu.
+pub type Player { pub app: App, pub session: ui.Session, pub screen: Text = "" }
+
+pub fn Player.after(keys: Str) -> Player {
+  var player = Player { app: App.new(), session: ui.Session.new((80, 24)) }
+  player.press(keys)
+  player
+}
+
+pub fn Player.press(edit self, keys: Str) {
+  @session.send_keys(typed(keys), uses_alt: false)
+  frame = @session.render((edit provider) => with ui.View = edit provider { view.show(edit @app) })
+  @screen = frame.text()
+}
+
+pub fn Player.sees(self, text: Str) -> Bool { @screen.contains(text) }
+
+// From the menu, with the Gatehouse chosen, this keeps its lowest two lifts as a new tower.
+pub const keep_stump = "n------------$Stump$"
 
 // A way to finish each tower. The first line of each gets everyone onto the scaffolding, the second
 // takes out its foot and mends the clock, and the rest bring everyone down.

@@ -23,9 +23,12 @@ pub fn show(edit app: App) {
   if ui.is_pressed(:up) { app.book.choose_next(-1) }
   if ui.is_pressed(:down) { app.book.choose_next(1) }
   if ui.is_pressed(:enter) { app.screen = :job }
+  if ui.is_pressed(:char('n')) { app.begin_drawing(is_new: true) }
+  if ui.is_pressed(:char('e')) { app.begin_drawing(is_new: false) }
   if ui.is_pressed(:char('q')) { ui.quit() }
 
-  ui.row(height: :fill, gap: 4, padding: (3, 1), () => {
+  ui.label("")
+  ui.row(height: :fill, gap: 4, padding: (3, 0), () => {
     ui.column(width: :fixed(list_width), gap: 1, () => {
       ui.column(() => for line in title { ui.label(line, style: Style { color: :yellow }) })
       ui.text(story)
@@ -37,7 +40,11 @@ pub fn show(edit app: App) {
     })
   })
 
-  ui.label(" ↑↓ choose  enter climb  ? help  q quit", style: Style { reverse: true })
+  notice = if app.notice is some(reason) { words.notice(reason) } else { "" }
+  ui.label("   {notice}", style: Style { color: scene.red })
+  ui.label(" ↑↓ choose  enter climb  n new  e redraw  ? help  q quit", style: Style {
+    reverse: true,
+  })
 }
 
 fn show_page(page: Page, is_chosen: Bool) {

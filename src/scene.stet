@@ -59,8 +59,11 @@ pub fn Highlight.covers(self, member: Member) -> Bool {
 }
 
 pub fn draw(edit frame: Frame, job: Job, highlight: Highlight) {
+  draw_through(edit frame, camera_for(job, highlight, frame.rows), job, highlight)
+}
+
+pub fn draw_through(edit frame: Frame, camera: Camera, job: Job, highlight: Highlight) {
   layout = job.site.layout
-  camera = camera_for(job, highlight, frame.rows)
   backdrop.draw(edit frame, camera, job.tower, if job.is_mended { job.turns } else { none })
 
   for spot in layout.ties {

@@ -5,6 +5,7 @@ import ./advice
 import ./app { App }
 import ./book { Book }
 import ./crew { HeavyPass }
+import ./drawing_board
 import ./help
 import ./job { Action }
 import ./layout { Mate }
@@ -39,10 +40,11 @@ pub fn show(edit app: App) {
   ui.intercept_keys(event => {
     is_at_job = app.screen == :job and not app.is_help_open
     app.has_just_waited = is_at_job and event is :key(:enter | :char(' '), :plain)
+    app.notice = none
     false
   })
 
-  if ui.is_pressed(:char('?')) { app.is_help_open = not app.is_help_open }
+  if not app.is_naming() and ui.is_pressed(:char('?')) { app.is_help_open = not app.is_help_open }
   if app.is_help_open {
     if ui.is_pressed(:char('q')) or ui.is_pressed(:escape) { app.is_help_open = false }
     return help.show()
@@ -50,6 +52,7 @@ pub fn show(edit app: App) {
 
   match app.screen {
     :menu => menu.show(edit app)
+    :drawing(_) => drawing_board.show(edit app)
     :job => {
       // q is next to the building keys, so it goes to the menu and doesn't end the game.
       if ui.is_pressed(:char('q')) or ui.is_pressed(:escape) { app.screen = :menu }

@@ -100,7 +100,7 @@ test "the menu shows the best, and the ending says when it's beaten" {
   slow = "_" + walkthroughs[0]
   expect not screen_after(slow).contains("best")
   expect screen_after(slow + "uq").contains("par 155, best 156 · at turn")
-  expect screen_after(slow + "r" + walkthroughs[0]).contains("Right on par, and a new")
+  expect screen_after(slow + "r" + walkthroughs[0]).contains("A new best!")
   expect screen_after(slow + "r" + walkthroughs[0] + "q")
     .contains("▶ The Gatehouse, 14 lifts, par 155, best 155 · done in 155")
 }

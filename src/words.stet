@@ -1,9 +1,12 @@
 // What the game says to the player.
+import ./app { Notice }
+import ./book { max_name_size }
 import ./crew { HeavyPass, Holdup, reach_bays, reach_lifts }
 import ./layout { Mate, tie_count }
 import ./page { Page }
 import ./scaffolder { HeavyPart, Refusal }
 import ./site { Collapse, Member }
+import ./tower { bay_count, max_lift }
 
 // Two rows of the smallest screen hold this many characters, wherever the words break.
 const message_room = 150
@@ -84,6 +87,25 @@ fn member(support: Member, why: Collapse) -> Text {
   }
 }
 
+pub fn notice(reason: Notice) -> Text {
+  match reason {
+    :is_original => "The original three can't be redrawn or deleted."
+    :limit(:above_clock) => "The cursor can't go above the clock's lift."
+    :limit(:below_ground) => "The cursor can't go below the ground."
+    :limit(:too_narrow) => "A lift needs at least 1 bay open."
+    :limit(:ground_too_narrow) => "The ground needs at least 2 bays open."
+    :limit(:too_wide) => "A lift can't have more than {bay_count} bays open."
+    :limit(:ground_is_rotten) => "The ground's masonry stays rotten."
+    :limit(:too_tall) => "The clock can't be higher than lift {max_lift}."
+    :limit(:too_short) => "The clock can't be lower than lift 1."
+    :limit(:ground_stays) => "The ground can't be removed."
+    :bad_name(:empty) => "A name can't be empty."
+    :bad_name(:unprintable) => "A name can have only printable ASCII characters."
+    :bad_name(:too_long) => "A name can't have more than {max_name_size} characters."
+    :bad_name(:taken) => "Another tower already has that name."
+  }
+}
+
 pub fn par_or_draft(page: Page) -> Text {
   if page.par() is some(par) { "par {par}" } else { "draft" }
 }
@@ -101,8 +123,8 @@ pub fn ending(page: Page) -> Text {
   }
 
   verdict = match page.milestone() {
-    some(:set_par) => "That sets its par at {par}."
-    some(:beat_best) => "{score}, and a new best!"
+    some(:set_par) => "Its par is now {par}."
+    some(:beat_best) => "A new best! {score}."
     none => "{score}."
   }
 

@@ -1,0 +1,108 @@
+// These tests type keys at a screen of 80 by 24, starting from the menu.
+import ./helpers { Player, keep_stump }
+import ./tower { Tower }
+
+fn Player.refuses(edit self, key: Str, reason: Str) -> Bool {
+  before = copy @app
+  @press(key)
+  @sees(reason) and @app.screen == before.screen and @app.book == before.book
+}
+
+test "a new tower starts from the chosen one's shape, and is kept as a draft" {
+  var player = Player.after("n" + "-".repeat(12) + "$Stump")
+  expect player.app.book.pages.size == 3
+  player.press("$")
+  expect player.sees("▶ Stump, 2 lifts, draft") and player.app.book.chosen == 3
+  expect player.sees("The Gatehouse, 14 lifts, par 155\n")
+
+  player.press("$")
+  expect player.sees("Stump · turn 0 · draft")
+  player.press(">w^w^__mvv")
+  expect player.sees("Its par is now 10.") and player.sees("Stump · turn 10 · par 10")
+  player.press("r>w^w^mvv")
+  expect player.sees("A new best!")
+  player.press("q")
+  expect player.sees("▶ Stump, 2 lifts, par 10, best 8 · done in 8")
+}
+
+test "the cursor starts at the clock's lift, and the view follows it" {
+  var player = Player.after("vvn")
+  for lift in reverse 0..=19 {
+    row = player.screen.lines().first_where(line => line.contains("◀ cursor")) else ""
+    expect row.starts_with(if lift == 0 { "▀" } else { "{lift} ".pad_start(3) })
+    player.press("v")
+  }
+
+  expect player.sees("The cursor can't go below the ground.")
+}
+
+test "a refusal lasts until the next key" {
+  expect not Player.after("n^x").sees("can't") and not Player.after("ev").sees("can't")
+}
+
+test "Escape abandons a drawing, even while it's being named" {
+  before = Player.after(keep_stump + "$w^q")
+  player = Player.after(keep_stump + "$w^q" + each("n", "e") + "+s" + each("", "$ab") + "\x1b")
+  expect player.app == before.app and player.screen == before.screen
+}
+
+test "keys and names that would break a limit are refused, with the reason" {
+  var player = Player.after("vvn")
+  expect player.refuses("+", "The clock can't be higher than lift 19.")
+  expect player.refuses(">", "A lift can't have more than 4 bays open.")
+  player.press("\x1b")
+  expect player.app.book.pages.size == 3
+
+  player.press("v" + keep_stump + "n-")
+  expect player.refuses("-", "The clock can't be lower than lift 1.")
+  player.press("v")
+  expect player.refuses("s", "The ground's masonry stays rotten.")
+  expect player.refuses("-", "The ground can't be removed.")
+  player.press("<")
+  expect player.refuses("<", "The ground needs at least 2 bays open.")
+  player.press("^<<+")
+  expect player.refuses("<", "A lift needs at least 1 bay open.")
+
+  player.press("$")
+  expect player.refuses("$", "A name can't be empty.")
+  for (name, reason) in [
+    ("_Stump_", "already has"),
+    ("a".repeat(21), "more than 20"),
+    ("é", "ASCII"),
+  ] {
+    player.press(name)
+    expect player.refuses("$", reason)
+    player.press("\x7f".repeat(name.size))
+  }
+
+  player.press("q_x?$")
+  expect player.sees("▶ q x?, 2 lifts, draft")
+  expect player.app.book.page().tower() == Tower.from_drawing(".#\n.#\n..#")
+  player.press("$<w^w^mvv")
+  expect player.sees("q x? · turn 8 · par 8")
+}
+
+test "redrawing starts from the present name, and only another shape loses the job" {
+  var player = Player.after(keep_stump + "$>w^w^mvvrwq" + "ess$")
+  expect player.sees("Name: Stump")
+  player.press("\x7f\x7fb$")
+  expect player.sees("▶ Stub, 2 lifts, par 8, best 8 · at turn 1")
+  player.press("$uu")
+  expect player.sees("Stub · turn 8 · par 8")
+  player.press("qes$$$u")
+  expect player.sees("Stub · turn 0 · draft")
+}
+
+test "an original can't be redrawn" {
+  player = Player.after("v".repeat(each(0..3)) + "e")
+  expect player.sees("can't be redrawn") and player.app.screen == :menu
+}
+
+test "the help and the key bars give the keys, whole" {
+  expect Player.after("").sees("n new  e redraw")
+  expect Player.after("n").sees("s masonry  + copy  - remove  enter name  esc abandon  ? help")
+  expect Player.after("n$").sees("enter keep  esc abandon")
+  help = Player.after(each("?", "n?"))
+  expect help.sees("draw a new tower") and help.sees("enter names the tower, esc abandons")
+  expect Player.after("n-?-\x1b").screen == Player.after("n-q").screen
+}
