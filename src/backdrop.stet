@@ -10,6 +10,7 @@ pub const wall_gap = 4
 
 const first_bay_column = 7
 const tower_width = 13
+const thinnest_wall = 9
 
 // The rows of masonry and roof above the clock's lift.
 const roof_height = 9
@@ -66,7 +67,7 @@ pub fn draw(edit frame: Frame, camera: Camera, tower: Tower, ticks: Size?) {
 
     wall = column(course.face) + wall_gap
     for height in 0..lift_height {
-      width = back_column(tower, lift) - wall
+      width = max(back_column(tower, lift) - wall, thinnest_wall)
       frame.put(wall, row - height, bricks(width, lift * lift_height + height), brick)
     }
 

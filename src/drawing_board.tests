@@ -106,3 +106,9 @@ test "the help and the key bars give the keys, whole" {
   expect help.sees("draw a new tower") and help.sees("enter names the tower, esc abandons")
   expect Player.after("n-?-\x1b").screen == Player.after("n-q").screen
 }
+
+test "a lift that's set far back from its neighbors still has a wall" {
+  player = Player.after("n<<<vv<<<v<<<")
+  expect player.screen.lines()
+    .any(line => line.starts_with("13") and line.contains("·   ___│___│_"))
+}
