@@ -9,7 +9,7 @@ pub data Sheet { drawing: Drawing, is_new: Bool, name: Text, is_naming: Bool = f
 pub type Screen = menu | job | drawing(Sheet)
 
 // What the menu or a drawing has to say until the next key.
-pub type Notice = is_original | limit(Limit) | bad_name(BadName)
+pub type Notice = is_original | confirm_delete(name: Text) | limit(Limit) | bad_name(BadName)
 
 pub type App {
   pub screen: Screen = :menu,
@@ -34,6 +34,11 @@ pub fn App.begin_drawing(edit self, is_new: Bool) {
 
   name = if is_new { "" } else { copy page.name }
   @screen = :drawing(Sheet { drawing: Drawing.new(page.tower()), is_new, name })
+}
+
+pub fn App.ask_to_delete(edit self) {
+  page = @book.page()
+  @notice = if page.is_own() { Notice.confirm_delete(page.name) } else { Notice.is_original }
 }
 
 // Puts the drawing in the book and goes back to the menu, unless its name is refused.

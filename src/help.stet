@@ -14,7 +14,7 @@ const keys: List<(Text, Text)> = [
   ("m", "mend the clock, from the spot marked ◎"),
   ("space, enter", "wait one turn, or until the mates have nothing to do"),
   ("u  r  q", "undo, start again, go to the menu"),
-  ("n  e", "in the menu: draw a new tower, or redraw one of yours"),
+  ("n  e  x", "in the menu: draw a new tower, or redraw or delete one of yours"),
   ("while drawing", "↑↓ choose a lift, ←→ move its wall, s switches its masonry,"),
   ("", "+ copies it, - removes it, enter names the tower, esc abandons"),
 ]

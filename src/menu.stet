@@ -2,6 +2,7 @@
 import extra/term_ui as ui
 import extra/tui { Style }
 import ./app { App }
+import ./book { Book }
 import ./job { Job }
 import ./overview
 import ./page { Page }
@@ -25,14 +26,17 @@ pub fn show(edit app: App) {
   if ui.is_pressed(:enter) { app.screen = :job }
   if ui.is_pressed(:char('n')) { app.begin_drawing(is_new: true) }
   if ui.is_pressed(:char('e')) { app.begin_drawing(is_new: false) }
+  if ui.is_pressed(:char('x')) { app.ask_to_delete() }
   if ui.is_pressed(:char('q')) { ui.quit() }
 
   ui.label("")
   ui.row(height: :fill, gap: 4, padding: (3, 0), () => {
     ui.column(width: :fixed(list_width), gap: 1, () => {
       ui.column(() => for line in title { ui.label(line, style: Style { color: :yellow }) })
-      ui.text(story)
-      for index, page in app.book.pages { show_page(page.value, index == app.book.chosen) }
+      ui.column(height: :fill, () => {
+        ui.text(story)
+        ui.with_size((_, rows) => show_list(app.book, rows))
+      })
     })
 
     ui.canvas(width: :fixed(overview.width), height: :at_most(20), (edit frame) => {
@@ -42,9 +46,28 @@ pub fn show(edit app: App) {
 
   notice = if app.notice is some(reason) { words.notice(reason) } else { "" }
   ui.label("   {notice}", style: Style { color: scene.red })
-  ui.label(" ↑↓ choose  enter climb  n new  e redraw  ? help  q quit", style: Style {
+  ui.label(" ↑↓ choose  enter climb  n new  e redraw  x delete  ? help  q quit", style: Style {
     reverse: true,
   })
+}
+
+// Each tower takes two rows and a gap. The gaps at the two ends say how many are out of sight.
+fn show_list(book: Book, rows: Size) {
+  count = ((rows - 1) / 3).clamp(1, book.pages.size)
+  first = (book.chosen - count / 2).clamp(0, book.pages.size - count)
+  show_more("↑", first)
+  ui.column(
+    gap: 1,
+    () => for index in first..first + count {
+      show_page(book.pages[index].value, index == book.chosen)
+    },
+  )
+
+  show_more("↓", book.pages.size - first - count)
+}
+
+fn show_more(arrow: Str, count: Size) {
+  ui.label(if count > 0 { "  {arrow} {count} more" } else { "" }, style: Style { color: :yellow })
 }
 
 fn show_page(page: Page, is_chosen: Bool) {

@@ -36,12 +36,14 @@ const key_summary = " ←↑↓→ move  wasd fix/remove  t tie  123 call  enter
 
 // This runs again after every key, so it changes the state only inside a handler.
 pub fn show(edit app: App) {
-  // This notes every key, and leaves it for its own handler.
+  // This notes every key, and leaves it for its own handler unless it answers a question.
   ui.intercept_keys(event => {
     is_at_job = app.screen == :job and not app.is_help_open
     app.has_just_waited = is_at_job and event is :key(:enter | :char(' '), :plain)
-    app.notice = none
-    false
+    if app.notice.take() is not some(:confirm_delete(_)) { return false }
+
+    if event is :key(:char('y'), :plain) { app.book.delete() }
+    event is not :key(:char('c' | 'z'), :ctrl)
   })
 
   if not app.is_naming() and ui.is_pressed(:char('?')) { app.is_help_open = not app.is_help_open }

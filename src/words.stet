@@ -90,6 +90,7 @@ fn member(support: Member, why: Collapse) -> Text {
 pub fn notice(reason: Notice) -> Text {
   match reason {
     :is_original => "The original three can't be redrawn or deleted."
+    :confirm_delete(name) => "Delete {name}? Press y, or any other key to keep it."
     :limit(:above_clock) => "The cursor can't go above the clock's lift."
     :limit(:below_ground) => "The cursor can't go below the ground."
     :limit(:too_narrow) => "A lift needs at least 1 bay open."
