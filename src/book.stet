@@ -1,7 +1,8 @@
 // The site book, which has a page for each tower. This module knows nothing about files.
+import bytes { Bytes }
 import ./attempt { Move }
 import ./drawing { Shape }
-import ./page { Page }
+import ./page { Entry, Page }
 import ./towers { contracts }
 
 pub const max_name_size = 20
@@ -11,8 +12,34 @@ pub type BadName = empty | unprintable | too_long | taken
 // The screen copies the book at every key. The pages are frozen so that it doesn't copy their jobs.
 pub type Book { pub readonly pages: List<Frozen<Page>>, pub readonly chosen: Size = 0 }
 
+// A book as it's saved.
+pub data Contents { entries: List<Entry>, chosen: Size }
+pub Contents is Bytes { is_saved = true }
+
 pub fn Book.new() -> Book {
   Book { pages: contracts.map(contract => Frozen.of(Page.original(contract))) }
+}
+
+pub fn Book.contents(self) -> Contents {
+  Contents { entries: @pages.map(page => page.value.entry()), chosen: @chosen }
+}
+
+// Returns none if no play could have left these contents.
+pub fn Book.of(contents: Contents) -> Book? {
+  Contents { entries, chosen } = contents
+  if entries.size < contracts.size or chosen >= entries.size { return none }
+
+  var blank = Book.new()
+  for entry in entries[contracts.size..] {
+    blank.add(entry.name, try Shape.of(entry.tower)) catch _ { return none }
+  }
+
+  pages = List.filled_by(entries.size, at => blank.pages[at].value.replayed(entries[at]))
+  book = Book { pages: pages.map(page => Frozen.of(page)), chosen }
+
+  // A move that's refused isn't kept, and nor is a finish that isn't one, so they'd be missing
+  // here.
+  if book.contents() == contents { book } else { none }
 }
 
 pub fn Book.page(self) -> read Page { @pages[@chosen].value }

@@ -19,6 +19,17 @@ pub type Page {
   latest_milestone: Milestone? = none,  // what the latest finish did
 }
 
+// A page as it's saved. It has moves in place of jobs and scores, so that opening it checks them
+// all against the rules.
+pub data Entry {
+  name: Text,
+  tower: Tower,
+  first: List<Move>?,
+  fastest: List<Move>?,
+  moves: List<Move>,
+  latest_milestone: Milestone?,
+}
+
 pub fn Page.original(contract: Contract) -> Page {
   Page { name: contract.name, contract, attempt: Attempt.new(contract.tower) }
 }
@@ -66,4 +77,32 @@ pub fn Page.redraw(edit self, name: Str, shape: Shape) {
   require @is_own()
 
   if shape == @tower() { @name = name } else { self = Page.draft(name, shape) }
+}
+
+pub fn Page.entry(self) -> Entry {
+  Entry {
+    name: @name,
+    tower: @tower(),
+    first: @first?.moves,
+    fastest: @fastest?.moves,
+    moves: @attempt.moves,
+    latest_milestone: @latest_milestone,
+  }
+}
+
+// Plays the entry's finishes and then its job on a blank page, each from the start.
+pub fn Page.replayed(self, entry: Entry) -> Page {
+  var page = copy self
+  for moves in [entry.first, entry.fastest] {
+    if moves is some(finish) and page.first?.moves != finish { page.replay(finish) }
+  }
+
+  page.replay(entry.moves)
+  page.latest_milestone = entry.latest_milestone
+  page
+}
+
+fn Page.replay(edit self, moves: [Move]) {
+  @attempt = Attempt.new(@tower())
+  for move in moves { @play(move) }
 }
