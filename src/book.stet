@@ -31,11 +31,11 @@ pub fn Book.of(contents: Contents) -> Book? {
 
   var blank = Book.new()
   for entry in entries[contracts.size..] {
-    blank.add(entry.name, try Shape.of(entry.tower)) catch _ { return none }
+    blank.add(entry.name, try Shape.of(copy entry.tower)) catch _ { return none }
   }
 
-  pages = List.filled_by(entries.size, at => blank.pages[at].value.replayed(entries[at]))
-  book = Book { pages: pages.map(page => Frozen.of(page)), chosen }
+  pages = List.filled_by(entries.size, at => Frozen.of(blank.pages[at].value.replayed(entries[at])))
+  book = Book { pages, chosen }
 
   // A move that's refused isn't kept, and nor is a finish that isn't one, so they'd be missing
   // here.
