@@ -16,10 +16,11 @@ pub type App {
   pub is_help_open: Bool = false,
   pub has_just_waited: Bool = false,  // whether the last key was Enter or Space, at a job
   pub notice: Notice? = none,
+  pub is_unsaved: Bool = false,  // whether the latest change to the book couldn't be saved
   pub book: Book,
 }
 
-pub fn App.new() -> App { App { book: Book.new() } }
+pub fn App.new(take book: Book = Book.new()) -> App { App { book } }
 
 pub fn App.attempt(self) -> read Attempt { @book.page().attempt }
 

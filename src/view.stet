@@ -36,6 +36,16 @@ const key_summary = " ←↑↓→ move  wasd fix/remove  t tie  123 call  enter
 
 // This runs again after every key, so it changes the state only inside a handler.
 pub fn show(edit app: App) {
+  show_screen(edit app)
+
+  // No screen uses this corner.
+  if app.is_unsaved {
+    warning = Style { color: scene.red, bold: true, reverse: true }
+    ui.overlay(:top_right, () => ui.label(" Your work isn't saved! ", style: warning))
+  }
+}
+
+fn show_screen(edit app: App) {
   // This notes every key, and leaves it for its own handler unless it answers a question.
   ui.intercept_keys(event => {
     is_at_job = app.screen == :job and not app.is_help_open
