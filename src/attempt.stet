@@ -44,11 +44,12 @@ pub fn Attempt.act(edit self, action: Action) {
 // Waits until no mate has anything left to do. One undo takes back all of those turns.
 pub fn Attempt.wait_for_crew(edit self) {
   @refusal = none
-  if not @job.is_crew_busy() { return }
-
-  @past.push(@job)
-  @moves.push(:wait_for_crew)
+  before = copy @job
   @job.wait_for_crew()
+  if @job.turns == before.turns { return }
+
+  @past.push(before)
+  @moves.push(:wait_for_crew)
 }
 
 pub fn Attempt.change_passing(edit self) {

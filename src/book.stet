@@ -1,5 +1,6 @@
 // The site book, which has a page for each tower. This module knows nothing about files.
 import bytes { Bytes }
+import parallel
 import ./attempt { Move }
 import ./drawing { Shape }
 import ./page { Entry, Page }
@@ -34,7 +35,9 @@ pub fn Book.of(contents: Contents) -> Book? {
     blank.add(entry.name, try Shape.of(copy entry.tower)) catch _ { return none }
   }
 
-  pages = List.filled_by(entries.size, at => Frozen.of(blank.pages[at].value.replayed(entries[at])))
+  // Replaying takes nearly all of the time that a book takes to open.
+  pages =
+    parallel.filled_by(entries.size, at => Frozen.of(blank.pages[at].value.replayed(entries[at])))
   book = Book { pages, chosen }
 
   // A move that's refused isn't kept, and nor is a finish that isn't one, so they'd be missing

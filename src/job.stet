@@ -184,16 +184,18 @@ pub fn Job.wait(edit self) {
   @act(:wait) catch _ { panic("waiting is never refused") }
 }
 
-// Whether waiting a turn would see a mate move or pass anything.
-pub fn Job.is_crew_busy(self) -> Bool {
-  if @is_finished() { return false }
+// The job a turn later, if waiting would see a mate move or pass anything.
+fn Job.after_crew_works(self) -> Job? {
+  if @is_finished() { return none }
   var later = copy self
   later.wait()
-  later.site.layout != @site.layout
+  if later.site.layout != @site.layout { later } else { none }
 }
 
+pub fn Job.is_crew_busy(self) -> Bool { @after_crew_works() is not none }
+
 pub fn Job.wait_for_crew(edit self) {
-  while @is_crew_busy() { @wait() }
+  while @after_crew_works() is some(later) { self = later }
 }
 
 // The first mate who's stopped by weight, once the mates have nothing left to do.
