@@ -15,6 +15,8 @@ pub type Attempt {
   // refused, did nothing or have been undone.
   pub readonly moves: List<Move> = [],
 }
+  claim every earlier in @past { earlier.tower == @job.tower }
+  claim every method { @job.tower == old @job.tower }
 
 pub fn Attempt.new(take tower: Tower) -> Attempt { Attempt { job: Job.new(tower) } }
 

@@ -12,6 +12,35 @@ pub type BadName = empty | unprintable | too_long | taken
 
 // The screen copies the book at every key. The pages are frozen so that it doesn't copy their jobs.
 pub type Book { pub readonly pages: List<Frozen<Page>>, pub readonly chosen: Size = 0 }
+  claim @chosen < @pages.size
+  claim @pages.all_distinct(page => page.name)
+  claim every page in @pages { is_name(page.name) }
+
+  // The original three come first, as they were drawn.
+  claim @pages.size >= 3 and every index, page in @pages {
+    if index < 3 {
+      page.contract == contracts[index]
+        and page.name == contracts[index].name
+        and page.value.tower() == contracts[index].tower
+    } else {
+      page.contract is none
+    }
+  }
+
+// 1 to 20 printable ASCII characters, with no space at either end.
+spec fn is_name(name: Str) -> Bool {
+  1 <= name.size <= 20
+    and name[0] != ' '
+    and name[name.size - 1] != ' '
+    and every byte in name.bytes { 32 <= byte <= 126 }
+}
+
+// The same tower is chosen, and every other is just as it was.
+spec fn leaves_others(before: Book, after: Book) -> Bool {
+  after.chosen == before.chosen
+    and after.pages.size == before.pages.size
+    and every index, page in after.pages { index == after.chosen or page == before.pages[index] }
+}
 
 // A book as it's saved.
 pub data Contents { entries: List<Entry>, chosen: Size }
@@ -48,14 +77,31 @@ pub fn Book.of(contents: Contents) -> Book? {
 pub fn Book.page(self) -> read Page { @pages[@chosen].value }
 
 // Moves along the menu, which wraps around.
-pub fn Book.choose_next(edit self, step: Int) { @chosen = (@chosen + step).floor_mod(@pages.size) }
+pub fn Book.choose_next(edit self, step: Int) {
+  claim @pages == old @pages
 
-pub fn Book.play(edit self, move: Move) { @pages[@chosen].edit_value(page => page.play(move)) }
+  @chosen = (@chosen + step).floor_mod(@pages.size)
+}
 
-pub fn Book.undo(edit self) { @pages[@chosen].edit_value(page => page.undo()) }
+pub fn Book.play(edit self, move: Move) {
+  claim leaves_others(old self, self)
+
+  @pages[@chosen].edit_value(page => page.play(move))
+}
+
+pub fn Book.undo(edit self) {
+  claim leaves_others(old self, self)
+
+  @pages[@chosen].edit_value(page => page.undo())
+}
 
 // Adds a draft at the end and chooses it, or fails with a BadName.
 pub fn Book.add(edit self, typed_name: Str, shape: Shape) {
+  claim if fails { self == old self }
+  claim if succeeds {
+    @chosen == @pages.size - 1 and @pages[..@chosen] == old @pages
+  }
+
   name = @checked_name(typed_name, owner: @pages.size)
   @pages.push(Frozen.of(Page.draft(name, shape)))
   @chosen = @pages.size - 1
@@ -64,6 +110,8 @@ pub fn Book.add(edit self, typed_name: Str, shape: Shape) {
 // Gives the chosen tower this name and shape, or fails with a BadName.
 pub fn Book.redraw(edit self, typed_name: Str, shape: Shape) {
   require @page().is_own()
+  claim if fails { self == old self }
+  claim leaves_others(old self, self)
 
   name = @checked_name(typed_name, owner: @chosen)
   @pages[@chosen].edit_value(page => page.redraw(name, shape))
@@ -72,6 +120,7 @@ pub fn Book.redraw(edit self, typed_name: Str, shape: Shape) {
 // Deletes the chosen tower, and chooses the next, or else the last.
 pub fn Book.delete(edit self) {
   require @page().is_own()
+  claim @pages == (old @pages)[..old @chosen] + (old @pages)[old @chosen + 1..]
 
   _ = @pages.remove(@chosen)
   @chosen = min(@chosen, @pages.size - 1)
@@ -79,6 +128,11 @@ pub fn Book.delete(edit self) {
 
 // `owner` is the place in the book of the tower that's being named.
 fn Book.checked_name(self, typed_name: Str, owner: Size) -> Text {
+  spec wanted = typed_name.trim_chars(" ")
+  claim if succeeds { result == wanted }
+  claim succeeds
+    == (is_name(wanted) and every index, page in @pages { index == owner or page.name != wanted })
+
   name = typed_name.trim_chars(" ")
   if name.is_empty() { fail BadName.empty }
   if not name.bytes.all(byte => byte is ' '..='~') { fail BadName.unprintable }

@@ -25,13 +25,32 @@ pub type Limit =
   | ground_stays
 
 pub type Drawing { pub readonly tower: Shape, pub readonly cursor: Lift }
+  claim @cursor < @tower.courses.size
 
 pub fn Drawing.new(take tower: Shape) -> Drawing { Drawing { cursor: tower.clock().lift, tower } }
 
 pub fn Drawing.course(self) -> Course { @tower.courses[@cursor] }
 
+// The limits in the figures of README.md, apart from the code that applies them.
+spec fn is_within_limits(drawing: Drawing, stroke: Stroke) -> Bool {
+  (lift, top) = (drawing.cursor, drawing.tower.courses.size - 1)
+  bays = drawing.tower.courses[lift].face + 1
+  match stroke {
+    :up => lift < top
+    :down | :switch_masonry => lift > 0
+    :left => bays > (if lift == 0 { 2 } else { 1 })
+    :right => bays < 4
+    :insert => top < 19
+    :remove => lift > 0 and top > 1
+  }
+}
+
 // Makes the stroke, or fails with a Limit.
 pub fn Drawing.draw(edit self, stroke: Stroke) {
+  claim never panics
+  claim succeeds == is_within_limits(old self, stroke)
+  claim if fails { self == old self }
+
   var courses = copy @tower.courses
   (top, course, is_ground) = (@tower.clock().lift, @course(), @cursor == 0)
   match stroke {

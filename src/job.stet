@@ -92,6 +92,7 @@ pub fn Job.act(edit self, action: Action) {
   require not @is_finished()
   claim if fails { identical(self, old self) }
   claim @tower == old @tower
+  claim if succeeds { @turns == old @turns + 1 }
 
   // An action is refused just when the rules say so, and a collapse that's shown is the true one.
   claim succeeds == is_allowed(old self, action)
@@ -195,6 +196,8 @@ fn Job.after_crew_works(self) -> Job? {
 pub fn Job.is_crew_busy(self) -> Bool { @after_crew_works() is not none }
 
 pub fn Job.wait_for_crew(edit self) {
+  claim @tower == old @tower
+
   while @after_crew_works() is some(later) { self = later }
 }
 

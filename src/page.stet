@@ -6,7 +6,8 @@ import ./tower { Tower }
 import ./towers { Contract }
 
 // A job that was finished, and the moves that finished it from the start.
-data Finish { job: Job, moves: List<Move> }
+type Finish { job: Job, moves: List<Move> }
+  claim @job.is_finished()
 
 pub type Milestone = set_par | beat_best
 
@@ -18,6 +19,14 @@ pub type Page {
   fastest: Finish? = none,
   latest_milestone: Milestone? = none,  // what the latest finish did
 }
+  // Only play makes a Job, so a score is a real finish, and it's of this tower in its present
+  // shape.
+  claim if @first is some(finish) { finish.job.tower == @attempt.job.tower }
+  claim if @fastest is some(finish) { finish.job.tower == @attempt.job.tower }
+
+  // One of the player's towers has a par just when it has a best, and the best is no worse.
+  claim if @contract is none { (@first is none) == (@fastest is none) } else { @first is none }
+  claim if @first is some(par) and @fastest is some(best) { best.job.turns <= par.job.turns }
 
 // A page as it's saved. It has moves in place of jobs and scores, so that opening it checks them
 // all against the rules.
@@ -55,26 +64,51 @@ pub fn Page.milestone(self) -> Milestone? {
 }
 
 pub fn Page.play(edit self, move: Move) {
+  claim @name == old @name and @contract == old @contract and @tower() == old @tower()
+
+  // Only a finish changes a score. It sets a draft's par, and the best is the fewest turns yet.
+  claim if @attempt.job.is_finished() and not (old self).attempt.job.is_finished() {
+    turns = @attempt.job.turns
+    @par() == ((old self).par() else turns) and @best() == min((old self).best() else turns, turns)
+  } else {
+    @par() == (old self).par() and @best() == (old self).best()
+  }
+
   was_finished = @attempt.job.is_finished()
   @attempt.play(move)
   if was_finished or not @attempt.job.is_finished() { return }
 
   finish = Finish { job: @attempt.job, moves: @attempt.latest_try() }
-  @latest_milestone = none
-  if @par() is none { (@first, @latest_milestone) = (finish, :set_par) }
-  if @best() is some(best) {
-    if finish.job.turns >= best { return }
-    @latest_milestone = :beat_best
+  if @par() is none {
+    (@first, @fastest, @latest_milestone) = (finish, finish, :set_par)
+    return
   }
 
-  @fastest = finish
+  match @best() {
+    none => (@fastest, @latest_milestone) = (finish, none)
+    some(best) if finish.job.turns < best => (@fastest, @latest_milestone) = (finish, :beat_best)
+    some(_) => @latest_milestone = none
+  }
 }
 
-pub fn Page.undo(edit self) { @attempt.undo() }
+pub fn Page.undo(edit self) {
+  claim self == Page { ..old self, attempt: @attempt } and @tower() == old @tower()
+
+  @attempt.undo()
+}
 
 // A different shape makes it a draft again.
 pub fn Page.redraw(edit self, name: Str, shape: Shape) {
   require @is_own()
+  claim if shape == old @tower() {
+    self == Page { ..old self, name }
+  } else {
+    @name == name
+      and @is_own()
+      and @par() is none
+      and @best() is none
+      and @attempt == Attempt.new(shape)
+  }
 
   if shape == @tower() { @name = name } else { self = Page.draft(name, shape) }
 }
@@ -92,6 +126,8 @@ pub fn Page.entry(self) -> Entry {
 
 // Plays the entry's finishes and then its job on a blank page, each from the start.
 pub fn Page.replayed(self, entry: Entry) -> Page {
+  claim result.name == @name and result.contract == @contract and result.tower() == @tower()
+
   var page = copy self
   for moves in [entry.first, entry.fastest] {
     if moves is some(finish) and page.first?.moves != finish { page.replay(finish) }
@@ -103,6 +139,8 @@ pub fn Page.replayed(self, entry: Entry) -> Page {
 }
 
 fn Page.replay(edit self, moves: [Move]) {
+  claim @name == old @name and @contract == old @contract and @tower() == old @tower()
+
   @attempt = Attempt.new(@tower())
   for move in moves { @play(move) }
 }
