@@ -4,6 +4,7 @@ import extra/term_ui as ui
 import extra/tui { Frame }
 import ./app { App }
 import ./crew { Passing }
+import ./drawing { Drawing, Stroke }
 import ./helpers { replay, stages, typed, walkthroughs }
 import ./job { Action }
 import ./layout { Kind, Mate, Part, Span, yard }
@@ -478,5 +479,26 @@ test "that holds too once the first piece has come out again" (actions: List<Act
     if job.is_finished() { break }
     job.act(action) catch _ { continue }
     expect_good_advice(job)
+  }
+}
+
+test "that holds on any tower that the player can draw" (
+  strokes: List<Stroke>,
+  actions: List<Action>,
+) {
+  var drawing = Drawing.new(Tower.from_drawing("..#\n.S\n...#\n..#"))
+  for stroke in strokes {
+    drawing.draw(stroke) catch _ {}
+  }
+
+  var job = copy replay(drawing.tower, "<w^")[3]
+  for action in actions {
+    if job.is_finished() { break }
+    job.act(action) catch _ { continue }
+    expect_good_advice(job)
+
+    var frame = Frame.new((scene.width, 20))
+    scene.draw(edit frame, job, Highlight {})
+    expect frame.text().contains("@")
   }
 }

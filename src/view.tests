@@ -1,6 +1,6 @@
 // A Session runs the view with no terminal.
 import sim
-import ./helpers { at, board, pole, typed, walkthroughs }
+import ./helpers { Player, at, board, keep_stump, pole, typed, walkthroughs }
 import ./layout { Kind }
 import ./scaffolder { HeavyPart }
 import ./site { Collapse, Member }
@@ -170,4 +170,20 @@ test "any keys can be pressed on a screen of any size" (columns: u8, rows: u8, c
     session.send_keys(typed("{Char(keys[choice % keys.size])}"))
     _ = session.render((edit provider) => with ui.View = edit provider { show(edit app) })
   }
+}
+
+test "any keys can be pressed from the menu, on a screen of any size" (
+  size: (u8, u8)?,
+  choices: List<u8>,
+) {
+  keys = "nnexy$$$^v<>+-swaq?\x1b"
+  (columns, rows) = size else (80, 24)
+  var player = Player { app: App.new(), session: ui.Session.new((Int(columns), Int(rows))) }
+  player.press(keep_stump)
+  for choice in choices.first_items(60) {
+    player.press("{Char(keys[choice % keys.size])}")
+    if size is none { expect not player.sees("…") }
+  }
+
+  expect Book.of(player.app.book.contents())?.contents() == player.app.book.contents()
 }
