@@ -10,7 +10,7 @@ const checksum_size = 4
 // Why a book can't be used, apart from an io.Error.
 pub table Fault | message: LogLine {
   damaged       | "is damaged"
-  breaks_rules  | "holds a job that breaks the rules"
+  breaks_rules  | "holds a tower or a job that breaks the rules"
   in_use        | "is in use by another game"
 }
 
@@ -21,7 +21,9 @@ pub type Opened { pub book: Book, pub path: Path, pub lock: io.Lock }
 pub fn open(given: Path) -> Opened {
   // A link to the book has to lead to the same lock.
   path = file_details.resolve_link(given)
-  if io.stat(path) is some(stat) and stat.kind != :file { fail io.error(path, :not_file) }
+  if io.stat(path) is some(stat) and stat.kind != :file {
+    fail io.error(path, if stat.kind == :folder { :is_folder } else { :not_file })
+  }
 
   // Each save puts a new file at the book's name, so a lock on the book itself wouldn't last.
   lock = io.lock("{path}.lock", 0s) catch io.Error { reason: :busy, .. } { fail Fault.in_use }

@@ -62,7 +62,7 @@ test "a book that can't be opened isn't begun afresh" {
   expect Fs.files["book"] == encode(played())
 
   io.make_folders("folder")
-  expect open("folder") fails io.Error { reason: :not_file, .. }
+  expect open("folder") fails io.Error { reason: :is_folder, .. }
   expect open("nowhere/book") fails io.Error { reason: :missing, .. }
 }
 
