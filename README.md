@@ -3,12 +3,12 @@
 A puzzle for the terminal. The clock at the top of a crooked tower has stopped, and you have twelve
 poles, six boards, three ties and three mates. It isn't enough to get there. Tie in to the wall,
 take down what's below you, have your mates pass it up, mend the clock, and get everyone down again.
-There are three towers, each with a par to beat.
+There are three towers, each with a par to beat, and you can draw more.
 
     stet build
-    tmp/main
+    tmp/main [--book FILE]
 
-It needs a UTF-8 terminal of at least 80 by 24, and saves nothing.
+It needs a UTF-8 terminal of at least 80 by 24.
 
 ## Keys
 
@@ -27,6 +27,34 @@ It needs a UTF-8 terminal of at least 80 by 24, and saves nothing.
 
 To begin the Gatehouse, press `→`, and then `w` and `↑` three times over. Tie in with `t`, fix a
 board with `a`, call Ben with `2`, and press Enter. He climbs up, and the others pass him spares.
+
+## The site book
+
+The book is the file that `--book` names, or else `.twelve-poles` in your home folder. It keeps your
+towers, the one that's chosen, and each tower's job, with all of its undo. It also keeps each tower's
+*best*, which is the fewest turns in which you've finished it.
+
+Each change is saved before it's shown. If saving fails you can play on, and the screen says that
+your work isn't saved until a later change saves it all. If the book can't be opened, is damaged,
+breaks the rules or is in use by another game, the game says which, exits with 1 and leaves it alone.
+
+## Towers of your own
+
+In the menu, `n` draws a new tower, starting from the chosen one's shape. `e` redraws one of yours,
+and `x` and then `y` deletes one.
+
+| Key | What it does while you draw |
+|-|-|
+| `↑` `↓` | Move the cursor to another lift |
+| `←` `→` | Move that lift's wall, leaving 1 to 4 bays open, and at least 2 on the ground |
+| `s` | Switch its masonry between rotten and sound. The ground's stays rotten |
+| `+` `-` | Insert a copy of it above, or remove it. The clock is in the top lift, from 1 to 19 |
+| Enter | Name the tower, and then keep it |
+| Escape | Abandon the drawing |
+
+A name is 1 to 20 printable ASCII characters, and differs from every other tower's. Your tower may be
+impossible, so it's a *draft* until you first finish it, which sets its par. Keeping another shape
+makes it a draft again, with no best and a fresh job. A new name alone loses nothing.
 
 ## Rules
 
@@ -82,8 +110,21 @@ Proved, for every action in every state:
 - **The job counts as finished** exactly when the clock has been mended, from its spot, and all four
   people are on the ground.
 
-Checked at run time: no load is over its limit, which is checked as each unit is traced. The proofs
-are about calls that return, so they don't rule out a panic or an endless search.
+Proved of the book:
+- **A best, or the par of a tower of yours, is the turns of a finished job** on that tower, in its
+  present shape. Only a finish changes either: the first sets a draft's par, and the best is the
+  fewest turns yet. Undo and starting again leave them.
+- **Redrawing** in the same shape changes only the name. Another shape leaves a draft with no best,
+  a fresh job and nothing to undo.
+- **Playing, undoing, adding, redrawing or deleting one tower leaves every other as it was.** The
+  original three always come first, with their names and shapes.
+- **Every name is within the limits, and no two are the same.** A key that shapes a drawing is refused
+  just when it would break a limit. A refused key or name changes nothing.
+
+Checked at run time: no load is over its limit, which is checked as each unit is traced. The book
+holds moves, and opening it plays each job and each score's finish again by the rules. It's refused
+unless that gives just what it holds. The proofs are about calls that return, so they don't rule out
+a panic or an endless search.
 
 Only tested:
 - That mates do pass, one spare a turn each, and do walk, by a shortest way that keeps out of the
@@ -97,4 +138,10 @@ Only tested:
 - That each kind of overload is whole on a screen of 80 by 24.
 - The keys, the words and the drawing. Along the walkthroughs and in random play, each load and each
   mark of a refusal is read back from the drawn scene. So are the people and spares on crowded boards.
-- That each tower can be finished. Each has a walkthrough that does so in par.
+- That each original tower can be finished. Each has a walkthrough that does so in par.
+- That reopening changes nothing. Random play that's reopened is compared with the same play that
+  isn't, and whole games are quit, killed and reopened on a simulated machine.
+- The file: that a damaged book or one that's in use is refused and left alone, that a power cut
+  leaves a whole book, and the warning when saving fails.
+- What each key does to a drawing, and when the ending announces a par or a new best.
+- That a book of 20 towers with 500 moves each opens within 2 seconds, and answers a key within 50 ms.
