@@ -423,7 +423,9 @@ fn expect_obstacles_real(job: Job, message: Str) {
   if message.contains("needs a board") {
     expect job.after(:fix_or_remove(:left)) fails _
     expect job.after(:fix_or_remove(:right)) fails _
-    expect message.contains("overload") == can_reach(job.site.layout, :board)
+    has_space = job.tower.courses[here.lift].face > 0
+    expect message.contains("no space") == not has_space
+    expect message.contains("overload") == (has_space and can_reach(job.site.layout, :board))
   }
 }
 
@@ -482,7 +484,7 @@ test "that holds too once the first piece has come out again" (actions: List<Act
   }
 }
 
-test "that holds on any tower that the player can draw" (
+test "the advice is good on any tower that the player can draw" (
   strokes: List<Stroke>,
   actions: List<Action>,
 ) {
@@ -501,4 +503,9 @@ test "that holds on any tower that the player can draw" (
     scene.draw(edit frame, job, Highlight {})
     expect frame.text().contains("@")
   }
+}
+
+test "on a lift of one bay, the advice says that there's no space for a board" {
+  chimney = Tower.from_drawing(".#\n.#\n.S\n...#\n..#")
+  expect advice_after(chimney, "<w^w^w^").ends_with("but there's no space for one here.")
 }
