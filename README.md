@@ -143,5 +143,6 @@ Only tested:
   isn't, and whole games are quit, killed and reopened on a simulated machine.
 - The file: that a damaged book or one that's in use is refused and left alone, that a power cut
   leaves a whole book, and the warning when saving fails.
-- What each key does to a drawing, and when the ending announces a par or a new best.
+- That a key reaches the proved rule for it, on the chosen tower. What each key does to a drawing,
+  and when the ending announces a par or a new best.
 - That a book of 20 towers with 500 moves each opens within 2 seconds, and answers a key within 50 ms.
