@@ -1,7 +1,10 @@
 # Notes
 
 ## Open questions about the spec
-None.
+- What should redrawing do with a job that the new shape wouldn't have allowed? Keeping it whole
+  could leave a tie in rotten masonry, a piece in the wall or above the clock, or a par for a clock
+  that was never reached, against rules 2, 6 and 7. For now the job goes back to just before the
+  first such move, and the menu says so. It could instead start afresh, or the shape be refused.
 
 ## Rules that must always hold
 1. Nothing and nobody is ever left unsupported or overloaded, whatever I or my mates do.
@@ -77,6 +80,13 @@ None.
   tower. A first finish or a tie beats nothing.
 - A tower's shape is its walls and its masonry, so switching one lift makes it a draft again. A
   redrawn tower keeps its place in the menu.
+- Keeping another shape keeps an unfinished job as it stood, and takes no turn. Undo goes back as far
+  as turn 0 of the present try, and earlier tries are dropped. A finished job starts afresh.
+- A job is kept only up to the first move of the present try that the new shape would refuse, even
+  if that tie or piece has since come out. Moving a mended clock takes it back to before the mending.
+  Any `p` before that move stays. The later moves are gone, even if I draw the old shape again.
+- If redrawing takes an unfinished job back, the menu says to which turn and from which, until the
+  next key.
 - While drawing, the cursor is refused above the clock's lift and below the ground, and `q` does
   nothing. While naming, `q` and `?` are letters, and a refused name stays to be mended.
 - Names that differ only in capitals are different names.
