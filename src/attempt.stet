@@ -83,3 +83,17 @@ pub fn Attempt.latest_try(self) -> List<Move> {
   start = if @moves.find_last_where(move => move == :restart) is some(at) { at + 1 } else { 0 }
   copy @moves[start..]
 }
+
+// The latest try, played again on another tower as far as the first move that's refused there. The
+// tower only decides which moves are allowed, so those before it leave everything as they did here.
+pub fn Attempt.carried_to(self, tower: Tower) -> Attempt {
+  claim result.job.tower == tower and result.refusal is none
+
+  var carried = Attempt.new(tower)
+  for move in @latest_try() {
+    carried.play(move)
+    if carried.refusal.take() is not none { break }
+  }
+
+  carried
+}

@@ -1,5 +1,5 @@
 // These tests type keys at a screen of 80 by 24, starting from the menu.
-import ./helpers { Player, keep_stump }
+import ./helpers { Player, at, keep_stump }
 import ./tower { Tower }
 
 fn Player.refuses(edit self, key: Str, reason: Str) -> Bool {
@@ -82,7 +82,7 @@ test "keys and names that would break a limit are refused, with the reason" {
   expect player.sees("q x? · turn 8 · par 8")
 }
 
-test "redrawing starts from the present name, and only another shape loses the job" {
+test "redrawing starts from the present name, and only another shape loses a finished job" {
   var player = Player.after(keep_stump + "$>w^w^mvvrwq" + "ess$")
   expect player.sees("Name: Stump")
   player.press("\x7f\x7fb$")
@@ -91,6 +91,44 @@ test "redrawing starts from the present name, and only another shape loses the j
   expect player.sees("Stub · turn 8 · par 8")
   player.press("qes$$$u")
   expect player.sees("Stub · turn 0 · draft")
+}
+
+test "a taller tower has everything and everyone where they were" {
+  var player = Player.after("n$Copy$" + "$>w^w^w^a2t$pq")
+  before = copy player.app.attempt().job.site
+  player.press("e+$$")
+  expect player.app.attempt().job.site == before
+  expect before.layout.scaffolder == at(2, 3) and before.layout.ties == [at(2, 3)]
+}
+
+test "a job goes on through two redrawings, by the rules of each new shape" {
+  var player = Player.after("n$Copy$" + "$>w^w^w^a2t$q" + "e" + "v".repeat(10) + "s$$")
+  player.press("$w^t")
+  expect player.sees("Copy · turn 19") and player.sees("1 of 3 ties")
+  player.press("qe--$" + "\x7f".repeat(4) + "Short$")
+  expect player.sees("▶ Short, 12 lifts, draft · at turn 19")
+  expect player.app.attempt().job.site.layout.ties == [at(2, 3), at(2, 4)]
+}
+
+test "a job whose clock is mended goes on, if the clock hasn't moved" {
+  var player = Player.after(keep_stump + "$>w^w^__mvv" + "r>w^w^mvv" + "r>w^w^m_vv" + "uq")
+  expect player.sees("▶ Stump, 2 lifts, par 10, best 8 · at turn 8")
+  player.press("es$$")
+  expect player.sees("▶ Stump, 2 lifts, draft · at turn 8")
+  player.press("$v")
+  expect player.sees("Its par is now 9.")
+  player.press("q")
+  expect player.sees("▶ Stump, 2 lifts, par 9, best 9 · done in 9")
+}
+
+test "a new tower has a fresh job, and leaves the one that it was drawn from" {
+  var player = Player.after(keep_stump + "$>w^q" + "n+$Twig$")
+  expect player.sees("▶ Twig, 3 lifts, draft") and player.sees("Stump, 2 lifts, draft · at turn 3")
+  player.press("$")
+  expect player.sees("Twig · turn 0")
+  before = copy player.app
+  player.press("u")
+  expect player.app == before
 }
 
 test "an original can't be redrawn" {

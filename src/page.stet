@@ -97,7 +97,7 @@ pub fn Page.undo(edit self) {
   @attempt.undo()
 }
 
-// A different shape makes it a draft again.
+// A different shape makes it a draft again, which carries on with the job unless that's finished.
 pub fn Page.redraw(edit self, name: Str, shape: Shape) {
   require @is_own()
   claim if shape == old @tower() {
@@ -107,10 +107,22 @@ pub fn Page.redraw(edit self, name: Str, shape: Shape) {
       and @is_own()
       and @par() is none
       and @best() is none
-      and @attempt == Attempt.new(shape)
+      and @tower() == shape
+      and @attempt
+        == if (old @attempt).job.is_finished() {
+          Attempt.new(shape)
+        } else {
+          (old @attempt).carried_to(shape)
+        }
   }
 
-  if shape == @tower() { @name = name } else { self = Page.draft(name, shape) }
+  if shape == @tower() {
+    @name = name
+  } else if @attempt.job.is_finished() {
+    self = Page.draft(name, shape)
+  } else {
+    self = Page { name, attempt: @attempt.carried_to(shape) }
+  }
 }
 
 pub fn Page.entry(self) -> Entry {

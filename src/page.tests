@@ -56,5 +56,51 @@ test "the same shape loses nothing under a new name, and another shape is a draf
 
   shape = Tower.from_drawing(each("..S\n..#", "...#\n..#", "..#\n..#\n..#"))
   page.redraw("Stub", shape)
-  expect page == Page { name: "Stub", attempt: Attempt.new(shape) }
+  var expected = Page.draft("Stub", shape)
+  expected.press("wp")
+  expect page == expected
+}
+
+test "a finished job starts afresh on another shape, even one that would allow every move" {
+  var page = own_after(each("w^mv", "w^mvp", "w^mvru"))
+  shape = Tower.from_drawing("..S\n..#")
+  page.redraw("Stump", shape)
+  expect page == Page { name: "Stump", attempt: Attempt.new(shape) }
+}
+
+test "a job goes back to just before the first move that the new shape refuses" {
+  (played, drawing, kept) = each(
+    ("w^tpw^", "...#\n...#\n...#", "w^"),       // a tie in rotten masonry
+    ("w^ttw^", "...#\n...#\n...#", "w^"),       // the same, though it's come out again
+    ("w^ptw^", "...#\n...S\n...#", "w^p"),      // a tie that's no longer at the wall
+    ("w^w^", "..S\n..#", "w^"),                 // a pole above the clock
+    ("w^w^", ".#\n..S\n...#", "w^"),            // a pole in the wall
+    ("_><", "..#\n..S\n..#", "_"),              // a walk through the wall
+    ("w^w^mv", "..#\n..#\n..S\n...#", "w^w^"),  // a mended clock that's moved up
+    ("w^w^mv", "...#\n..S\n...#", "w^w^"),      // or along
+    (">", "..#\n..S\n..#", ""),
+  )
+
+  var page = Page.draft("Hut", Tower.from_drawing("..#\n..S\n...#"))
+  page.press(played)
+  shape = Tower.from_drawing(drawing)
+  page.redraw("Hut", shape)
+
+  var expected = Page.draft("Hut", shape)
+  expected.press(kept)
+  expect page == expected
+}
+
+test "a clock that was mended lower down doesn't give a taller tower a par" {
+  var page = own_after("w^m")
+  page.redraw("Stump", Tower.from_drawing("..#\n..#\n..#"))
+  page.press("v")
+  expect not page.attempt.job.is_finished() and page.par() is none
+}
+
+test "a job that's just been started again keeps its passing, and nothing to undo" {
+  var page = own_after("w^rp")
+  page.redraw("Stump", Tower.from_drawing("..S\n..#"))
+  page.undo()
+  expect page.attempt.job.turns == 0 and page.attempt.job.passing == :held
 }

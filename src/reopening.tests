@@ -77,7 +77,7 @@ test "the chosen tower is kept, and a restart can be undone after reopening" wit
   })
 }
 
-test "a tower of mine keeps its job, par and best until it's given another shape" with scenarios {
+test "a tower of mine keeps its par and best until it's given another shape" with scenarios {
   on_a_machine(() => {
     var game = start_game()
     game.press(keep_stump + "$>w^w^__mvv" + "r>w^w^mvv" + "r>w^w^m_vv", "Stump · turn 9 · par 10")
@@ -91,10 +91,65 @@ test "a tower of mine keeps its job, par and best until it's given another shape
     game.press("$" + "u".repeat(9), "Stub · turn 8 · par 10")
     game.press("", "everyone is safely down")
 
+    // The job is finished, so it starts afresh.
     game.press("qes$$", "▶ Stub, 2 lifts, draft  ")
     game = game.reopen()
     game.press("$u", "Stub · turn 0 · draft")
     game.press(">w^w^t", "2 of 3 ties")
+    game.quit()
+  })
+}
+
+test "a redrawn tower keeps its job, its passing and its undo" with scenarios {
+  reopens = each(false, true)
+  on_a_machine(() => {
+    var game = start_game()
+    game.press("n$Copy$" + "$>w^w^w^a2t$pq" + "e+$$", "▶ Copy, 15 lifts, draft · at turn 16")
+    if reopens { game = game.reopen() }
+    game.press("", "▶ Copy, 15 lifts, draft · at turn 16")
+    game.press("$", "Copy · turn 16 · draft")
+    for text in ["Ben at lift 3", "4 poles, 2 boards", "2 of 3 ties", "Holding"] {
+      expect game.screen().contains(text)
+    }
+
+    game.press("u", "turn 10")
+    expect ["Ben on the ground", "Passing spares up"].all(text => game.screen().contains(text))
+    game.quit()
+  })
+}
+
+// Stump has a par of 8, and is three turns into a second try when it's given a third lift.
+fn game_on_redrawn_stump() -> Game {
+  game = start_game()
+  game.press(keep_stump + "$>w^w^mvv", "Its par is now 8.")
+  game.press("r>w^q" + "e+$$", "▶ Stump, 3 lifts, draft · at turn 3")
+  game
+}
+
+test "finishing a job that was kept sets the par and the best, from all of its turns"
+    with scenarios {
+  on_a_machine(() => {
+    var game = game_on_redrawn_stump()
+    game.press("$w^w^mvvv", "Its par is now 11.")
+    game.press("q", "▶ Stump, 3 lifts, par 11, best 11")
+    game = game.reopen()
+    game.press("", "▶ Stump, 3 lifts, par 11, best 11")
+    game.quit()
+  })
+}
+
+test "after redrawing, undo stops at the start of the present try" with scenarios {
+  reopens = each(false, true)
+  on_a_machine(() => {
+    var game = game_on_redrawn_stump()
+    game.press("$uuu", "Stump · turn 0")
+    if reopens {
+      game = game.reopen()
+      game.press("$", "Stump · turn 0")
+    }
+
+    // The wait shows that the undo before it has been dealt with.
+    game.press("u_", "Stump · turn 1 ")
     game.quit()
   })
 }
