@@ -1,5 +1,7 @@
 import sim
-import ./helpers { stages, stump }
+import ./drawing { Drawing, Stroke }
+import ./helpers { move_for, stages, stump, walkthroughs }
+import ./towers { contracts }
 
 fn after(actions: [Action]) -> Attempt {
   var attempt = Attempt.new(stump)
@@ -114,4 +116,90 @@ test "an attempt's moves give its job and its past again, and its latest try giv
   expect replayed(attempt.moves) == Attempt { ..attempt, refusal: none }
   expect replayed(attempt.latest_try()).job == attempt.job
   expect not attempt.latest_try().has(:restart)
+}
+
+// Each job that undo goes back through, from the present one as far as turn 0.
+fn Attempt.undone_to_start(edit self) -> List<Job> {
+  var jobs: List<Job> = [@job]
+  while @job.turns > 0 {
+    @undo()
+    jobs.push(@job)
+  }
+
+  jobs
+}
+
+// A plain model of what another tower allows, which looks at a job and not at any move.
+fn could_be_on(job: Job, tower: Tower) -> Bool {
+  layout = job.site.layout
+  ends = layout.pieces().flat_map(span => [span.first, span.second])
+  (ends + [layout.scaffolder] + layout.mates.map(mate => mate.at)).all(spot => tower.is_open(spot))
+    and layout.ties.all(tie => tower.is_sound_beside(tie))
+    and (not job.is_mended or tower.clock() == job.tower.clock())
+}
+
+fn expect_carried(attempt: Attempt, tower: Tower) {
+  var original = copy attempt, carried = attempt.carried_to(tower)
+  jobs = original.undone_to_start()
+  first_kept = if jobs.find_last_where(job => not could_be_on(job, tower)) is some(at) {
+    at + 1
+  } else {
+    0
+  }
+
+  kept = carried.undone_to_start()
+  expect kept.size == jobs.size - first_kept and carried.past.is_empty()
+  for index, job in kept {
+    was = jobs[first_kept + index]
+    expect job.tower == tower and job.site == was.site and job.passing == was.passing
+    expect job.turns == was.turns and job.is_mended == was.is_mended
+    expect job.has_built == was.has_built
+  }
+}
+
+fn along_walkthrough(index: Size, key_count: Size) -> Attempt {
+  var attempt = Attempt.new(contracts[index].tower)
+  for key in walkthroughs[index].first_bytes(key_count).chars {
+    if not key.is_space() { attempt.play(move_for(key) else panic("it has no undo")) }
+  }
+
+  attempt
+}
+
+// A step that's none is an undo. Each stroke is made that many lifts below the one before.
+test "another tower gets each job of the present try, up to the first that couldn't be on it" (
+  steps: List<Move?>,
+  strokes: List<(u8, Stroke)>,
+) {
+  index = Sim.below(contracts.size)
+  var attempt = along_walkthrough(index, Sim.below(walkthroughs[index].size))
+  for step in steps {
+    if step is some(move) { attempt.play(move) } else { attempt.undo() }
+  }
+
+  var drawing = Drawing.new(contracts[index].tower)
+  for (lifts, stroke) in strokes {
+    for _ in 0..lifts % 20 {
+      drawing.draw(:down) catch _ {}
+    }
+
+    drawing.draw(stroke) catch _ {}
+  }
+
+  expect_carried(attempt, drawing.tower)
+}
+
+test "a nearly finished job is carried as the model says, after any one stroke at any lift" {
+  var attempt = along_walkthrough(0, walkthroughs[0].size)
+  attempt.undo()
+  var at_lift = Drawing.new(attempt.job.tower)
+  for _ in attempt.job.tower.courses {
+    for stroke in [Stroke.left, :right, :switch_masonry, :insert, :remove] {
+      var drawing = copy at_lift
+      drawing.draw(stroke) catch _ { continue }
+      expect_carried(attempt, drawing.tower)
+    }
+
+    at_lift.draw(:down) catch _ {}
+  }
 }

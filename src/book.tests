@@ -102,6 +102,15 @@ test "reopening changes nothing, now or in what's played afterward" (steps: List
   }
 }
 
+test "a job that's kept whole, cut short or begun afresh is the same after reopening" {
+  var book = with_towers(["0"])
+  book.redraw("0", shapes[1])
+  book.press("w^mvr" + each("", "p", "w^", "w^t", "w^ttp", "w^m", "w^mv"))
+  book.redraw("0", each(stump, Tower.from_drawing("..#\n..S\n..#")))
+  book.press(each("", "u", "mv", "w^mvv"))
+  expect Book.of(book.contents())?.histories() == book.histories()
+}
+
 // A plain model of the scores: every finish of each tower in its present shape, in order.
 test "par is the first finish and the best is the fewest, and other towers are left alone" (
   steps: List<Step>,
