@@ -9,7 +9,12 @@ pub data Sheet { drawing: Drawing, is_new: Bool, name: Text, is_naming: Bool = f
 pub type Screen = menu | job | drawing(Sheet)
 
 // What the menu or a drawing has to say until the next key.
-pub type Notice = is_original | confirm_delete(name: Text) | limit(Limit) | bad_name(BadName)
+pub type Notice =
+  | is_original
+  | confirm_delete(name: Text)
+  | limit(Limit)
+  | bad_name(BadName)
+  | job_went_back(from_turn: Size, to_turn: Size)
 
 pub type App {
   pub screen: Screen = :menu,
@@ -44,7 +49,7 @@ pub fn App.ask_to_delete(edit self) {
 
 // Puts the drawing in the book and goes back to the menu, unless its name is refused.
 pub fn App.keep(edit self, sheet: Sheet) {
-  shape = sheet.drawing.tower
+  (shape, before) = (sheet.drawing.tower, copy @attempt().job)
   {
     if sheet.is_new { @book.add(sheet.name, shape) } else { @book.redraw(sheet.name, shape) }
   } catch reason {
@@ -53,4 +58,8 @@ pub fn App.keep(edit self, sheet: Sheet) {
   }
 
   @screen = :menu
+  turns = @attempt().job.turns
+  if not sheet.is_new and not before.is_finished() and turns < before.turns {
+    @notice = :job_went_back(before.turns, turns)
+  }
 }

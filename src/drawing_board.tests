@@ -121,6 +121,30 @@ test "a job whose clock is mended goes on, if the clock hasn't moved" {
   expect player.sees("▶ Stump, 2 lifts, par 9, best 9 · done in 9")
 }
 
+test "the menu says so if the new shape takes a job back, until the next key" {
+  var player = Player.after("n$Copy$" + "$>w^w^w^a2t$q" + "e" + "v".repeat(11) + "s$$")
+  expect player.sees("The new shape rules out turn 10 of 16. Your job is back at turn 9.")
+  expect player.sees("▶ Copy, 14 lifts, draft · at turn 9")
+  player.press("v")
+  expect not player.sees("rules out")
+
+  player = Player.after(keep_stump + "$>w^w^mvq" + "e+$$")
+  expect player.sees("The new shape rules out turn 6 of 7. Your job is back at turn 5.")
+}
+
+test "nothing is said of a job that's kept whole or was finished, or of a new tower" {
+  keys = each("$>w^qe+$$", "$>w^w^mvvqe+$$", "$>w^w^qn-$Twig$")
+  player = Player.after(keep_stump + keys)
+  expect player.app.screen == :menu and player.app.notice is none
+}
+
+test "a finished job starts afresh on another shape, with nothing to undo" {
+  var player = Player.after(keep_stump + "$>w^w^mvvq" + "e+$$")
+  expect player.sees("▶ Stump, 3 lifts, draft") and not player.sees("at turn")
+  player.press("$u")
+  expect player.sees("Stump · turn 0 · draft")
+}
+
 test "a new tower has a fresh job, and leaves the one that it was drawn from" {
   var player = Player.after(keep_stump + "$>w^q" + "n+$Twig$")
   expect player.sees("▶ Twig, 3 lifts, draft") and player.sees("Stump, 2 lifts, draft · at turn 3")
