@@ -59,6 +59,14 @@ fn main() {
     key_times.push(Clock.monotonic() - pressed)
   }
 
+  // This gives the last of my towers another lift, which plays all of its job again.
+  game.press("q^e+$")
+  game.wait_for("Name: Tower")
+  kept = Clock.monotonic()
+  game.press("$")
+  game.wait_for("15 lifts, draft · at turn {turns}")
+  Console.print("It kept a job on another shape in {Clock.monotonic() - kept}.")
+  game.press("$")
   game.quit()
 
   // The median, since the machine may stall on any one key.
