@@ -53,8 +53,19 @@ and `x` and then `y` deletes one.
 | Escape | Abandon the drawing |
 
 A name is 1 to 20 printable ASCII characters, and differs from every other tower's. Your tower may be
-impossible, so it's a *draft* until you first finish it, which sets its par. Keeping another shape
-makes it a draft again, with no best and a fresh job. A new name alone loses nothing.
+impossible, so it's a *draft* until you first finish it, which sets its par. A new name alone loses
+nothing.
+
+Keeping another shape makes it a draft again, with no par and no best, but **you keep your job**: the
+scaffolding, the ties, the stacks, the four of you, the mates' posts, the setting of `p` and the turn.
+Undo goes back as far as turn 0, and whatever came before you last started again is dropped. Finishing
+the job sets the par and the best, and counts all of its turns. There are two exceptions:
+- A job that's already finished starts afresh.
+- If the new shape wouldn't have allowed one of your moves, the job goes back to just before the
+  first such move, and the menu says so. That happens if you've tied where there's no longer sound
+  masonry, built or walked where there's now wall, built above the clock's new lift, or mended a
+  clock that has now moved. It counts even if you've since taken the tie or the piece out. The moves
+  from there on are lost.
 
 ## Rules
 
@@ -115,7 +126,8 @@ Proved of the book:
   present shape. Only a finish changes either: the first sets a draft's par, and the best is the
   fewest turns yet. Undo and starting again leave them.
 - **Redrawing** in the same shape changes only the name. Another shape leaves a draft with no best,
-  a fresh job and nothing to undo.
+  whose job is on the new shape, as is each that undo leads to. So all that's proved above holds of
+  them there. A job that was finished starts afresh, with nothing to undo.
 - **Playing, undoing, adding, redrawing or deleting one tower leaves every other as it was.** The
   original three always come first, with their names and shapes.
 - **Every name is within the limits, and no two are the same.** A key that shapes a drawing is refused
@@ -139,6 +151,8 @@ Only tested:
 - The keys, the words and the drawing. Along the walkthroughs and in random play, each load and each
   mark of a refusal is read back from the drawn scene. So are the people and spares on crowded boards.
 - That each original tower can be finished. Each has a walkthrough that does so in par.
+- That redrawing keeps an unfinished job and its undo as they stood, and takes it back only as far as
+  it must. Random play on randomly redrawn towers is compared with a plain model.
 - That reopening changes nothing. Random play that's reopened is compared with the same play that
   isn't, and whole games are quit, killed and reopened on a simulated machine.
 - The file: that a damaged book or one that's in use is refused and left alone, that a power cut
@@ -146,3 +160,5 @@ Only tested:
 - That a key reaches the proved rule for it, on the chosen tower. What each key does to a drawing,
   and when the ending announces a par or a new best.
 - That a book of 20 towers with 500 moves each opens within 2 seconds, and answers a key within 50 ms.
+  Keeping another shape plays the job again, so it's the slowest key. That one is timed, at about
+  30 ms for 500 of the slowest moves, but no test fails on its time.
