@@ -86,6 +86,10 @@ the job sets the par and the best, and counts all of its turns. There are two ex
 The claims state the rules with their own figures, apart from the code, mostly in src/statics.stet,
 src/placement.stet and src/allowed.stet.
 
+An *action* is a key that takes one turn: an arrow, `w` `a` `s` `d`, `t`, `1` `2` `3`, `m` or Space.
+The rules about a turn are proved of actions. That Enter is just a run of such turns, each one
+counted, is only tested. So is what `p`, undo and starting again do to a job.
+
 Proved, for every action in every state:
 - **It stands.** At each spot above the ground, the loads that leave equal the weight of the people
   and parts there plus the loads that arrive. Only a fixed piece carries load, or a tie that has a
@@ -102,13 +106,14 @@ Proved, for every action in every state:
   but of several overloads it may name only one. For a removal, it happens even without the weight
   of the part itself.
 - **A piece is said to be too heavy to stack** only if everything would stand without it, and no
-  stack can take it. The stack that's named is within reach and has room, and the overload is the
-  one that the part would bring there.
+  stack within reach can take it. The stack that's named is within reach and has room, and the
+  overload is the one that the part would bring there.
 - **A pass is said to be too heavy** only if the rules would allow it but for its weight, and the
   overload is the one that it would bring. Whoever is named for receiving a pass or keeping a stack
   is the lowest-numbered mate at their post there.
-- **A mate is said to be cut off** only if no way leads to their post, and to be too heavy only if
-  there's a step of theirs that would bring the collapse that's shown.
+- **A mate is said to be cut off from their post** only if no way leads there. They're said to be too
+  heavy to go on only if some step from where they stand would bring the collapse that's shown. That
+  it's the step toward their post is only tested.
 - **Nobody goes more than one step in a turn,** and that's along a piece or the ground. A mate at a
   post stays there until called.
 - **A part that moves in a turn goes just one reach:** between two mates who are at their posts for
@@ -123,11 +128,11 @@ Proved, for every action in every state:
 
 Proved of the book:
 - **A best, or the par of a tower of yours, is the turns of a finished job** on that tower, in its
-  present shape. Only a finish changes either: the first sets a draft's par, and the best is the
-  fewest turns yet. Undo and starting again leave them.
-- **Redrawing** in the same shape changes only the name. Another shape leaves a draft with no best,
-  whose job is on the new shape, as is each that undo leads to. So all that's proved above holds of
-  them there. A job that was finished starts afresh, with nothing to undo.
+  present shape. While you play, only a finish changes either: the first sets a draft's par, and the
+  best is the fewest turns yet. Undo and starting again leave them.
+- **Redrawing** in the same shape changes only the name. Another shape makes the tower a draft with
+  no best. Its job then keeps the rules above on the new shape, however far you undo. A job that was
+  finished starts afresh, with nothing to undo. How much of an unfinished job is kept is only tested.
 - **Playing, undoing, adding, redrawing or deleting one tower leaves every other as it was.** The
   original three always come first, with their names and shapes.
 - **Every name is within the limits, and no two are the same.** A key that shapes a drawing is refused
