@@ -57,3 +57,48 @@ the pole below me is out.
   copied over the book during a game is lost at the next change. If the `.lock` file is deleted
   during a game, a second game opens the same book, and a tower that it adds is lost when the first
   game next saves.
+
+## 2027-01-07, second look, at 4722e67
+
+Two more small bugs, again in the advice. I found no wrong load, turn or score, no panic and no lost
+work. The code hasn't changed since the first review, so what it found is still open.
+
+### What I tried
+- About 3 million states of random play, from all along the three walkthroughs. In each I tried what
+  the advice says, let a held-up mate wait a turn, and looked for a load that hangs though it has a
+  way down. No load did, and no mate was left held up while another way to their post was open.
+- 1,050 random steps of finishing, undoing, starting again, renaming, redrawing and reopening, against
+  a separate model of the turn, par, best and ending. The books were begun by the games at 93f1f91 and
+  ed47fce, and then opened by this one.
+- 150 kills while keys were being saved. The book always opened, and no stray file was left.
+- Old Crooked finished 100 times in one book: it opened in 0.7 s, and a key took 19 ms. At 500 times
+  that's 3.3 s and 81 ms, with 630 MB of memory.
+- Ctrl-Z at the question before a deletion, a second game while the first is suspended, function and
+  modified keys, a paste during a job, NO_COLOR, and other values of TERM and LANG.
+
+### Bugs
+
+**3. The advice says to wait for a pole while the mates are carrying the poles away.** After
+`$>w^w^w^a2t$w^w^w^a3$ppw^w^`, at turn 41, the mates are passing down, and it says "No pole is in reach
+yet. Press Enter to wait for your mates." It should say to press `p` until they pass up, since `p` and
+one Space bring a pole at turn 42. Enter sends every spare to the ground, and only then is `p` named.
+Doing as I'm told, I'm building again at turn 53, where `p` and Enter would have had me at it by 46.
+Those turns count against my score.
+
+**4. The advice asks for a chain within 3 lifts when it's the bays that are too many.** After
+`v$>w^d>`, at turn 5 on St Botolph's, it says "No pole is in reach. Spares need a chain of mates, each
+within 3 lifts of the next." All three mates and every spare are just one lift below me, so that's
+already so. NOTES.md says that the advice says what's in the way, which is that I'm 3 bays from them
+and they reach 2. One `←` brings the poles within reach. `v$w>>` gets the same advice with all four of
+us on the ground.
+
+### For the owner to decide
+- **On the way down, following the advice can strand a mate.** NOTES.md promises good advice only
+  until the clock is mended. After `n-----------$A$$>w^w^w^ta1$m`, Ada is posted at the top, and it
+  says "Take out poles above you with w". So `vw` takes out her only way down, with no warning. After
+  `vv` it says "Call the others with 1, 2 and 3", and `1` gets "Ada has no way to get here." Undo or
+  rebuilding mends it. Should the advice say to bring the mates down first?
+- **A mate can be shown as held up who never has to wait.** After `vv$<w^d>3$pp2` it says "Ben can't
+  take the next step. Overloaded!", with 26 on a board that takes 24. Space has him take that very
+  step, since Col first passes a pole down. The figure is right for the scaffolding as it stands, but
+  rule 11 says that a reason is true. Should the message allow for the passes that come first?
