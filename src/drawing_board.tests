@@ -1,5 +1,5 @@
 // These tests type keys at a screen of 80 by 24, starting from the menu.
-import ./helpers { Player, at, keep_stump }
+import ./helpers { Player, add_low_lift, at, keep_low, keep_stump }
 import ./tower { Tower }
 
 fn Player.refuses(edit self, key: Str, reason: Str) -> Bool {
@@ -119,6 +119,55 @@ test "a job whose clock is mended goes on, if the clock hasn't moved" {
   expect player.sees("Its par is now 9.")
   player.press("q")
   expect player.sees("▶ Stump, 2 lifts, par 9, best 9 · done in 9")
+}
+
+fn question(from_turn: Size, to_turn: Size) -> Text {
+  "Your job would go back from turn {from_turn} to {to_turn}. Press y to keep this shape."
+}
+
+test "a shape that would take a job back is kept only after y" {
+  var player = Player.after(add_low_lift)
+  before = copy player.app.book
+  player.press("$$")
+  expect player.sees(question(61, 9)) and player.app.book == before
+  player.press("y")
+  expect player.sees("▶ Copy, 15 lifts, draft · at turn 9")
+  expect player.sees("The new shape rules out turn 10 of 61. Your job is back at turn 9.")
+}
+
+test "any other answer only goes back to shaping, with the name remembered" {
+  var player = Player.after(add_low_lift)
+  before = copy player
+  player.press("$cat$")
+  for key in ["$", "q", "+", "\x1b", "Y", "?", "v", "\x7f", "\t", "\x1b[200~y\x1b[201~"] {
+    expect player.sees(question(61, 9)) and player.sees("Name: Copycat")
+    player.press(key)
+    expect player.screen == before.screen
+
+    // A y that comes later is too late.
+    player.press("y$$")
+  }
+
+  player.press("\x1b")
+  player.press("\x1b")
+  expect player.sees("▶ Copy, 14 lifts, draft · at turn 61") and player.app.book == before.app.book
+}
+
+test "the question waits for a name that's accepted" {
+  var player = Player.after(add_low_lift + "$" + "\x7f".repeat(4))
+  expect player.refuses("$", "A name can't be empty.")
+  player.press("y$")
+  expect player.sees(question(61, 9))
+  player.press("y")
+  expect player.sees("▶ y, 15 lifts, draft · at turn 9")
+}
+
+test "it asks even if only a step is ruled out, but not if a job is kept whole or was finished" {
+  narrowed = Player.after("n$Copy$" + "$>><w^w^w^a2$w^w^q" + "e" + "v".repeat(14) + "<$$")
+  expect narrowed.sees(question(20, 0))
+  expect Player.after("n$Copy$" + "$>w^w^w^a2t$q" + "e+$$").sees("15 lifts, draft · at turn 16")
+  finished = Player.after(keep_low + "$>w^w^w^mvvvq" + "e+$$")
+  expect finished.sees("▶ Low, 4 lifts, draft") and finished.app.attempt().job.turns == 0
 }
 
 test "the menu says so if the new shape takes a job back, until the next key" {

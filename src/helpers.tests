@@ -83,6 +83,13 @@ pub fn Player.sees(self, text: Str) -> Bool { @screen.contains(text) }
 // From the menu, with the Gatehouse chosen, this keeps its lowest two lifts as a new tower.
 pub const keep_stump = "n------------$Stump$"
 
+// The same with three lifts, the last of which is sound.
+pub const keep_low = "n-----------$Low$"
+
+// From the menu, this takes a copy of the Gatehouse to turn 61, and then draws another lift low
+// down. That moves the sound masonry away from the tie of turn 10.
+pub const add_low_lift = "n$Copy$ $>w^w^w^a2t$ w^w^w^a3$ w^w^w^at1$q e vvvvvvvvvvvvv+"
+
 // A way to finish each tower. The first line of each gets everyone onto the scaffolding, the second
 // takes out its foot and mends the clock, and the rest bring everyone down.
 pub const walkthroughs: List<Text> = [

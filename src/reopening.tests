@@ -3,7 +3,7 @@ import extra/tui
 import server/scenarios {
   HostProcess, becomes_true, read_file_bytes, set_disk_fault, start_command,
 }
-import ./helpers { keep_stump, typed }
+import ./helpers { add_low_lift, keep_stump, typed }
 import ./main
 
 type Game { process: HostProcess }
@@ -161,6 +161,27 @@ test "a drawing isn't in the book until it's kept" with scenarios {
     game.press("n-$Hut", "Name: Hut")
     game = game.reopen(is_killed: true)
     expect read_file_bytes("book") == before and not game.screen().contains("Hut")
+    game.quit()
+  })
+}
+
+test "a kill or Ctrl-C at the question about a redrawing leaves the book as it was" with scenarios {
+  is_killed = each(false, true)
+  on_a_machine(() => {
+    var game = start_game()
+    game.press(add_low_lift, "15 lifts")
+    before = read_file_bytes("book")
+    game.press("$$", "Your job would go back from turn 61 to 9.")
+    if is_killed {
+      game = game.reopen(is_killed)
+    } else {
+      game.process.type_text("\x03")
+      expect game.process.wait_for_exit(5s) == 130
+      game = start_game()
+    }
+
+    game.press("", "▶ Copy, 14 lifts, draft · at turn 61")
+    expect read_file_bytes("book") == before
     game.quit()
   })
 }
