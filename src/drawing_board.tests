@@ -1,4 +1,5 @@
 // These tests type keys at a screen of 80 by 24, starting from the menu.
+import sim
 import ./helpers { Player, add_low_lift, at, keep_low, keep_stump }
 import ./tower { Tower }
 
@@ -168,6 +169,48 @@ test "it asks even if only a step is ruled out, but not if a job is kept whole o
   expect Player.after("n$Copy$" + "$>w^w^w^a2t$q" + "e+$$").sees("15 lifts, draft · at turn 16")
   finished = Player.after(keep_low + "$>w^w^w^mvvvq" + "e+$$")
   expect finished.sees("▶ Low, 4 lifts, draft") and finished.app.attempt().job.turns == 0
+}
+
+// What a player might type, from wherever they are. Most of these redraw a tower from the menu.
+const phrases: List<Text> =
+  "e+$$ e-$$ es$$ e<$$ e>$a$ evvv<$$ evvv+$$ e$a$ n-$b$ $$ $ y y y ? \x1b".words()
+    .map(phrase => "{phrase}")
+
+// Each key draws the whole screen, so a game is kept short.
+type Choices = List<u8> where it.size <= 16
+
+// The turns from and to which a key took an unfinished job back, if it did.
+fn setback(before: Player, after: Player) -> (Size, Size)? {
+  for index, page in before.app.book.pages {
+    (was, now) = (page.attempt.job, after.app.book.pages[index].attempt.job)
+    if not was.is_finished() and now.turns < was.turns { return (was.turns, now.turns) }
+  }
+
+  none
+}
+
+fn Player.is_asked(self) -> Bool { @sees("Press y to keep this shape.") }
+
+test "short of undo or a restart, a job goes back only at a y, and just as the question said" (
+  choices: Choices,
+) {
+  play = "<>>w^w^w^tta2$pmvvv2$r>w^"
+  var player = Player.after(keep_low + "$" + play.first_bytes(Sim.below(play.size)) + "q")
+  for choice in choices {
+    for key in phrases[choice % phrases.size].chars {
+      before = copy player
+      player.press("{key}")
+      is_agreed = before.is_asked() and key == 'y'
+      match setback(before, player) {
+        some((from_turn, to_turn)) => expect is_agreed and before.sees(question(from_turn, to_turn))
+        none => expect not is_agreed
+      }
+
+      if (before.is_asked() or player.is_asked()) and not is_agreed {
+        expect player.app.book == before.app.book
+      }
+    }
+  }
 }
 
 test "the menu says so if the new shape takes a job back, until the next key" {
