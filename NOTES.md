@@ -1,10 +1,7 @@
 # Notes
 
 ## Open questions about the spec
-- What should redrawing do with a job that the new shape wouldn't have allowed? Keeping it whole
-  could leave a tie in rotten masonry, a piece in the wall or above the clock, or a par for a clock
-  that was never reached, against rules 2, 6 and 7. For now the job goes back to just before the
-  first such move, and the menu says so. It could instead start afresh, or the shape be refused.
+None.
 
 ## Rules that must always hold
 1. Nothing and nobody is ever left unsupported or overloaded, whatever I or my mates do.
@@ -27,6 +24,8 @@
     screen says that my work isn't saved.
 13. Nothing that I do to one tower changes another.
 14. A book that can't be opened, is damaged, breaks the rules or is in use is left untouched.
+15. No redraw takes an unfinished job back without my `y`, and the turns in the question are the
+    true ones. Until then the book is unchanged.
 
 ## Other rules that a player would notice
 - Each action takes a turn. A refused one doesn't, and nor do `p`, undo or the help.
@@ -85,8 +84,8 @@
 - A job is kept only up to the first move of the present try that the new shape would refuse, even
   if that tie or piece has since come out. Moving a mended clock takes it back to before the mending.
   Any `p` before that move stays. The later moves are gone, even if I draw the old shape again.
-- If redrawing takes an unfinished job back, the menu says to which turn and from which, until the
-  next key.
+- Once I've agreed that redrawing takes a job back, the menu says to which turn and from which, until
+  the next key. Only a small `y` agrees. Ctrl-C and Ctrl-Z still work at the question, and count as no.
 - While drawing, the cursor is refused above the clock's lift and below the ground, and `q` does
   nothing. While naming, `q` and `?` are letters, and a refused name stays to be mended.
 - Names that differ only in capitals are different names.

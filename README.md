@@ -62,10 +62,11 @@ Undo goes back as far as turn 0, and whatever came before you last started again
 the job sets the par and the best, and counts all of its turns. There are two exceptions:
 - A job that's already finished starts afresh.
 - If the new shape wouldn't have allowed one of your moves, the job goes back to just before the
-  first such move, and the menu says so. That happens if you've tied where there's no longer sound
-  masonry, built or walked where there's now wall, built above the clock's new lift, or mended a
-  clock that has now moved. It counts even if you've since taken the tie or the piece out. The moves
-  from there on are lost.
+  first such move. That happens if you've tied where there's no longer sound masonry, built or
+  walked where there's now wall, built above the clock's new lift, or mended a clock that has now
+  moved. It counts even if you've since taken the tie or the piece out. **The game asks first,** and
+  says from which turn to which. `y` keeps the shape, and the moves from there on are lost. Any other
+  key goes back to shaping the drawing, with the name that you typed remembered.
 
 ## Rules
 

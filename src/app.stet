@@ -14,6 +14,7 @@ pub type Notice =
   | confirm_delete(name: Text)
   | limit(Limit)
   | bad_name(BadName)
+  | confirm_redraw(from_turn: Size, to_turn: Size)
   | job_went_back(from_turn: Size, to_turn: Size)
 
 pub type App {
@@ -47,19 +48,33 @@ pub fn App.ask_to_delete(edit self) {
   @notice = if page.is_own() { Notice.confirm_delete(page.name) } else { Notice.is_original }
 }
 
-// Puts the drawing in the book and goes back to the menu, unless its name is refused.
-pub fn App.keep(edit self, sheet: Sheet) {
-  (shape, before) = (sheet.drawing.tower, copy @attempt().job)
+// Puts the drawing in the book and goes back to the menu, unless its name is refused. If that would
+// take an unfinished job back, and the player hasn't agreed, it only asks.
+pub fn App.keep(edit self, sheet: Sheet, is_agreed: Bool) {
+  var book = copy @book
+  shape = sheet.drawing.tower
   {
-    if sheet.is_new { @book.add(sheet.name, shape) } else { @book.redraw(sheet.name, shape) }
+    if sheet.is_new { book.add(sheet.name, shape) } else { book.redraw(sheet.name, shape) }
   } catch reason {
     @notice = :bad_name(reason)
     return
   }
 
-  @screen = :menu
-  turns = @attempt().job.turns
-  if not sheet.is_new and not before.is_finished() and turns < before.turns {
-    @notice = :job_went_back(before.turns, turns)
+  (from_turn, to_turn) = (@attempt().job.turns, book.page().attempt.job.turns)
+  if not sheet.is_new and not @attempt().job.is_finished() and to_turn < from_turn {
+    if not is_agreed {
+      @notice = :confirm_redraw(from_turn, to_turn)
+      return
+    }
+
+    @notice = :job_went_back(from_turn, to_turn)
   }
+
+  (@book, @screen) = (book, :menu)
+}
+
+// Keeps the shape that was asked about, or else goes back to shaping it.
+pub fn App.answer_redraw(edit self, is_agreed: Bool) {
+  :drawing(sheet) = edit @screen else panic("only a drawing asks this")
+  if is_agreed { @keep(copy sheet, is_agreed) } else { sheet.is_naming = false }
 }

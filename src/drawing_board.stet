@@ -24,6 +24,7 @@ const drawing_keys =
   " ↑↓ lift  ←→ wall  s masonry  + copy  - remove  enter name  esc abandon  ? help"
 
 const naming_keys = " enter keep  esc abandon"
+const answering_keys = " y keep  any other key goes back to shaping"
 
 const cursor_style = Style { bold: true, reverse: true }
 
@@ -46,8 +47,13 @@ pub fn show(edit app: App) {
 
   notice = if app.notice is some(reason) { words.notice(reason) } else { "" }
   ui.label(" {notice}", style: Style { color: scene.red })
-  ui.label(if sheet.is_naming { naming_keys } else { drawing_keys }, style: Style { reverse: true })
-  if is_named { app.keep(copy sheet) }
+  ui.label(key_summary(sheet, app.notice), style: Style { reverse: true })
+  if is_named { app.keep(copy sheet, is_agreed: false) }
+}
+
+fn key_summary(sheet: Sheet, notice: Notice?) -> Str {
+  if notice is some(:confirm_redraw(_, _)) { return answering_keys }
+  if sheet.is_naming { naming_keys } else { drawing_keys }
 }
 
 fn handle_drawing_keys(edit sheet: Sheet, edit notice: Notice?) {

@@ -214,13 +214,13 @@ test "short of undo or a restart, a job goes back only at a y, and just as the q
 }
 
 test "the menu says so if the new shape takes a job back, until the next key" {
-  var player = Player.after("n$Copy$" + "$>w^w^w^a2t$q" + "e" + "v".repeat(11) + "s$$")
+  var player = Player.after("n$Copy$" + "$>w^w^w^a2t$q" + "e" + "v".repeat(11) + "s$$y")
   expect player.sees("The new shape rules out turn 10 of 16. Your job is back at turn 9.")
   expect player.sees("▶ Copy, 14 lifts, draft · at turn 9")
   player.press("v")
   expect not player.sees("rules out")
 
-  player = Player.after(keep_stump + "$>w^w^mvq" + "e+$$")
+  player = Player.after(keep_stump + "$>w^w^mvq" + "e+$$y")
   expect player.sees("The new shape rules out turn 6 of 7. Your job is back at turn 5.")
 }
 
@@ -256,6 +256,7 @@ test "the help and the key bars give the keys, whole" {
   expect Player.after("").sees("n new  e redraw")
   expect Player.after("n").sees("s masonry  + copy  - remove  enter name  esc abandon  ? help")
   expect Player.after("n$").sees("enter keep  esc abandon")
+  expect Player.after(add_low_lift + "$$").sees("y keep  any other key goes back to shaping")
   help = Player.after(each("?", "n?"))
   expect help.sees("draw a new tower") and help.sees("enter names the tower, esc abandons")
   expect Player.after("n-?-\x1b").screen == Player.after("n-q").screen

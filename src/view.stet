@@ -50,9 +50,13 @@ fn show_screen(edit app: App) {
   ui.intercept_keys(event => {
     is_at_job = app.screen == :job and not app.is_help_open
     app.has_just_waited = is_at_job and event is :key(:enter | :char(' '), :plain)
-    if app.notice.take() is not some(:confirm_delete(_)) { return false }
+    is_yes = event is :key(:char('y'), :plain)
+    match app.notice.take() {
+      some(:confirm_delete(_)) => if is_yes { app.book.delete() }
+      some(:confirm_redraw(_, _)) => app.answer_redraw(is_yes)
+      else => return false
+    }
 
-    if event is :key(:char('y'), :plain) { app.book.delete() }
     event is not :key(:char('c' | 'z'), :ctrl)
   })
 

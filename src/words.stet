@@ -104,6 +104,8 @@ pub fn notice(reason: Notice) -> Text {
     :bad_name(:unprintable) => "A name can have only printable ASCII characters."
     :bad_name(:too_long) => "A name can't have more than {max_name_size} characters."
     :bad_name(:taken) => "Another tower already has that name."
+    :confirm_redraw(from, to) =>
+      "Your job would go back from turn {from} to {to}. Press y to keep this shape."
     :job_went_back(from, to) =>
       "The new shape rules out turn {to + 1} of {from}. Your job is back at turn {to}."
   }
