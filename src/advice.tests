@@ -5,7 +5,7 @@ import extra/tui { Frame }
 import ./app { App }
 import ./crew { Passing }
 import ./drawing { Drawing, Stroke }
-import ./helpers { replay, stages, typed, walkthroughs }
+import ./helpers { keep_low, replay, stages, typed, walkthroughs }
 import ./job { Action }
 import ./layout { Kind, Mate, Part, Span, yard }
 import ./scene { Highlight }
@@ -38,6 +38,8 @@ fn Game.message(self) -> Text {
 }
 
 fn message_after(keys: Str) -> Text { Game.new(gatehouse, keys).message() }
+
+fn message_on_low(keys: Str) -> Text { message_after("q{keep_low}${keys}") }
 
 test "a pass that's too heavy isn't blamed on the chain" {
   game = Game.new(gatehouse, "w^a<1$w^w^w^w")
@@ -96,6 +98,26 @@ test "a chain is asked for when no way of passing would help" {
 test "under a pole, the advice is to climb it" {
   expect message_after(">w") == "There's a pole above you. Press ↑ to climb it."
   expect message_after(">w^").starts_with("Press w to fix a pole")
+}
+
+test "with no poles left, a way that's already fixed is still followed to the clock" {
+  var game = Game.new(gatehouse, walkthroughs[0].lines()[0] + "vvvvvvvvvvvs^s^^^^^^^^^^>t2$w^w")
+  expect game.job().turns == 111 and game.message().ends_with("Climb to it with ↑.")
+  game.press("v")
+  expect game.message().ends_with("Climb to it with ↑.")
+  game.press("<")
+  expect game.message().ends_with("Walk to it with →.")
+}
+
+test "on the clock's lift, no mate is asked for to go higher" {
+  expect message_on_low("w^w^w^") == "The clock is on this lift. Press d to fix a board toward it."
+  expect message_on_low("w^w^w^d").ends_with("Walk to it with →.")
+}
+
+test "a way to the clock comes before a tie, unless its first step is too heavy" {
+  expect message_on_low(">w^w^w^q" + "e+$$" + "$w").ends_with("Climb to it with ↑.")
+  step = "qn" + "-".repeat(13) + "$Step$"
+  expect message_after(step + "$<w^d>2d<$").starts_with("A step toward the clock would overload")
 }
 
 test "under an overhang, the advice says that the masonry is in the way" {
