@@ -3,9 +3,10 @@ import sim
 import extra/term_ui as ui
 import extra/tui { Frame }
 import ./app { App }
+import ./attempt { Attempt }
 import ./crew { Passing }
 import ./drawing { Drawing, Stroke }
-import ./helpers { keep_low, replay, stages, typed, walkthroughs }
+import ./helpers { keep_low, move_for, replay, stages, typed, walkthroughs }
 import ./job { Action }
 import ./layout { Kind, Mate, Part, Span, yard }
 import ./scene { Highlight }
@@ -13,6 +14,7 @@ import ./site { Collapse, Site }
 import ./tower { Direction, Spot, Tower }
 import ./towers { contracts }
 import ./view
+import ./words
 
 type Game { app: App, session: ui.Session, screen: Text = "" }
 
@@ -530,4 +532,100 @@ test "the advice is good on any tower that the player can draw" (
 test "on a lift of one bay, the advice says that there's no space for a board" {
   chimney = Tower.from_drawing(".#\n.#\n.S\n...#\n..#")
   expect advice_after(chimney, "<w^w^w^").ends_with("but there's no space for one here.")
+}
+
+// Sound on every lift, so that a tie is often on offer.
+const keep = Tower.from_drawing("...S\n...S\n...S\n...S\n...S\n...#")
+
+// Jobs with a way to the clock, or two, or most of one.
+const near_the_clock: List<(Tower, Text)> = [
+  (barn, "w^w^d>d<"),
+  (barn, "w^w^d>12<$"),
+  (barn, ">>w^wa<s"),
+  (barn, "<w^w^d>d>d<<vv"),
+  (mushroom, "<w^d>w"),
+  (keep, "w^w^d2$w^w^w^"),
+  (keep, ">w^w^a<s^v2$>w^w^w"),
+  (contracts[gatehouse].tower, ">w^w^w^a2t$w^w^w^a3$w^w^w^at1$w^w^w^dvvvvvvvvvvvs^s^^^^^^^^^^>t2$"),
+]
+
+// Plays on from an opening, and checks the advice after each key. With no screen, it's far quicker
+// than `play`.
+fn wander(opening: (Tower, Text), choices: [u8], check: fn(Job, Str)) {
+  (tower, start) = opening
+  var attempt = Attempt.new(tower)
+  for key in (start + choices.map(choice => copy moves[choice % moves.size]).join("")).chars {
+    if move_for(key) is some(move) { attempt.play(move) } else { attempt.undo() }
+    if attempt.job.is_finished() { return }
+    check(attempt.job, advice_for(attempt.job))
+  }
+}
+
+fn advice_for(job: Job) -> Text {
+  match next_step(job) {
+    :tip(message) => message
+    :stopped(mate, pass) => words.heavy_pass(mate, pass)
+  }
+}
+
+// Each arrow that begins a shortest way to the clock. It spreads out from there, a step at a time.
+fn ways_to_clock(job: Job) -> List<Direction> {
+  layout = job.site.layout
+  var ring: List<Spot> = [job.tower.clock()], inside = List<Spot>()
+  while not ring.is_empty() and not ring.has(layout.scaffolder) {
+    inside.extend(ring)
+    ring = ring
+      .flat_map(spot => Direction.all.filter_map(way => layout.step_from(spot, way)))
+      .filter(spot => job.tower.is_open(spot) and not inside.has(spot))
+  }
+
+  Direction.all.filter(
+    way => layout.step_from(layout.scaffolder, way) is some(next) and inside.has(next)
+  )
+}
+
+fn Job.accepts(self, action: Action) -> Bool {
+  _ = @after(action) catch _ { return false }
+  true
+}
+
+const arrows: List<(Direction, Text)> = [(:up, "↑"), (:down, "↓"), (:left, "←"), (:right, "→")]
+
+fn expect_sent_to_clock(job: Job, message: Str) {
+  (layout, clock) = (job.site.layout, job.tower.clock())
+  here = layout.scaffolder
+  if job.is_mended or here == clock or layout.pieces().is_empty() { return }
+
+  named = arrows.filter(((_, arrow)) => message.contains("with {arrow}")).map(((way, _)) => way)
+  expect named.all(way => job.accepts(:move(way)))
+
+  ways = ways_to_clock(job)
+  can_tie = not layout.ties.has(here) and job.accepts(:tie_or_untie)
+  if ways.is_empty() and here.lift < clock.lift {
+    expect not message.contains("clock")
+  } else if ways.any(way => job.accepts(:move(way))) {
+    expect named.size == 1 and ways.has(named[0]) and message.contains("clock")
+  } else if can_tie {
+    expect message.contains("Press t to tie")
+  } else if not ways.is_empty() or (has_piece(job, :right) and not job.accepts(:move(:right))) {
+    expect message.starts_with("A step toward the clock would overload something.")
+  } else {
+    expect message.starts_with("The clock is on this lift.")
+  }
+}
+
+test "at every stage, a way to the clock comes first, and then crossing to it" {
+  for stage in stages { expect_sent_to_clock(stage, advice_for(stage)) }
+}
+
+test "whatever the player does, a way to the clock comes first, and then crossing to it" (
+  choices: Choices,
+) {
+  set_time_limit(120s)
+  for opening in near_the_clock {
+    wander(opening, choices, (job, message) => {
+      expect_sent_to_clock(job, message)
+      if not job.site.layout.pieces().is_empty() { expect_good_advice(job) }
+    })
+  }
 }
