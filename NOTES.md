@@ -56,6 +56,11 @@ None.
 - From the first piece fixed until the clock is mended, the advice offers to fix a pole, a board or a
   tie only with a key that would do just that. Otherwise it says to climb or walk on, or what's in
   the way: masonry, weight, or no spare in reach.
+- Until the clock is mended, if what's fixed leads to it, the advice names an arrow that begins a
+  shortest way, ahead of other advice. If every such step is too heavy, it offers a tie if `t` would
+  fix one, and otherwise says that weight is in the way.
+- With no such way, on the clock's lift, it offers a tie or else gives the advice for crossing: walk
+  on, fix a board, or why I can't.
 - A part to fix comes from the stack underfoot, or else from the nearest mate. A removed part goes
   to the nearest mate with room, or else underfoot. Masonry doesn't block a reach.
 - If everything would stand without a piece, but it would overload something on every stack that has

@@ -3,9 +3,10 @@ import ./crew { HeavyPass, Passing, reach_lifts }
 import ./job { Action, Job }
 import ./layout { Layout, Mate, Span }
 import ./scaffolder { Refusal }
-import ./tower { Direction }
+import ./tower { Direction, Spot }
 
 const ease_the_load = "Lighten the load, or give it another way."
+const step_is_too_heavy = "A step toward the clock would overload something. {ease_the_load}"
 
 // A mate who's stopped by weight needs marks on the scene, as well as words.
 pub type Advice = tip(Text) | stopped(Mate, HeavyPass)
@@ -18,6 +19,12 @@ fn going_up(job: Job) -> Advice {
   layout = job.site.layout
   here = layout.scaffolder
   if here == job.tower.clock() { return :tip("You're at the clock. Press m to mend it.") }
+
+  steps = first_steps_to_clock(job)
+  if steps.first_where(step => refusal_of(job, :move(step)) is none) is some(step) {
+    return :tip("The scaffolding reaches the clock. {how_to_go(step)}")
+  }
+
   if layout.pieces().is_empty() {
     if not job.has_built or can_fix(job, :up) {
       return :tip("Get to the clock. Walk with ← and →, press w to fix a pole, and ↑ to climb it.")
@@ -32,6 +39,8 @@ fn going_up(job: Job) -> Advice {
     return :tip("This masonry is sound. Press t to tie to it, and give the load another way.")
   }
 
+  if not steps.is_empty() { return :tip(step_is_too_heavy) }
+  if here.lift == job.tower.clock().lift { return :tip(crossing_to_clock(job)) }
   if not layout.parts.any(part => part.kind == :pole and part.place is :stacked(_)) {
     return :tip(
       "No poles are left. Once a tie can take the load, go to just above the lowest and press s."
@@ -39,6 +48,34 @@ fn going_up(job: Job) -> Advice {
   }
 
   if is_pole_in_reach(layout) { :tip(building(job)) } else { getting_poles(job) }
+}
+
+table how_to_go(step: Direction) -> Str {
+  :up    => "Climb to it with ↑."
+  :down  => "Climb down with ↓ to get around to it."
+  :left  => "Walk around to it with ←."
+  :right => "Walk to it with →."
+}
+
+// Each step that begins a shortest way there, since one may be too heavy where another isn't.
+fn first_steps_to_clock(job: Job) -> List<Direction> {
+  layout = job.site.layout
+  distance = distance_to_clock(job, layout.scaffolder) else return []
+  Direction.all.filter(step => {
+    layout.step_from(layout.scaffolder, step) is some(next)
+      and distance_to_clock(job, next) == distance - 1
+  })
+}
+
+// It's counted in steps, along the ground and what's fixed.
+fn distance_to_clock(job: Job, from: Spot) -> Int? {
+  var spot = from, distance = 0
+  while spot != job.tower.clock() {
+    spot = try crew.first_step(job.site.layout, spot, job.tower.clock())
+    distance += 1
+  }
+
+  distance
 }
 
 fn getting_poles(job: Job) -> Advice {
@@ -75,7 +112,7 @@ fn building(job: Job) -> Text {
     return "Any higher is out of reach. {posting_a_mate(job)}"
   }
 
-  if here.lift == job.tower.clock().lift { crossing_to_clock(job) } else { climbing(job) }
+  climbing(job)
 }
 
 fn posting_a_mate(job: Job) -> Text {
@@ -110,7 +147,7 @@ fn crossing_to_clock(job: Job) -> Text {
     return "The clock is on this lift. Walk to it with →."
   }
 
-  "A step toward the clock would overload something. {ease_the_load}"
+  step_is_too_heavy
 }
 
 fn climbing(job: Job) -> Text {

@@ -285,7 +285,8 @@ fn is_short_of_poles(job: Job) -> Bool {
   layout = job.site.layout
   here = layout.scaffolder
   can_tie = job.tower.is_sound_beside(here) and not layout.ties.has(here) and layout.ties.size < 3
-  not (job.is_mended or here == job.tower.clock() or layout.pieces().is_empty() or can_tie)
+  is_near_clock = here.lift == job.tower.clock().lift or not ways_to_clock(job).is_empty()
+  not (job.is_mended or is_near_clock or layout.pieces().is_empty() or can_tie)
     and layout.pieces().count(span => span.kind() == :pole) < 12
     and not can_reach(layout, :pole)
     and not job.is_crew_busy()
@@ -425,7 +426,6 @@ fn expect_offers_kept(job: Job, message: Str) {
 // What the advice says in place of an offer, and the action that would show it to be true.
 const overloads: List<(Text, Action)> = [
   ("Climbing the pole above you would overload", :move(:up)),
-  ("A step toward the clock would overload", :move(:right)),
   ("Another pole here would overload", :fix_or_remove(:up)),
   ("get to it, but one here would overload", :fix_or_remove(:right)),
 ]
@@ -434,6 +434,10 @@ fn expect_obstacles_real(job: Job, message: Str) {
   here = job.site.layout.scaffolder
   for (phrase, action) in overloads {
     if message.contains(phrase) { expect job.after(action) fails :collapse(_) }
+  }
+
+  if message.contains("A step toward the clock would overload") {
+    expect job.after(:move(ways_to_clock(job).first() else :right)) fails :collapse(_)
   }
 
   if message.contains("Press ↑") { expect job.after(:move(:up)) succeeds }
@@ -532,6 +536,24 @@ test "the advice is good on any tower that the player can draw" (
 test "on a lift of one bay, the advice says that there's no space for a board" {
   chimney = Tower.from_drawing(".#\n.#\n.S\n...#\n..#")
   expect advice_after(chimney, "<w^w^w^").ends_with("but there's no space for one here.")
+}
+
+test "a way to the clock may begin by leading away from it" {
+  expect advice_after(mushroom, "<w^d>w<v>").ends_with("Walk around to it with ←.")
+  expect advice_after(mushroom, "<w^d>w<w^").ends_with("Climb down with ↓ to get around to it.")
+}
+
+test "where a step toward the clock is too heavy, a tie is offered if one would go in" {
+  ledge = Tower.from_drawing(".#\n..S\n..#")
+  expect advice_after(ledge, "w^a<w12>$").contains("Press t to tie")
+  expect advice_after(ledge, "w^a<w12>$t").starts_with("A step toward the clock would overload")
+}
+
+test "of two shortest ways to the clock, one that isn't too heavy is named" {
+  (tower, keys) = (Tower.from_drawing("..S\n...#\n...#"), "<w^w^d>tsvad>1<2$3<$")
+  job = copy replay(tower, keys)[keys.size]
+  expect ways_to_clock(job) == [:up, :right] and not job.accepts(:move(:right))
+  expect advice_for(job).ends_with("Climb to it with ↑.")
 }
 
 // Sound on every lift, so that a tie is often on offer.
