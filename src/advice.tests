@@ -84,6 +84,29 @@ test "passing down is named when the poles are above" {
   expect message_after(">w^w^w^a2$ w^w^w^a3$ vvvvvv1$") == pass_up.replace("up,", "down,")
 }
 
+const wait_for_mates = "No pole is in reach yet. Press Enter to wait for your mates."
+
+test "Enter isn't offered while the mates carry the poles away, or would hold them" {
+  var game = Game.new(gatehouse, ">w^w^w^a2t$ w^w^w^a3$ ppw^w^")
+  expect game.job().turns == 41 and game.message() == pass_up
+  game.press("p")
+  expect game.message() == wait_for_mates
+  game.press("$")
+  expect game.job().turns == 46 and can_reach(game.job().site.layout, :pole)
+
+  expect message_after(">w^w^w^a2w^p") == pass_up
+}
+
+test "a chain is asked for when the mates are busy, but no pole will come" {
+  expect message_after(">w^w^w^a231<").contains("a chain of mates")
+}
+
+test "Enter is offered when the wait would end with a mate stopped by weight" {
+  keys = ">w^w^w^a2322w^w^w^w^"
+  expect message_after(keys) == wait_for_mates
+  expect message_after(keys + "$").starts_with("Ada can't pass a pole to Ben.")
+}
+
 // Passing up is stopped by weight, and passing down would bring a pole.
 const stopped_above = ">w^w^w^a2t$ w^w^w^a3$ w^w^w^at1$ putpp$ 1$ vvvv$ p$"
 
