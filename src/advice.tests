@@ -303,7 +303,7 @@ fn can_reach(layout: Layout, kind: Kind) -> Bool {
   )
 }
 
-// There are spare poles, but none is in reach or coming, and there's no better advice to give.
+// There are spare poles, but none is in reach, and there's no better advice to give.
 fn is_short_of_poles(job: Job) -> Bool {
   layout = job.site.layout
   here = layout.scaffolder
@@ -312,20 +312,40 @@ fn is_short_of_poles(job: Job) -> Bool {
   not (job.is_mended or is_near_clock or layout.pieces().is_empty() or can_tie)
     and layout.pieces().count(span => span.kind() == :pole) < 12
     and not can_reach(layout, :pole)
-    and not job.is_crew_busy()
 }
 
-// The setting that would bring a pole within reach, found by pressing p and Enter.
-fn Game.helpful_setting(self) -> Passing? {
-  var helpful = List<Passing>()
-  for presses in 1..=2 {
-    var attempt = copy @app.attempt()
-    for _ in 0..presses { attempt.change_passing() }
-    attempt.wait_for_crew()
-    if can_reach(attempt.job.site.layout, :pole) { helpful.push(attempt.job.passing) }
-  }
+// The job after p is pressed this many times, and then Enter.
+fn Job.after_waiting(self, presses: Size) -> Job {
+  var later = copy self
+  for _ in 0..presses { later.change_passing() }
+  later.wait_for_crew()
+  later
+}
 
-  if helpful.has(:upward) { Passing.upward } else { helpful.first() }
+table Remedy | phrase: Str {
+  wait       | "Press Enter to wait"
+  pass_up    | "Press p until your mates are passing up"
+  pass_down  | "Press p until your mates are passing down"
+  hold       | "Press p until your mates are holding"
+  chain      | "chain"
+  lighten    | "can't pass"
+}
+
+fn remedy_for(job: Job) -> Remedy? {
+  if not is_short_of_poles(job) { return none }
+
+  waits = [0, 1, 2].map(presses => job.after_waiting(presses))
+  helpful = waits.filter(later => can_reach(later.site.layout, :pole)).map(later => later.passing)
+  if helpful.has(job.passing) { return Remedy.wait }
+  if helpful.has(:upward) { return Remedy.pass_up }
+  if helpful.has(:downward) { return Remedy.pass_down }
+  if helpful.has(:held) { return Remedy.hold }
+  if stopped_by_weight(waits[0]) is none { return Remedy.chain }
+  if waits[0].turns > job.turns { Remedy.wait } else { Remedy.lighten }
+}
+
+fn expect_remedy(message: Str, wanted: Remedy?) {
+  for remedy in Remedy.all { expect message.contains(remedy.phrase) == (remedy == wanted) }
 }
 
 // The ending, a refusal and a mate who's held up come before all advice.
@@ -351,18 +371,13 @@ fn Game.expect_overload(self, trouble: Str, why: Collapse, is_lasting: Bool) {
 
 fn expect_true_reason(game: Game, key: Char) {
   (job, message) = (game.job(), game.message())
-  is_short = not game.has_news() and is_short_of_poles(job)
-  setting = if is_short { game.helpful_setting() } else { none }
-  is_stuck = is_short and setting is none
-  is_asked = is_stuck or (not game.has_news() and key is '$' | '_')
+  remedy = if game.has_news() { none } else { remedy_for(job) }
+  is_asked = remedy == :lighten or (not game.has_news() and key is '$' | '_')
   if is_asked and stopped_by_weight(job) is some((trouble, why)) {
     return game.expect_overload(trouble, why, is_lasting: true)
   }
 
-  expect not message.contains("can't pass")
-  expect message.contains("Press p until your mates are passing up") == (setting == :upward)
-  expect message.contains("Press p until your mates are passing down") == (setting == :downward)
-  expect message.contains("chain") == is_stuck
+  expect_remedy(message, remedy)
   if not game.has_news() { game.expect_marks(Highlight {}) }
 }
 
@@ -671,6 +686,22 @@ test "whatever the player does, a way to the clock comes first, and then crossin
     wander(opening, choices, (job, message) => {
       expect_sent_to_clock(job, message)
       if not job.site.layout.pieces().is_empty() { expect_good_advice(job) }
+    })
+  }
+}
+
+// Jobs with spares up the tower, and mates on the move.
+const supply_lines: List<Text> = [
+  ">w^w^w^a2t$w^w^w^a3$ppw^w^",
+  ">w^w^w^a231<",
+  ">w^w^w^a2322w^w^w^w^",
+]
+
+test "whatever the player does, Enter or p is offered just when it would help" (choices: Choices) {
+  set_time_limit(120s)
+  for start in supply_lines {
+    wander((contracts[gatehouse].tower, start), choices, (job, message) => {
+      expect_remedy(message, remedy_for(job))
     })
   }
 }
