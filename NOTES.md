@@ -50,9 +50,11 @@ None.
   lowest-numbered such mate and the pass that they'd try first, with its overload and marks. That's
   shown after Enter or Space until the next key, whatever that is, and in place of the advice that
   asks for a chain. The ending, a refusal and a mate who's held up all come before it.
-- Before the advice asks for a chain, it sees whether another setting of `p`, followed by Enter,
-  would leave a pole within reach. If so it names that setting, upward if both would do. That comes
-  before a pass that's stopped by weight, except just after Enter or Space.
+- With a piece fixed and no pole in reach, the advice offers Enter if that wait would leave one within
+  reach. Otherwise it names the setting of `p` that would: upward, or else downward, or else holding.
+  That comes before a pass that's stopped by weight, except just after Enter or Space. If none would,
+  it asks for a chain, unless the mates are busy and the wait would end with one of them stopped by
+  weight. Then it offers Enter.
 - From the first piece fixed until the clock is mended, the advice offers to fix a pole, a board or a
   tie only with a key that would do just that. Otherwise it says to climb or walk on, or what's in
   the way: masonry, weight, or no spare in reach.

@@ -78,31 +78,41 @@ fn distance_to_clock(job: Job, from: Spot) -> Int? {
   distance
 }
 
-fn getting_poles(job: Job) -> Advice {
-  if job.is_crew_busy() {
-    return :tip("No pole is in reach yet. Press Enter to wait for your mates.")
-  }
+// The settings of p, in the order that they're preferred.
+const settings: List<(Passing, Text)> = [
+  (:upward, "passing up"),
+  (:downward, "passing down"),
+  (:held, "holding spares"),
+]
 
-  for (passing, way) in [(Passing.upward, "up"), (Passing.downward, "down")] {
-    if would_bring_pole(job, passing) {
+fn getting_poles(job: Job) -> Advice {
+  wait = Advice.tip("No pole is in reach yet. Press Enter to wait for your mates.")
+  waited = after_waiting(job, job.passing)
+  if is_pole_in_reach(waited.site.layout) { return wait }
+
+  for (passing, doing) in settings {
+    if passing != job.passing and is_pole_in_reach(after_waiting(job, passing).site.layout) {
       return :tip(
-        "No pole is in reach. Press p until your mates are passing {way}, and then wait with Enter."
+        "No pole is in reach. Press p until your mates are {doing}, and then wait with Enter."
       )
     }
   }
 
-  if job.stopped_mate() is some((mate, pass)) { return :stopped(mate, pass) }
+  if waited.stopped_mate() is some((mate, pass)) {
+    return if job.is_crew_busy() { wait } else { :stopped(mate, pass) }
+  }
+
   :tip(
     "No pole is in reach. Spares need a chain of mates, each within {reach_lifts} lifts of the next."
   )
 }
 
-// Whether Enter would leave a pole within reach, if the mates were passing this way.
-fn would_bring_pole(job: Job, passing: Passing) -> Bool {
+// The job as Enter would leave it, if the mates were passing this way.
+fn after_waiting(job: Job, passing: Passing) -> Job {
   var later = copy job
   while later.passing != passing { later.change_passing() }
   later.wait_for_crew()
-  is_pole_in_reach(later.site.layout)
+  later
 }
 
 fn building(job: Job) -> Text {

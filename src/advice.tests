@@ -19,6 +19,7 @@ import ./words
 type Game { app: App, session: ui.Session, screen: Text = "" }
 
 const gatehouse = 0
+const st_botolphs = 1
 const old_crooked = 2
 
 fn Game.new(tower: Size, keys: Str) -> Game {
@@ -95,6 +96,14 @@ test "Enter isn't offered while the mates carry the poles away, or would hold th
   expect game.job().turns == 46 and can_reach(game.job().site.layout, :pole)
 
   expect message_after(">w^w^w^a2w^p") == pass_up
+}
+
+test "holding is named when either way of passing would carry the poles off" {
+  // Ben is going back to his stack, between two mates who are 3 bays from the scaffolder.
+  var game = Game.new(st_botolphs, "w^a<s> w^d>d2$p <w^a<1$ >vv<23$ >^>2>")
+  expect game.message() == wait_for_mates
+  game.press(each("p", "pp"))
+  expect game.message() == pass_up.replace("passing up", "holding spares")
 }
 
 test "a chain is asked for when the mates are busy, but no pole will come" {
