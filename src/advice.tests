@@ -170,6 +170,20 @@ test "where no board would go, the advice says why" {
   expect message_after("3$w^w^dd_a3$<1$w^w^w$d>dw^").contains("but one here would overload")
 }
 
+test "going up, only the mates who can come are offered" {
+  expect message_after(">w^w^w^tas")
+    == "Any higher is out of reach. Your mates have no way to get here. Rebuild it."
+  expect message_after(">w^w^w^tass").contains("Call a mate here with 1, 2 or 3, and wait")
+  expect message_after(">w^w^w^a2t$sw^w^w^at").contains("Call a mate here with 2, and wait")
+}
+
+test "once down, the advice names the first mate who has no way down" {
+  expect message_on_low(">w^w^w^ta1$mvwvv")
+    == "You're down, but Ada has no way down. Rebuild their way down, or undo with u."
+  expect message_on_low(">w^w^w^ta32$mvwvv").contains("Ben has no way down.")
+  expect message_on_low(">w^w^w^ta1$mvvv").contains("Call the others with 1, 2 and 3,")
+}
+
 test "with the only pole taken out again, w isn't offered out of reach of the spares" {
   expect Game.new(old_crooked, "ww>").message().contains("press w to fix a pole")
   expect Game.new(old_crooked, "ww>>").message()
