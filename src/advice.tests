@@ -728,3 +728,40 @@ test "whatever the player does, Enter or p is offered just when it would help" (
     })
   }
 }
+
+fn expect_calls_answered(job: Job, message: Str) {
+  layout = job.site.layout
+  here = layout.scaffolder
+  (_, call) = message.cut_text("Call ")
+  offered = Mate.all.filter(mate => (call else "").contains("{Int(mate) + 1}"))
+  able = Mate.all.filter(mate => job.accepts(:call(mate)))
+  expect offered.all(mate => able.has(mate))
+
+  is_calling_up = message.starts_with("Any higher is out of reach.") and layout.is_platform(here)
+  if is_calling_up { expect offered == able }
+  expect message.contains("no way to get here") == (is_calling_up and able.is_empty())
+
+  if job.is_mended and here.is_on_ground() {
+    match Mate.all.first_where(mate => not able.has(mate)) {
+      some(mate) => expect message.contains("{mate.title} has no way down") and offered.is_empty()
+      none => expect offered == able
+    }
+  }
+}
+
+// Jobs in which the way is taken out for all three mates, for two or for one.
+const broken_ways: List<(Tower, Text)> = [
+  (keep, ">w^w^w^tas"),
+  (contracts[gatehouse].tower, ">w^w^w^a2t$sw^w^w^at"),
+  (contracts[gatehouse].tower, ">w^w^w^ta13$sw^w^w^at"),
+  (keep, ">w^w^ta3$w^w^w^ta2$mvwvvwvv"),
+]
+
+test "whatever the player does, they're offered just the calls that would be accepted" (
+  choices: Choices,
+) {
+  set_time_limit(120s)
+  for opening in broken_ways {
+    wander(opening, choices, (job, message) => expect_calls_answered(job, message))
+  }
+}
