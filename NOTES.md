@@ -26,6 +26,7 @@ None.
 14. A book that can't be opened, is damaged, breaks the rules or is in use is left untouched.
 15. No redraw takes an unfinished job back without my `y`, and the turns in the question are the
     true ones. Until then the book is unchanged.
+16. The advice never offers a call, or a step toward the clock, that would be refused.
 
 ## Other rules that a player would notice
 - Each action takes a turn. A refused one doesn't, and nor do `p`, undo or the help.
@@ -63,6 +64,10 @@ None.
   fix one, and otherwise says that weight is in the way.
 - With no such way, on the clock's lift, it offers a tie or else gives the advice for crossing: walk
   on, fix a board, or why I can't.
+- Going up, the advice to call a mate names only those of `1`, `2` and `3` that would be accepted. If
+  none would, it says that my mates have no way to get here, and to rebuild it.
+- Once I'm down after the mending, if a mate has no way to me, it names the lowest-numbered such
+  mate, says to rebuild their way down or undo, and offers no call.
 - A part to fix comes from the stack underfoot, or else from the nearest mate. A removed part goes
   to the nearest mate with room, or else underfoot. Masonry doesn't block a reach.
 - If everything would stand without a piece, but it would overload something on every stack that has

@@ -127,9 +127,7 @@ fn building(job: Job) -> Text {
 
 fn posting_a_mate(job: Job) -> Text {
   layout = job.site.layout
-  if layout.is_platform(layout.scaffolder) {
-    return "Call a mate here with 1, 2 or 3, and wait with Enter."
-  }
+  if layout.is_platform(layout.scaffolder) { return calling_a_mate(job) }
 
   keys = match (can_fix(job, :left), can_fix(job, :right)) {
     (true, true) => "a or d"
@@ -142,6 +140,13 @@ fn posting_a_mate(job: Job) -> Text {
   }
 
   "Fix a board with {keys}, for a mate to work from."
+}
+
+fn calling_a_mate(job: Job) -> Text {
+  var keys = Mate.all.filter(mate => can_call(job, mate)).map(mate => "{Int(mate) + 1}")
+  last = keys.pop() else return "Your mates have no way to get here. Rebuild it."
+  choice = if keys.is_empty() { last } else { "{keys.join(", ")} or {last}" }
+  "Call a mate here with {choice}, and wait with Enter."
 }
 
 fn crossing_to_clock(job: Job) -> Text {
@@ -188,6 +193,10 @@ fn why_no_board(job: Job, side: Direction) -> Text {
 fn going_down(job: Job) -> Text {
   layout = job.site.layout
   if layout.scaffolder.is_on_ground() {
+    if Mate.all.first_where(mate => not can_call(job, mate)) is some(mate) {
+      return "You're down, but {mate.title} has no way down. Rebuild their way down, or undo with u."
+    }
+
     return "You're down. Call the others with 1, 2 and 3, and wait for them with Enter."
   }
 
@@ -203,6 +212,8 @@ fn is_pole_in_reach(layout: Layout) -> Bool {
 fn can_fix(job: Job, direction: Direction) -> Bool {
   not has_piece(job, direction) and refusal_of(job, :fix_or_remove(direction)) is none
 }
+
+fn can_call(job: Job, mate: Mate) -> Bool { refusal_of(job, :call(mate)) is none }
 
 fn has_piece(job: Job, direction: Direction) -> Bool {
   layout = job.site.layout

@@ -175,6 +175,7 @@ test "going up, only the mates who can come are offered" {
     == "Any higher is out of reach. Your mates have no way to get here. Rebuild it."
   expect message_after(">w^w^w^tass").contains("Call a mate here with 1, 2 or 3, and wait")
   expect message_after(">w^w^w^a2t$sw^w^w^at").contains("Call a mate here with 2, and wait")
+  expect message_after(">w^w^w^ta13$sw^w^w^at").contains("Call a mate here with 1 or 3, and wait")
 }
 
 test "once down, the advice names the first mate who has no way down" {
