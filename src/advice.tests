@@ -106,6 +106,9 @@ test "holding is named when either way of passing would carry the poles off" {
   expect game.message() == pass_up.replace("passing up", "holding spares")
 }
 
+const need_a_chain = "No pole is in reach. Spares need a mate at their stack, and a chain of mates "
+  + "to you, each within 3 lifts and 2 bays of the next."
+
 test "a chain is asked for when the mates are busy, but no pole will come" {
   expect message_after(">w^w^w^a231<").contains("a chain of mates")
 }
@@ -127,6 +130,11 @@ test "a setting that would help comes before a heavy pass, except just after Ent
 test "a chain is asked for when no way of passing would help" {
   expect message_after(">w^w^w^w^" + each("", "p", "pp"))
     == "No pole is in reach. Spares need a chain of mates, each within 3 lifts of the next."
+}
+
+test "asking for a chain says all that one needs" {
+  expect Game.new(st_botolphs, ">w^d>").message() == need_a_chain
+  expect message_after(">w123$") == need_a_chain
 }
 
 test "under a pole, the advice is to climb it" {
