@@ -378,6 +378,7 @@ fn remedy_for(job: Job) -> Remedy? {
 
 fn expect_remedy(message: Str, wanted: Remedy?) {
   for remedy in Remedy.all { expect message.contains(remedy.phrase) == (remedy == wanted) }
+  if wanted == :chain { expect message == need_a_chain }
 }
 
 // The ending, a refusal and a mate who's held up come before all advice.
@@ -527,14 +528,15 @@ fn expect_obstacles_real(job: Job, message: Str) {
   }
 }
 
+// Two rows hold this many, wherever the words break.
+fn expect_to_fit(message: Str) { expect message.char_count() <= 145 }
+
 fn expect_good_advice(job: Job) {
   if job.is_mended { return }
   :tip(message) = next_step(job) else return
   expect_offers_kept(job, message)
   expect_obstacles_real(job, message)
-
-  // Two rows hold this many, wherever the words break.
-  expect message.char_count() <= 145
+  expect_to_fit(message)
 }
 
 test "at every stage, and after any one action, a key that's offered does just what's said" {
@@ -649,7 +651,9 @@ fn wander(opening: (Tower, Text), choices: [u8], check: fn(Job, Str)) {
   for key in (start + choices.map(choice => copy moves[choice % moves.size]).join("")).chars {
     if move_for(key) is some(move) { attempt.play(move) } else { attempt.undo() }
     if attempt.job.is_finished() { return }
-    check(attempt.job, advice_for(attempt.job))
+    message = advice_for(attempt.job)
+    expect_to_fit(message)
+    check(attempt.job, message)
   }
 }
 
