@@ -56,6 +56,7 @@ None.
   That comes before a pass that's stopped by weight, except just after Enter or Space. If none would,
   it asks for a chain, unless the mates are busy and the wait would end with one of them stopped by
   weight. Then it offers Enter.
+- Asking for a chain says all that one needs: a mate at the spares, and the reach in lifts and bays.
 - From the first piece fixed until the clock is mended, the advice offers to fix a pole, a board or a
   tie only with a key that would do just that. Otherwise it says to climb or walk on, or what's in
   the way: masonry, weight, or no spare in reach.

@@ -1,5 +1,5 @@
 // Suggests what to do next, for the line under the scene.
-import ./crew { HeavyPass, Passing, reach_lifts }
+import ./crew { HeavyPass, Passing, reach_bays, reach_lifts }
 import ./job { Action, Job }
 import ./layout { Layout, Mate, Span }
 import ./scaffolder { Refusal }
@@ -103,7 +103,8 @@ fn getting_poles(job: Job) -> Advice {
   }
 
   :tip(
-    "No pole is in reach. Spares need a chain of mates, each within {reach_lifts} lifts of the next."
+    "No pole is in reach. Spares need a mate at their stack, and a chain of mates to you, each "
+      + "within {reach_lifts} lifts and {reach_bays} bays of the next."
   )
 }
 

@@ -128,8 +128,7 @@ test "a setting that would help comes before a heavy pass, except just after Ent
 }
 
 test "a chain is asked for when no way of passing would help" {
-  expect message_after(">w^w^w^w^" + each("", "p", "pp"))
-    == "No pole is in reach. Spares need a chain of mates, each within 3 lifts of the next."
+  expect message_after(">w^w^w^w^" + each("", "p", "pp")) == need_a_chain
 }
 
 test "asking for a chain says all that one needs" {
