@@ -134,6 +134,9 @@ Proved of the book:
 - **Redrawing** in the same shape changes only the name. Another shape makes the tower a draft with
   no best. Its job then keeps the rules above on the new shape, however far you undo. A job that was
   finished starts afresh, with nothing to undo. How much of an unfinished job is kept is only tested.
+- **Keeping a shape doesn't take an unfinished job back unless you've agreed.** Asking leaves the book
+  as it was, and the question's turns are the job's own and the one that keeping the shape gives.
+  That only `y` agrees, and that those turns are the ones on the screen, is only tested.
 - **Playing, undoing, adding, redrawing or deleting one tower leaves every other as it was.** The
   original three always come first, with their names and shapes.
 - **Every name is within the limits, and no two are the same.** A key that shapes a drawing is refused

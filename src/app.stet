@@ -51,6 +51,27 @@ pub fn App.ask_to_delete(edit self) {
 // Puts the drawing in the book and goes back to the menu, unless its name is refused. If that would
 // take an unfinished job back, and the player hasn't agreed, it only asks.
 pub fn App.keep(edit self, sheet: Sheet, is_agreed: Bool) {
+  spec before = (old self).attempt()
+
+  // No unfinished job goes back unless the player has agreed.
+  claim if not is_agreed and not sheet.is_new and not before.job.is_finished() {
+    @attempt().job.turns >= before.job.turns
+  }
+
+  // Asking changes nothing, and names the job's turn and the one that it would be carried to.
+  claim if old @notice is none and @notice is some(:confirm_redraw(from, to)) {
+    @book == old @book
+      and not before.job.is_finished()
+      and from == before.job.turns
+      and to == before.carried_to(sheet.drawing.tower).job.turns
+      and to < from
+  }
+
+  // Keeping the shape carries it to just there.
+  claim if not sheet.is_new and not before.job.is_finished() and @attempt() != before {
+    @attempt() == before.carried_to(sheet.drawing.tower)
+  }
+
   var book = copy @book
   shape = sheet.drawing.tower
   {
