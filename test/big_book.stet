@@ -66,6 +66,12 @@ fn main() {
   game.press("$")
   game.wait_for("15 lifts, draft · at turn {turns}")
   Console.print("It kept a job on another shape in {Clock.monotonic() - kept}.")
+
+  // Another lift low down moves the sound masonry away from the first tie.
+  game.press("e{"v".repeat(14)}+$$")
+  game.wait_for("Your job would go back from turn {turns} to 9. Press y to keep this shape.")
+  game.press("y")
+  game.wait_for("16 lifts, draft · at turn 9")
   game.press("$")
   game.quit()
 
