@@ -1,7 +1,9 @@
 # Notes
 
 ## Open questions about the spec
-None.
+- Should asking for a chain also say that mates on the same lift don't pass to each other? On St
+  Botolph's, after `w`, `1` and `→` twice, Ben is at the spares and Ada is within reach of us both,
+  but no pole comes. For now the advice there is the usual sentence, in the owner's words.
 
 ## Rules that must always hold
 1. Nothing and nobody is ever left unsupported or overloaded, whatever I or my mates do.
@@ -27,6 +29,8 @@ None.
 15. No redraw takes an unfinished job back without my `y`, and the turns in the question are the
     true ones. Until then the book is unchanged.
 16. The advice never offers a call, or a step toward the clock, that would be refused.
+    While nothing is fixed it introduces the arrows in general, which isn't an offer of a step. Nor is
+    the `↑` that follows an offer of `w`.
 
 ## Other rules that a player would notice
 - Each action takes a turn. A refused one doesn't, and nor do `p`, undo or the help.

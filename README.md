@@ -37,6 +37,7 @@ towers, the one that's chosen, and each tower's job, with all of its undo. It al
 Each change is saved before it's shown. If saving fails you can play on, and the screen says that
 your work isn't saved until a later change saves it all. If the book can't be opened, is damaged,
 breaks the rules or is in use by another game, the game says which, exits with 1 and leaves it alone.
+Replacing the book, or deleting its `.lock` file, during a game can lose work.
 
 ## Towers of your own
 
@@ -81,6 +82,9 @@ the job sets the par and the best, and counts all of its turns. There are two ex
   can also use the stack that you're standing by.
 - **Platforms.** A post or a stack needs the ground, or either end of a board. Each end has room for
   4 spare poles and 2 spare boards.
+- **Mates on the move.** Taking out a mate's only way down is allowed, with no warning. A held-up
+  mate's reason is about the scaffolding as it stands, before next turn's passes, so they may still
+  take the step in that turn.
 
 ## What's proved and what's tested
 
@@ -154,9 +158,11 @@ Only tested:
 - Which stack a part comes from or goes to, and which reason is given when a refusal isn't a collapse.
 - That a mate who's stopped by weight is reported at all, and has no other pass to make, and which
   mate and pass come first. Random play is compared with a plain model.
-- The advice: that `p` is named just when it would bring a pole, that a chain is asked for only when
-  nothing else applies, and that a key that's offered for a pole, a board or a tie does fix one.
-- That each kind of overload is whole on a screen of 80 by 24.
+- The advice: that a way to the clock comes first and is a shortest one, that Enter or `p` is named
+  just when it would help, and that a chain is asked for only when nothing else applies. Also that a
+  call or a step that's offered is accepted, and that a key that's offered for a pole, a board or a
+  tie does fix one. Random play is compared with plain models.
+- That the advice, and each kind of overload, is whole on a screen of 80 by 24.
 - The keys, the words and the drawing. Along the walkthroughs and in random play, each load and each
   mark of a refusal is read back from the drawn scene. So are the people and spares on crowded boards.
 - That each original tower can be finished. Each has a walkthrough that does so in par.

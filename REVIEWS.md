@@ -102,3 +102,8 @@ us on the ground.
   take the next step. Overloaded!", with 26 on a board that takes 24. Space has him take that very
   step, since Col first passes a pole down. The figure is right for the scaffolding as it stands, but
   rule 11 says that a reason is true. Should the message allow for the passes that come first?
+
+## Since then
+
+Bugs 1 to 4 are fixed, and a redraw now asks before it takes a job back. The owner kept the other
+three behaviors as they are, and README.md describes them.
