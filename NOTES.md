@@ -1,10 +1,5 @@
 # Notes
 
-## Open questions about the spec
-- Should asking for a chain also say that mates on the same lift don't pass to each other? On St
-  Botolph's, after `w`, `1` and `→` twice, Ben is at the spares and Ada is within reach of us both,
-  but no pole comes. For now the advice there is the usual sentence, in the owner's words.
-
 ## Rules that must always hold
 1. Nothing and nobody is ever left unsupported or overloaded, whatever I or my mates do.
 2. Every unit of weight is traced to the ground or to a tie, and ties go only into sound masonry.
@@ -48,8 +43,7 @@
 - The view scrolls to the supports that would give way, or to the first if they don't all fit. For a
   mate who's held up or stopped by weight, it does so only as far as keeps the scaffolder in sight.
 - A mate passes to the farthest mate within reach who has room, and picks the kind that the stack is
-  shorter of. Mates on the same lift don't pass to each other, and a pass that would overload
-  something isn't made.
+  shorter of. A pass that would overload something isn't made.
 - A mate is stopped by weight when they're at their post and could pass a spare, but for overloading
   something, and have no other pass to make. Once the mates have nothing left to do, I'm told of the
   lowest-numbered such mate and the pass that they'd try first, with its overload and marks. That's

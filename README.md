@@ -79,7 +79,8 @@ the job sets the par and the best, and counts all of its turns. There are two ex
   out but is too heavy to stack, the message says so. It also says when weight stops a mate's pass.
 - **Reach.** Nobody climbs with a part in hand. A mate at a post hands you parts and takes them from
   you, up to 3 lifts and 2 bays away, and passes one a turn to another mate within that reach. You
-  can also use the stack that you're standing by.
+  can also use the stack that you're standing by. Mates on the same lift don't pass to each other,
+  and the advice that asks for a chain of mates doesn't mention that.
 - **Platforms.** A post or a stack needs the ground, or either end of a board. Each end has room for
   4 spare poles and 2 spare boards.
 - **Mates on the move.** Taking out a mate's only way down is allowed, with no warning. A held-up
