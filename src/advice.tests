@@ -2,83 +2,58 @@
 import sim
 import extra/term_ui as ui
 import extra/tui { Frame }
-import ./app { App }
 import ./attempt { Attempt }
 import ./crew { Passing }
 import ./drawing { Drawing, Stroke }
-import ./helpers { keep_low, move_for, replay, stages, typed, walkthroughs }
+import ./helpers {
+  Player, gatehouse, keep_low, message_after, move_for, old_crooked, replay, st_botolphs, stages,
+  walkthroughs,
+}
 import ./job { Action }
 import ./layout { Kind, Mate, Part, Span, yard }
 import ./scene { Highlight }
 import ./site { Collapse, Site }
 import ./tower { Direction, Spot, Tower }
 import ./towers { contracts }
-import ./view
 import ./words
 
-type Game { app: App, session: ui.Session, screen: Text = "" }
-
-const gatehouse = 0
-const st_botolphs = 1
-const old_crooked = 2
-
-fn Game.new(tower: Size, keys: Str) -> Game {
-  var game = Game { app: App.new(), session: ui.Session.new((80, 24)) }
-  game.press("v".repeat(tower) + "${keys}")
-  game
-}
-
-fn Game.press(edit self, keys: Str) {
-  @session.send_keys(typed(keys))
-  frame = @session.render((edit provider) => with ui.View = edit provider { view.show(edit @app) })
-  @screen = frame.text()
-}
-
-fn Game.job(self) -> Job { @app.attempt().job }
-
-fn Game.message(self) -> Text {
-  @screen.lines()[21..23].map(row => row.trim()).join(" ").trim()
-}
-
-fn message_after(keys: Str) -> Text { Game.new(gatehouse, keys).message() }
-
-fn message_on_low(keys: Str) -> Text { message_after("q{keep_low}${keys}") }
+fn message_on_low(keys: Str) -> Text { Player.after("{keep_low}${keys}").message() }
 
 test "a pass that's too heavy isn't blamed on the chain" {
-  game = Game.new(gatehouse, "w^a<1$w^w^w^w")
-  expect game.message()
+  player = Player.on(gatehouse, "w^a<1$w^w^w^w")
+  expect player.message()
     == "Ben can't pass a pole to Ada. Overloaded! What's marked × would put 25 on the board at "
       + "lift 1, which can take 24."
-  expect game.job().turns == 17 and game.screen.contains("═!!═")
+  expect player.job().turns == 17 and player.sees("═!!═")
 }
 
 const col_is_stopped = "Col can't pass a pole to Ben. Overloaded! What's marked × would put 42 on "
   + "the pole under lift 1, which can take 40."
 
 test "a pass that's too heavy is shown after Enter or Space" {
-  game = Game.new(gatehouse, "w^d1$>2$" + each("", "$", "_", "<_", "<$"))
-  expect game.message() == col_is_stopped and game.screen.contains("!!")
-  expect Game.new(gatehouse, "w^d1$>2$" + each("", "$")).job().turns == 17
+  player = Player.on(gatehouse, "w^d1$>2$" + each("", "$", "_", "<_", "<$"))
+  expect player.message() == col_is_stopped and player.sees("!!")
+  expect Player.on(gatehouse, "w^d1$>2$" + each("", "$")).job().turns == 17
 }
 
 test "with poles in reach, a pass that's too heavy is shown only until the next key" {
-  game = Game.new(gatehouse, "w^d1$>2$" + each("<", "ppp", "_u", "??", "q$", "x"))
-  expect not game.message().contains("can't pass")
-  expect not game.screen.contains("!!") and not game.screen.contains("×")
+  player = Player.on(gatehouse, "w^d1$>2$" + each("<", "ppp", "_u", "??", "q$", "x"))
+  expect not player.message().contains("can't pass")
+  expect not player.sees("!!") and not player.sees("×")
 }
 
 const pass_up =
   "No pole is in reach. Press p until your mates are passing up, and then wait with Enter."
 
 test "holding isn't blamed on the chain" {
-  var game = Game.new(gatehouse, ">w^w^w^a2p$w^")
-  expect game.message() == pass_up
-  game.press("p")
-  expect game.job().passing == :downward and game.message() == pass_up
-  game.press("p")
-  expect game.message().contains("Press Enter to wait")
-  game.press("$")
-  expect game.job().turns == 18 and game.screen.contains("4 poles, 2 boards")
+  var player = Player.on(gatehouse, ">w^w^w^a2p$w^")
+  expect player.message() == pass_up
+  player.press("p")
+  expect player.job().passing == :downward and player.message() == pass_up
+  player.press("p")
+  expect player.message().contains("Press Enter to wait")
+  player.press("$")
+  expect player.job().turns == 18 and player.sees("4 poles, 2 boards")
 }
 
 test "passing down is named when the poles are above" {
@@ -88,22 +63,22 @@ test "passing down is named when the poles are above" {
 const wait_for_mates = "No pole is in reach yet. Press Enter to wait for your mates."
 
 test "Enter isn't offered while the mates carry the poles away, or would hold them" {
-  var game = Game.new(gatehouse, ">w^w^w^a2t$ w^w^w^a3$ ppw^w^")
-  expect game.job().turns == 41 and game.message() == pass_up
-  game.press("p")
-  expect game.message() == wait_for_mates
-  game.press("$")
-  expect game.job().turns == 46 and can_reach(game.job().site.layout, :pole)
+  var player = Player.on(gatehouse, ">w^w^w^a2t$ w^w^w^a3$ ppw^w^")
+  expect player.job().turns == 41 and player.message() == pass_up
+  player.press("p")
+  expect player.message() == wait_for_mates
+  player.press("$")
+  expect player.job().turns == 46 and can_reach(player.job().site.layout, :pole)
 
   expect message_after(">w^w^w^a2w^p") == pass_up
 }
 
 test "holding is named when either way of passing would carry the poles off" {
   // Ben is going back to his stack, between two mates who are 3 bays from the scaffolder.
-  var game = Game.new(st_botolphs, "w^a<s> w^d>d2$p <w^a<1$ >vv<23$ >^>2>")
-  expect game.message() == wait_for_mates
-  game.press(each("p", "pp"))
-  expect game.message() == pass_up.replace("passing up", "holding spares")
+  var player = Player.on(st_botolphs, "w^a<s> w^d>d2$p <w^a<1$ >vv<23$ >^>2>")
+  expect player.message() == wait_for_mates
+  player.press(each("p", "pp"))
+  expect player.message() == pass_up.replace("passing up", "holding spares")
 }
 
 const need_a_chain = "No pole is in reach. Spares need a mate at their stack, and a chain of mates "
@@ -132,7 +107,7 @@ test "a chain is asked for when no way of passing would help" {
 }
 
 test "asking for a chain says all that one needs" {
-  expect Game.new(st_botolphs, ">w^d>").message() == need_a_chain
+  expect Player.on(st_botolphs, ">w^d>").message() == need_a_chain
   expect message_after(">w123$") == need_a_chain
 }
 
@@ -142,12 +117,12 @@ test "under a pole, the advice is to climb it" {
 }
 
 test "with no poles left, a way that's already fixed is still followed to the clock" {
-  var game = Game.new(gatehouse, walkthroughs[0].lines()[0] + "vvvvvvvvvvvs^s^^^^^^^^^^>t2$w^w")
-  expect game.job().turns == 111 and game.message().ends_with("Climb to it with ↑.")
-  game.press("v")
-  expect game.message().ends_with("Climb to it with ↑.")
-  game.press("<")
-  expect game.message().ends_with("Walk to it with →.")
+  var player = Player.on(gatehouse, walkthroughs[0].lines()[0] + "vvvvvvvvvvvs^s^^^^^^^^^^>t2$w^w")
+  expect player.job().turns == 111 and player.message().ends_with("Climb to it with ↑.")
+  player.press("v")
+  expect player.message().ends_with("Climb to it with ↑.")
+  player.press("<")
+  expect player.message().ends_with("Walk to it with →.")
 }
 
 test "on the clock's lift, no mate is asked for to go higher" {
@@ -162,7 +137,7 @@ test "a way to the clock comes before a tie, unless its first step is too heavy"
 }
 
 test "under an overhang, the advice says that the masonry is in the way" {
-  expect Game.new(old_crooked, ">w^w^w^d2$>").message()
+  expect Player.on(old_crooked, ">w^w^w^d2$>").message()
     == "The masonry is in the way above you. Go on up from farther left."
 }
 
@@ -193,17 +168,17 @@ test "once down, the advice names the first mate who has no way down" {
 }
 
 test "with the only pole taken out again, w isn't offered out of reach of the spares" {
-  expect Game.new(old_crooked, "ww>").message().contains("press w to fix a pole")
-  expect Game.new(old_crooked, "ww>>").message()
+  expect Player.on(old_crooked, "ww>").message().contains("press w to fix a pole")
+  expect Player.on(old_crooked, "ww>>").message()
     == "No pole is in reach. Walk to the spares with ← and →."
 }
 
 test "a piece that could come out is said to be too heavy to stack" {
-  game = Game.new(gatehouse, "w^a<1$2$3$>w^ww")
-  expect game.message()
+  player = Player.on(gatehouse, "w^a<1$2$3$>w^ww")
+  expect player.message()
     == "The pole could come out, but is too heavy for Ada's stack. Overloaded! What's marked × would "
       + "put 26 on the board at lift 1, which can take 24."
-  expect game.job().turns == 18 and game.screen.contains("═!!═")
+  expect player.job().turns == 18 and player.sees("═!!═")
 }
 
 test "of two stacks that are too heavy, the figures are for the one that's tried first" {
@@ -213,7 +188,7 @@ test "of two stacks that are too heavy, the figures are for the one that's tried
 }
 
 test "a stack that only the scaffolder is at is theirs" {
-  message = Game.new(old_crooked, ">w^w^w^a2$ w^tvww^$ a<3$ 2ww>s").message()
+  message = Player.on(old_crooked, ">w^w^w^a2$ w^tvww^$ a<3$ 2ww>s").message()
   expect message.contains("for your stack.") and message.contains("31 on the tie at lift 4")
 }
 
@@ -239,8 +214,8 @@ const moves: List<Text> =
 // Each key draws the whole screen, so a game is kept short.
 type Choices = List<u8> where it.size <= 40
 
-// Plays from a tight spot or a point along a walkthrough, and checks the game after each key.
-fn play(choices: [u8], check: fn(Game, Char)) {
+// Plays from a tight spot or a point along a walkthrough, and checks the player after each key.
+fn play(choices: [u8], check: fn(Player, Char)) {
   tower = Sim.below(walkthroughs.size)
   start = if Sim.below(2) == 0 {
     tight_spots[Sim.below(tight_spots.size)]
@@ -248,11 +223,11 @@ fn play(choices: [u8], check: fn(Game, Char)) {
     walkthroughs[tower].first_bytes(Sim.below(walkthroughs[tower].size))
   }
 
-  var game = Game.new(tower, start)
+  var player = Player.on(tower, start)
   for choice in choices {
     for key in moves[choice % moves.size].chars {
-      game.press("{key}")
-      check(game, key)
+      player.press("{key}")
+      check(player, key)
     }
   }
 }
@@ -381,43 +356,43 @@ fn expect_remedy(message: Str, wanted: Remedy?) {
 }
 
 // The ending, a refusal and a mate who's held up come before all advice.
-fn Game.has_news(self) -> Bool {
+fn Player.has_news(self) -> Bool {
   @job().is_finished()
     or @app.attempt().refusal is not none
     or crew.first_holdup(@job().site.layout) is not none
 }
 
-fn Game.expect_marks(self, highlight: Highlight) {
+fn Player.expect_marks(self, highlight: Highlight) {
   var frame = Frame.new((scene.width, 20))
   scene.draw(edit frame, @job(), highlight)
   rows = @screen.lines()
   for index, row in frame.text().lines() { expect rows[1 + index].starts_with(row) }
 }
 
-fn Game.expect_overload(self, trouble: Str, why: Collapse, is_lasting: Bool) {
+fn Player.expect_overload(self, trouble: Str, why: Collapse, is_lasting: Bool) {
   @expect_marks(Highlight { spots: why.spots, breaking: why.supports, is_lasting })
   message = @message()
   expect message.starts_with(trouble) and message.contains(" {why.weight} on the ")
   expect message.ends_with("which can take {why.limit}.")
 }
 
-fn expect_true_reason(game: Game, key: Char) {
-  (job, message) = (game.job(), game.message())
-  remedy = if game.has_news() { none } else { remedy_for(job) }
-  is_asked = remedy == :lighten or (not game.has_news() and key is '$' | '_')
+fn expect_true_reason(player: Player, key: Char) {
+  (job, message) = (player.job(), player.message())
+  remedy = if player.has_news() { none } else { remedy_for(job) }
+  is_asked = remedy == :lighten or (not player.has_news() and key is '$' | '_')
   if is_asked and stopped_by_weight(job) is some((trouble, why)) {
-    return game.expect_overload(trouble, why, is_lasting: true)
+    return player.expect_overload(trouble, why, is_lasting: true)
   }
 
   expect_remedy(message, remedy)
-  if not game.has_news() { game.expect_marks(Highlight {}) }
+  if not player.has_news() { player.expect_marks(Highlight {}) }
 }
 
 test "whatever the player does, they're told the true reason why no spares come" (
   choices: Choices,
 ) {
   set_time_limit(120s)
-  play(choices, (game, key) => expect_true_reason(game, key))
+  play(choices, (player, key) => expect_true_reason(player, key))
 }
 
 // How a refusal to take out this piece should begin, if the only trouble is where it would go.
@@ -447,18 +422,19 @@ test "whatever the player does, they're told when a piece is only too heavy to s
   choices: Choices,
 ) {
   set_time_limit(120s)
-  play(choices, (game, _) => {
-    layout = game.job().site.layout
+  play(choices, (player, _) => {
+    layout = player.job().site.layout
     for (key, direction) in [("w", Direction.up), ("s", :down), ("a", :left), ("d", :right)] {
       span = Span.between(layout.scaffolder, direction) else continue
-      if game.job().is_finished() or not layout.has_piece(span) { continue }
+      if player.job().is_finished() or not layout.has_piece(span) { continue }
 
       if too_heavy_to_stack(layout, span) is some((trouble, why)) {
-        var tried = Game { app: copy game.app, session: ui.Session.new((80, 24)) }
+        var tried = Player { app: copy player.app, session: ui.Session.new((80, 24)) }
         tried.press(key)
         tried.expect_overload(trouble, why, is_lasting: false)
       } else {
-        expect refusal_of(game.job(), :fix_or_remove(direction)) is not some(:too_heavy_to_stack(_))
+        expect refusal_of(player.job(), :fix_or_remove(direction))
+          is not some(:too_heavy_to_stack(_))
       }
     }
   })
@@ -550,8 +526,8 @@ test "at every stage, and after any one action, a key that's offered does just w
 
 test "whatever the player does, a key that's offered does just what's said" (choices: Choices) {
   set_time_limit(120s)
-  play(choices, (game, _) => {
-    if not game.job().site.layout.pieces().is_empty() { expect_good_advice(game.job()) }
+  play(choices, (player, _) => {
+    if not player.job().site.layout.pieces().is_empty() { expect_good_advice(player.job()) }
   })
 }
 

@@ -43,7 +43,7 @@ test "a refusal lasts until the next key" {
 
 test "Escape abandons a drawing, even while it's being named" {
   before = Player.after(keep_stump + "$w^q")
-  player = Player.after(keep_stump + "$w^q" + each("n", "e") + "+s" + each("", "$ab") + "\x1b")
+  player = Player.after(keep_stump + "$w^q" + each("n", "e") + "+s" + each("", "$ab") + "!")
   expect player.app == before.app and player.screen == before.screen
 }
 
@@ -51,7 +51,7 @@ test "keys and names that would break a limit are refused, with the reason" {
   var player = Player.after("vvn")
   expect player.refuses("+", "The clock can't be higher than lift 19.")
   expect player.refuses(">", "A lift can't have more than 4 bays open.")
-  player.press("\x1b")
+  player.press("!")
   expect player.app.book.pages.size == 3
 
   player.press("v" + keep_stump + "n-")
@@ -73,7 +73,7 @@ test "keys and names that would break a limit are refused, with the reason" {
   ] {
     player.press(name)
     expect player.refuses("$", reason)
-    player.press("\x7f".repeat(name.size))
+    player.press("~".repeat(name.size))
   }
 
   player.press("q_x?$")
@@ -86,7 +86,7 @@ test "keys and names that would break a limit are refused, with the reason" {
 test "redrawing starts from the present name, and only another shape loses a finished job" {
   var player = Player.after(keep_stump + "$>w^w^mvvrwq" + "ess$")
   expect player.sees("Name: Stump")
-  player.press("\x7f\x7fb$")
+  player.press("~~b$")
   expect player.sees("▶ Stub, 2 lifts, par 8, best 8 · at turn 1")
   player.press("$uu")
   expect player.sees("Stub · turn 8 · par 8")
@@ -96,9 +96,9 @@ test "redrawing starts from the present name, and only another shape loses a fin
 
 test "a taller tower has everything and everyone where they were" {
   var player = Player.after("n$Copy$" + "$>w^w^w^a2t$pq")
-  before = copy player.app.attempt().job.site
+  before = copy player.job().site
   player.press("e+$$")
-  expect player.app.attempt().job.site == before
+  expect player.job().site == before
   expect before.layout.scaffolder == at(2, 3) and before.layout.ties == [at(2, 3)]
 }
 
@@ -106,9 +106,9 @@ test "a job goes on through two redrawings, by the rules of each new shape" {
   var player = Player.after("n$Copy$" + "$>w^w^w^a2t$q" + "e" + "v".repeat(10) + "s$$")
   player.press("$w^t")
   expect player.sees("Copy · turn 19") and player.sees("1 of 3 ties")
-  player.press("qe--$" + "\x7f".repeat(4) + "Short$")
+  player.press("qe--$" + "~".repeat(4) + "Short$")
   expect player.sees("▶ Short, 12 lifts, draft · at turn 19")
-  expect player.app.attempt().job.site.layout.ties == [at(2, 3), at(2, 4)]
+  expect player.job().site.layout.ties == [at(2, 3), at(2, 4)]
 }
 
 test "a job whose clock is mended goes on, if the clock hasn't moved" {
@@ -140,7 +140,7 @@ test "any other answer only goes back to shaping, with the name remembered" {
   var player = Player.after(add_low_lift)
   before = copy player
   player.press("$cat$")
-  for key in ["$", "q", "+", "\x1b", "Y", "?", "v", "\x7f", "\t", "\x1b[200~y\x1b[201~"] {
+  for key in ["$", "q", "+", "!", "Y", "?", "v", "~", "\t", "(y)"] {
     expect player.sees(question(61, 9)) and player.sees("Name: Copycat")
     player.press(key)
     expect player.screen == before.screen
@@ -149,13 +149,13 @@ test "any other answer only goes back to shaping, with the name remembered" {
     player.press("y$$")
   }
 
-  player.press("\x1b")
-  player.press("\x1b")
+  player.press("!")
+  player.press("!")
   expect player.sees("▶ Copy, 14 lifts, draft · at turn 61") and player.app.book == before.app.book
 }
 
 test "the question waits for a name that's accepted" {
-  var player = Player.after(add_low_lift + "$" + "\x7f".repeat(4))
+  var player = Player.after(add_low_lift + "$" + "~".repeat(4))
   expect player.refuses("$", "A name can't be empty.")
   player.press("y$")
   expect player.sees(question(61, 9))
@@ -168,12 +168,12 @@ test "it asks even if only a step is ruled out, but not if a job is kept whole o
   expect narrowed.sees(question(20, 0))
   expect Player.after("n$Copy$" + "$>w^w^w^a2t$q" + "e+$$").sees("15 lifts, draft · at turn 16")
   finished = Player.after(keep_low + "$>w^w^w^mvvvq" + "e+$$")
-  expect finished.sees("▶ Low, 4 lifts, draft") and finished.app.attempt().job.turns == 0
+  expect finished.sees("▶ Low, 4 lifts, draft") and finished.job().turns == 0
 }
 
 // What a player might type, from wherever they are. Most of these redraw a tower from the menu.
 const phrases: List<Text> =
-  "e+$$ e-$$ es$$ e<$$ e>$a$ evvv<$$ evvv+$$ e$a$ n-$b$ $$ $ y y y ? \x1b".words()
+  "e+$$ e-$$ es$$ e<$$ e>$a$ evvv<$$ evvv+$$ e$a$ n-$b$ $$ $ y y y ? !".words()
     .map(phrase => "{phrase}")
 
 // Each key draws the whole screen, so a game is kept short.
@@ -259,7 +259,7 @@ test "the help and the key bars give the keys, whole" {
   expect Player.after(add_low_lift + "$$").sees("y keep  any other key goes back to shaping")
   help = Player.after(each("?", "n?"))
   expect help.sees("draw a new tower") and help.sees("enter names the tower, esc abandons")
-  expect Player.after("n-?-\x1b").screen == Player.after("n-q").screen
+  expect Player.after("n-?-!").screen == Player.after("n-q").screen
 }
 
 test "a lift that's set far back from its neighbors still has a wall" {

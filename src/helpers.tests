@@ -44,7 +44,9 @@ pub fn built(pieces: [Span], ties: [Spot] = []) -> Layout {
   layout
 }
 
-// Spells out the arrows, Space and Enter, which a test writes as ^ v < > _ and $.
+// Spells out the keys that a test writes as signs: ^ v < > for the arrows, _ for Space, $ for
+// Enter, ~ for Backspace and ! for Escape. What's in parentheses is pasted, and blanks are left
+// out.
 pub fn typed(keys: Str) -> Text {
   var bytes = ""
   for key in keys.chars {
@@ -55,6 +57,10 @@ pub fn typed(keys: Str) -> Text {
       '<' => bytes.add("\x1b[D")
       '_' => bytes.add(" ")
       '$' => bytes.add("\r")
+      '~' => bytes.add("\x7f")
+      '!' => bytes.add("\x1b")
+      '(' => bytes.add("\x1b[200~")
+      ')' => bytes.add("\x1b[201~")
       ' ' | '\n' => {}
       else => bytes.push_char(key)
     }
@@ -63,13 +69,23 @@ pub fn typed(keys: Str) -> Text {
   bytes
 }
 
-// Someone at a screen of 80 by 24, who starts at the menu.
+// Someone at a screen, who starts at the menu with no book. A Session needs no terminal.
 pub type Player { pub app: App, pub session: ui.Session, pub screen: Text = "" }
 
-pub fn Player.after(keys: Str) -> Player {
-  var player = Player { app: App.new(), session: ui.Session.new((80, 24)) }
+pub fn Player.after(keys: Str, size: (Int, Int) = (80, 24)) -> Player {
+  var player = Player { app: App.new(), session: ui.Session.new(size) }
   player.press(keys)
   player
+}
+
+// Their places in the menu.
+pub const gatehouse = 0
+pub const st_botolphs = 1
+pub const old_crooked = 2
+
+// Someone who opens that original tower's job, and then types the keys.
+pub fn Player.on(tower: Size, keys: Str, size: (Int, Int) = (80, 24)) -> Player {
+  Player.after("v".repeat(tower) + "${keys}", size)
 }
 
 pub fn Player.press(edit self, keys: Str) {
@@ -79,6 +95,17 @@ pub fn Player.press(edit self, keys: Str) {
 }
 
 pub fn Player.sees(self, text: Str) -> Bool { @screen.contains(text) }
+
+pub fn Player.job(self) -> Job { @app.attempt().job }
+
+// The two rows under the scene, on a screen of 80 by 24.
+pub fn Player.message(self) -> Text {
+  @screen.lines()[21..23].map(row => row.trim()).join(" ").trim()
+}
+
+pub fn screen_after(keys: Str) -> Text { Player.on(gatehouse, keys).screen }
+
+pub fn message_after(keys: Str) -> Text { Player.on(gatehouse, keys).message() }
 
 // From the menu, with the Gatehouse chosen, this keeps its lowest two lifts as a new tower.
 pub const keep_stump = "n------------$Stump$"

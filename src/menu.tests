@@ -30,7 +30,7 @@ test "x deletes a tower only if the next key is y" {
   expect player.sees("Delete {name_of(2)}? Press y, or any other key to keep it.")
 
   // The answer does nothing else, and a y that comes later is too late.
-  player.press(each("n", "e", "x", "Y", "q", "?", "$", "v", "\x1b", "\x1b[200~y\x1b[201~"))
+  player.press(each("n", "e", "x", "Y", "q", "?", "$", "v", "!", "(y)"))
   player.press("y")
   expect player.app == before and not player.session.has_quit()
 

@@ -86,7 +86,7 @@ test "a tower of mine keeps its par and best until it's given another shape" wit
     game.press("", "▶ Stump, 2 lifts, par 10, best 8 · at turn 8")
     game.press("", "The Gatehouse, 14 lifts, par 155\n")
 
-    game.press("ess$\x7f\x7fb$", "▶ Stub, 2 lifts, par 10, best 8 · at turn 8")
+    game.press("ess$~~b$", "▶ Stub, 2 lifts, par 10, best 8 · at turn 8")
     game = game.reopen()
     game.press("$" + "u".repeat(9), "Stub · turn 8 · par 10")
     game.press("", "everyone is safely down")
@@ -260,7 +260,7 @@ test "if saving fails, play goes on with a warning until a later change saves it
       expect game.screen().contains(warning)
     }
 
-    game.press("\x1b", "enter climb")
+    game.press("!", "enter climb")
     set_disk_fault(:ok)
     game.press("$w", "turn 4")
     expect not game.screen().contains(warning)

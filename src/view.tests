@@ -1,18 +1,10 @@
-// A Session runs the view with no terminal.
+// These tests type keys, and read the screen.
 import sim
-import ./helpers { Player, at, board, keep_stump, pole, typed, walkthroughs }
+import ./helpers { Player, at, board, keep_stump, pole, screen_after, walkthroughs }
 import ./layout { Kind }
 import ./scaffolder { HeavyPart }
 import ./site { Collapse, Member }
 import ./towers
-
-// Returns the text on the screen after these keys are typed at the first tower.
-fn screen_after(keys: Str) -> Text {
-  var app = App.new(), session = ui.Session.new((80, 24))
-  session.send_keys(typed("${keys}"))
-  frame = session.render((edit provider) => with ui.View = edit provider { show(edit app) })
-  frame.text()
-}
 
 test "the screen shows the tower and the scaffolder" {
   screen = screen_after("")
@@ -69,15 +61,13 @@ test "the overview shows the scaffolding and the sound masonry" {
 test "every tower can be finished in par, with nothing refused" {
   index = each(0..towers.contracts.size)
   contract = towers.contracts[index]
-  var app = App.new(), session = ui.Session.new((80, 24))
-  session.send_keys(typed("v".repeat(index) + "$"))
+  var player = Player.on(index, "")
   for key in walkthroughs[index].chars {
-    session.send_keys(typed("{key}"))
-    _ = session.render((edit provider) => with ui.View = edit provider { show(edit app) })
-    expect app.attempt().refusal is none
+    player.press("{key}")
+    expect player.app.attempt().refusal is none
   }
 
-  expect app.attempt().job.is_finished() and app.attempt().job.turns == contract.par
+  expect player.job().is_finished() and player.job().turns == contract.par
 }
 
 test "no clock can be reached without taking out poles from below" {
@@ -164,22 +154,17 @@ test "every overload is whole on a screen of 80 by 24" {
 test "any keys can be pressed on a screen of any size" (columns: u8, rows: u8, choices: List<u8>) {
   keys = "^v<>wsadt123pm_$ur?"
   index = Sim.below(walkthroughs.size)
-  var app = App.new(), session = ui.Session.new((Int(columns), Int(rows)))
-  session.send_keys(typed("v".repeat(index) + "$" + walkthroughs[index][..Sim.below(60)]))
-  for choice in choices {
-    session.send_keys(typed("{Char(keys[choice % keys.size])}"))
-    _ = session.render((edit provider) => with ui.View = edit provider { show(edit app) })
-  }
+  var player = Player.on(index, walkthroughs[index][..Sim.below(60)], (Int(columns), Int(rows)))
+  for choice in choices { player.press("{Char(keys[choice % keys.size])}") }
 }
 
 test "any keys can be pressed from the menu, on a screen of any size" (
   size: (u8, u8)?,
   choices: List<u8>,
 ) {
-  keys = "nnexy$$$^v<>+-swaq?\x1b"
+  keys = "nnexy$$$^v<>+-swaq?!"
   (columns, rows) = size else (80, 24)
-  var player = Player { app: App.new(), session: ui.Session.new((Int(columns), Int(rows))) }
-  player.press(keep_stump)
+  var player = Player.after(keep_stump, (Int(columns), Int(rows)))
   for choice in choices.first_items(60) {
     player.press("{Char(keys[choice % keys.size])}")
     if size is none { expect not player.sees("…") }
