@@ -6,7 +6,7 @@ import ./attempt { Attempt }
 import ./crew { Passing }
 import ./drawing { Drawing, Stroke }
 import ./helpers {
-  Player, gatehouse, keep_low, message_after, move_for, old_crooked, replay, st_botolphs, stages,
+  Player, gatehouse, message_after, move_for, old_crooked, replay, st_botolphs, stages,
   walkthroughs,
 }
 import ./job { Action }
@@ -16,8 +16,6 @@ import ./site { Collapse, Site }
 import ./tower { Direction, Spot, Tower }
 import ./towers { contracts }
 import ./words
-
-fn message_on_low(keys: Str) -> Text { Player.after("{keep_low}${keys}").message() }
 
 test "a pass that's too heavy isn't blamed on the chain" {
   player = Player.on(gatehouse, "w^a<1$w^w^w^w")
@@ -111,6 +109,13 @@ test "asking for a chain says all that one needs" {
   expect message_after(">w123$") == need_a_chain
 }
 
+test "mates on the same lift don't pass to each other, and the advice doesn't say so" {
+  player = Player.on(st_botolphs, "w1>>" + each("", "$"))
+  layout = player.job().site.layout
+  expect player.sees("St Botolph's · turn 4 ") and player.message() == need_a_chain
+  expect layout.mates.all(mate => mate.at.lift == 0) and not can_reach(layout, :pole)
+}
+
 test "under a pole, the advice is to climb it" {
   expect message_after(">w") == "There's a pole above you. Press ↑ to climb it."
   expect message_after(">w^").starts_with("Press w to fix a pole")
@@ -126,12 +131,13 @@ test "with no poles left, a way that's already fixed is still followed to the cl
 }
 
 test "on the clock's lift, no mate is asked for to go higher" {
-  expect message_on_low("w^w^w^") == "The clock is on this lift. Press d to fix a board toward it."
-  expect message_on_low("w^w^w^d").ends_with("Walk to it with →.")
+  expect Player.on_low("w^w^w^").message()
+    == "The clock is on this lift. Press d to fix a board toward it."
+  expect Player.on_low("w^w^w^d").message().ends_with("Walk to it with →.")
 }
 
 test "a way to the clock comes before a tie, unless its first step is too heavy" {
-  expect message_on_low(">w^w^w^q" + "e+$$" + "$w").ends_with("Climb to it with ↑.")
+  expect Player.on_low(">w^w^w^q" + "e+$$" + "$w").message().ends_with("Climb to it with ↑.")
   step = "qn" + "-".repeat(13) + "$Step$"
   expect message_after(step + "$<w^d>2d<$").starts_with("A step toward the clock would overload")
 }
@@ -161,10 +167,10 @@ test "going up, only the mates who can come are offered" {
 }
 
 test "once down, the advice names the first mate who has no way down" {
-  expect message_on_low(">w^w^w^ta1$mvwvv")
+  expect Player.on_low(">w^w^w^ta1$mvwvv").message()
     == "You're down, but Ada has no way down. Rebuild their way down, or undo with u."
-  expect message_on_low(">w^w^w^ta32$mvwvv").contains("Ben has no way down.")
-  expect message_on_low(">w^w^w^ta1$mvvv").contains("Call the others with 1, 2 and 3,")
+  expect Player.on_low(">w^w^w^ta32$mvwvv").message().contains("Ben has no way down.")
+  expect Player.on_low(">w^w^w^ta1$mvvv").message().contains("Call the others with 1, 2 and 3,")
 }
 
 test "with the only pole taken out again, w isn't offered out of reach of the spares" {

@@ -113,6 +113,8 @@ pub const keep_stump = "n------------$Stump$"
 // The same with three lifts, the last of which is sound.
 pub const keep_low = "n-----------$Low$"
 
+pub fn Player.on_low(keys: Str) -> Player { Player.after("{keep_low}${keys}") }
+
 // From the menu, this takes a copy of the Gatehouse to turn 61, and then draws another lift low
 // down. That moves the sound masonry away from the tie of turn 10.
 pub const add_low_lift = "n$Copy$ $>w^w^w^a2t$ w^w^w^a3$ w^w^w^at1$q e vvvvvvvvvvvvv+"

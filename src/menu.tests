@@ -22,6 +22,22 @@ test "each of thirty towers can be chosen and seen, whole" {
   expect player.sees("▶ {name_of(30)}") and player.sees("↑ 29 more")
 }
 
+// The row of the menu under the chosen tower's, without the small picture beside it.
+fn Player.brief(self) -> Text {
+  rows = @screen.lines()
+  row = rows.find_where(line => line.contains("▶")) else panic("no tower is chosen")
+  rows[row + 1].trim().cut_text("  ").0
+}
+
+test "a tower of mine may be impossible until I've finished it, which gives it a par to beat" {
+  var player = Player.on_low("q")
+  expect player.sees("▶ Low") and player.brief() == "One of yours. It may be impossible."
+  player.press("$>w^w^w^__mvvvq")
+  expect player.sees("▶ Low, 3 lifts, par 13,") and player.brief() == "One of yours."
+  player.press("$r>w^w^w^mvvv")
+  expect player.message().contains("A new best! 2 turns under par.")
+}
+
 test "x deletes a tower only if the next key is y" {
   var player = with_own_towers(3)
   player.press("^")

@@ -1,5 +1,5 @@
 import sim
-import ./helpers { pole, replay, stages, walkthroughs, wall }
+import ./helpers { Player, at, gatehouse, pole, replay, stages, walkthroughs, wall }
 import ./job { Action }
 import ./tower { Direction }
 import ./towers { contracts }
@@ -78,6 +78,32 @@ test "whatever the player does, each pole, board and tie shows its own load" (
     if job.is_finished() { break }
     job.act(action) catch _ { continue }
     expect_loads_shown(job)
+  }
+}
+
+// The figures that are drawn in amber, least first.
+fn amber_loads(job: Job) -> List<Int> {
+  var frame = Frame.new((width, full_height))
+  draw(edit frame, job, Highlight {})
+  runs = frame.runs().flat_map(row => row.filter(run => run.style.color == amber))
+  figures = runs.map(run => text_of(run.text.char_list().filter(cell => cell.is_digit())))
+  figures.map(figure => figure.to_int() else panic("something else is amber")).sorted()
+}
+
+test "a tie's load turns amber when it couldn't take another person" {
+  roomy = Player.on(gatehouse, ">w^w^w^ta2$").job()
+  expect label_of(picture(roomy, Highlight {}), :tie(at(2, 3))) == "25"
+  expect amber_loads(roomy).is_empty()
+
+  tight = Player.on(gatehouse, ">w^w^w^a2t$w^w").job()
+  expect label_of(picture(tight, Highlight {}), :tie(at(2, 3))) == "29"
+  expect amber_loads(tight) == [29]
+}
+
+test "at every stage, a load is amber just when one more person would be too much" {
+  for stage in stages {
+    tight = stage.site.strains().filter(strain => strain.limit - strain.load < 5)
+    expect amber_loads(stage) == tight.map(strain => strain.load).sorted()
   }
 }
 

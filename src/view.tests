@@ -1,6 +1,6 @@
 // These tests type keys, and read the screen.
 import sim
-import ./helpers { Player, at, board, keep_stump, pole, screen_after, walkthroughs }
+import ./helpers { Player, at, board, gatehouse, keep_stump, pole, screen_after, walkthroughs }
 import ./layout { Kind }
 import ./scaffolder { HeavyPart }
 import ./site { Collapse, Member }
@@ -15,6 +15,27 @@ test "a step takes a turn, and a step into the wall or the air doesn't" {
   expect screen_after(">").contains("turn 1")
   expect screen_after(">>").contains("turn 1")
   expect screen_after("^").contains("turn 0")
+}
+
+test "Backspace undoes, and Escape leaves a job" {
+  expect screen_after(">w^~").contains("The Gatehouse · turn 2 ")
+  menu_screen = screen_after(">w^!")
+  expect menu_screen.contains("▶ The Gatehouse, 14 lifts, par 155 · at turn 3")
+}
+
+test "in the help, Escape only closes it, and Backspace undoes nothing" {
+  expect screen_after(">w^" + each("?!", "?~?")).contains("The Gatehouse · turn 3 ")
+}
+
+test "starting again sets the mates to pass up, except at turn 0, and undo takes that back" {
+  (keys, turn, passing) = each(
+    ("pr", 0, "Holding spares"),
+    ("p>r", 0, "Passing spares up"),
+    ("p>ru", 1, "Holding spares"),
+  )
+
+  screen = screen_after(keys)
+  expect screen.contains("The Gatehouse · turn {turn} ") and screen.contains(passing)
 }
 
 test "each piece shows its load" {
@@ -43,6 +64,16 @@ test "an overload of two supports shows both, though they're far apart" {
   expect screen.contains("┃!!") and screen.contains("[!!]")
 }
 
+// What the sidebar has under this mate's name.
+fn Player.line_under(self, name: Str) -> Text {
+  rows = @screen.lines()
+  row = rows.find_where(line => line.contains(" {name} ")) else panic("{name} isn't on the screen")
+  rows[row + 1].char_list()[scene.width + overview.width + 1..]
+    .map(cell => "{cell}")
+    .join("")
+    .trim()
+}
+
 test "the sidebar follows the crew and the stock" {
   called = screen_after("w^a2")
   expect called.contains("2 Ben on the ground") and called.contains("going to lift 1")
@@ -51,6 +82,18 @@ test "the sidebar follows the crew and the stock" {
   settled = screen_after("w^a2$")
   expect settled.contains("2 Ben at lift 1") and settled.contains("4 poles, 2 boards")
   expect screen_after("p").contains("Holding") and screen_after("pp").contains("spares down")
+}
+
+test "the sidebar says why a mate is held up, for as long as they are" {
+  var player = Player.on(gatehouse, ">w^w^w^ta2s")
+  expect player.job().turns == 11 and player.line_under("Ben") == "cut off from post"
+  expect player.message()
+    == "Ben has no way to their post. Rebuild it, or call them somewhere else."
+  player.press("s")
+  expect player.line_under("Ben") == "going to lift 3"
+
+  player = Player.on(gatehouse, "w^w^w^d2$ w^w^w^d3$")
+  expect player.job().turns == 22 and player.line_under("Col") == "too heavy to go on"
 }
 
 test "the overview shows the scaffolding and the sound masonry" {
