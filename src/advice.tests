@@ -2,13 +2,12 @@
 import sim
 import extra/term_ui as ui
 import extra/tui { Frame }
+import /test/keys { move_for }
+import /test/walkthroughs { walkthroughs }
 import ./attempt { Attempt }
 import ./crew { Passing }
 import ./drawing { Drawing, Stroke }
-import ./helpers {
-  Player, gatehouse, message_after, move_for, old_crooked, replay, st_botolphs, stages,
-  walkthroughs,
-}
+import ./helpers { Player, gatehouse, message_after, old_crooked, replay, st_botolphs, stages }
 import ./job { Action }
 import ./layout { Kind, Mate, Part, Span, yard }
 import ./scene { Highlight }

@@ -1,6 +1,8 @@
 import sim
+import /test/keys { move_for }
+import /test/walkthroughs { walkthroughs }
 import ./drawing { Drawing, Stroke }
-import ./helpers { move_for, stages, stump, walkthroughs }
+import ./helpers { stages, stump }
 import ./towers { contracts }
 
 fn after(actions: [Action]) -> Attempt {

@@ -1,4 +1,5 @@
-import ./helpers { move_for, stump }
+import /test/keys { move_for }
+import ./helpers { stump }
 import ./job { Job }
 import ./tower { Tower }
 

@@ -1,8 +1,9 @@
 // Ways for tests to set a scene.
 import extra/term_ui as ui
+import /test/keys { move_for, typed }
+import /test/walkthroughs { walkthroughs }
 import ./app { App }
-import ./attempt { Move }
-import ./job { Action, Job }
+import ./job { Job }
 import ./layout { Layout, Part, Span, yard }
 import ./tower { Spot, Tower }
 import ./towers { contracts }
@@ -42,31 +43,6 @@ pub fn built(pieces: [Span], ties: [Spot] = []) -> Layout {
 
   layout.ties.extend(ties)
   layout
-}
-
-// Spells out the keys that a test writes as signs: ^ v < > for the arrows, _ for Space, $ for
-// Enter, ~ for Backspace and ! for Escape. What's in parentheses is pasted, and blanks are left
-// out.
-pub fn typed(keys: Str) -> Text {
-  var bytes = ""
-  for key in keys.chars {
-    match key {
-      '^' => bytes.add("\x1b[A")
-      'v' => bytes.add("\x1b[B")
-      '>' => bytes.add("\x1b[C")
-      '<' => bytes.add("\x1b[D")
-      '_' => bytes.add(" ")
-      '$' => bytes.add("\r")
-      '~' => bytes.add("\x7f")
-      '!' => bytes.add("\x1b")
-      '(' => bytes.add("\x1b[200~")
-      ')' => bytes.add("\x1b[201~")
-      ' ' | '\n' => {}
-      else => bytes.push_char(key)
-    }
-  }
-
-  bytes
 }
 
 // Someone at a screen, who starts at the menu with no book. A Session needs no terminal.
@@ -119,62 +95,12 @@ pub fn Player.on_low(keys: Str) -> Player { Player.after("{keep_low}${keys}") }
 // down. That moves the sound masonry away from the tie of turn 10.
 pub const add_low_lift = "n$Copy$ $>w^w^w^a2t$ w^w^w^a3$ w^w^w^at1$q e vvvvvvvvvvvvv+"
 
-// A way to finish each tower. The first line of each gets everyone onto the scaffolding, the second
-// takes out its foot and mends the clock, and the rest bring everyone down.
-pub const walkthroughs: List<Text> = [
-  """
-    >w^w^w^a2t$ w^w^w^a3$ w^w^w^at1$ w^w^w^d
-    vvvvvvvvvvv s^s^ ^^^^^^^^^>t2$ w^w^m
-    vwvw <vvvvvvvvv2$ vsvsv123$
-    """,
-  """
-    >w^w^w^a2$ w^d>t<w^w^a3$ w^w^tw^a<1$ w^w^w^ta
-    vvv>vvvvv2 va vvs^s^s^s$ ^^^^^<^^^2$ w^w^w^w^m
-    vwvwvwvw vvv>vvvvv2$ svsvsvsv123$
-    """,
-  """
-    >w^w^w^a2$ w^taw^w^a<3$ w^w^w^ta1$ w^w^w^d
-    vvvvvv>vv2va vvs^s^s^s ^^<^^^^^^2$ >w^w^tw^a3 vvv<vvvvvv>s<d^s^s ^^^^>^^^w^w^d>w^w^m
-    vwvw<dvwvw vvv<vvvvsvsvd>3s$ <^^^^^^>^^^avwtvwvw
-    <vvvvvv>vv2$ svsvsvsv123$
-    """,
-]
-
-table action_for(key: Char) -> Action? {
-  '^'  => Action.move(:up)
-  'v'  => Action.move(:down)
-  '<'  => Action.move(:left)
-  '>'  => Action.move(:right)
-  'w'  => Action.fix_or_remove(:up)
-  's'  => Action.fix_or_remove(:down)
-  'a'  => Action.fix_or_remove(:left)
-  'd'  => Action.fix_or_remove(:right)
-  't'  => Action.tie_or_untie
-  '1'  => Action.call(:ada)
-  '2'  => Action.call(:ben)
-  '3'  => Action.call(:col)
-  'm'  => Action.mend
-  else => none
-}
-
-// The move that a key makes, which is none for undo.
-pub fn move_for(key: Char) -> Move? {
-  match key {
-    '_' => Move.act(:wait)
-    '$' => Move.wait_for_crew
-    'p' => Move.change_passing
-    'r' => Move.restart
-    'u' => none
-    else => Move.act(action_for(key) else panic("{key} isn't a move"))
-  }
-}
-
 // The job before each of these keys, and then after the last.
 pub fn replay(tower: Tower, keys: Str) -> List<Job> {
   var job = Job.new(tower), jobs = List<Job>()
   for key in keys.chars {
     jobs.push(job)
-    if action_for(key) is some(action) {
+    if not key.is_space() and move_for(key) is some(:act(action)) {
       job.act(action) catch _ { panic("{key} was refused") }
     }
 

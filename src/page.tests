@@ -1,4 +1,5 @@
-import ./helpers { move_for, stump }
+import /test/keys { move_for }
+import ./helpers { stump }
 
 fn Page.press(edit self, keys: Str) {
   for key in keys.chars {

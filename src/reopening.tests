@@ -3,7 +3,8 @@ import extra/tui
 import server/scenarios {
   HostProcess, becomes_true, read_file_bytes, set_disk_fault, start_command,
 }
-import ./helpers { add_low_lift, keep_stump, typed }
+import /test/keys { typed }
+import ./helpers { add_low_lift, keep_stump }
 import ./main
 
 type Game { process: HostProcess }

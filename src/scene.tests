@@ -1,5 +1,6 @@
 import sim
-import ./helpers { Player, at, gatehouse, pole, replay, stages, walkthroughs, wall }
+import /test/walkthroughs { walkthroughs }
+import ./helpers { Player, at, gatehouse, pole, replay, stages, wall }
 import ./job { Action }
 import ./tower { Direction }
 import ./towers { contracts }

@@ -1,6 +1,7 @@
 // These tests type keys, and read the screen.
 import sim
-import ./helpers { Player, at, board, gatehouse, keep_stump, pole, screen_after, walkthroughs }
+import /test/walkthroughs { walkthroughs }
+import ./helpers { Player, at, board, gatehouse, keep_stump, pole, screen_after }
 import ./layout { Kind }
 import ./scaffolder { HeavyPart }
 import ./site { Collapse, Member }

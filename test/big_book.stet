@@ -1,9 +1,8 @@
 // Times the built program on a book of 20 towers, with 500 moves each.
-import /src/attempt { Move }
 import /src/book { Book }
 import /src/book_file
-import /src/job { Action }
 import ./console { Game }
+import ./keys { move_for }
 
 const tower_count = 20
 const move_count = 500
@@ -13,23 +12,13 @@ const move_count = 500
 const opening = ">w^w^w^a2t$w^w^w^a3$w^w^w^at1$"
 const shuttle = "pp$p$"
 
-table move_for(key: Char) -> Move {
-  '^'  => :act(:move(:up))
-  '>'  => :act(:move(:right))
-  'w'  => :act(:fix_or_remove(:up))
-  'a'  => :act(:fix_or_remove(:left))
-  't'  => :act(:tie_or_untie)
-  '1'  => :act(:call(:ada))
-  '2'  => :act(:call(:ben))
-  '3'  => :act(:call(:col))
-  'p'  => :change_passing
-  else => :wait_for_crew
-}
-
 // Returns the turn that each job is at.
 fn write_book() -> Size {
   var book = Book.new()
-  for key in (opening + shuttle.repeat(move_count))[..move_count].chars { book.play(move_for(key)) }
+  for key in (opening + shuttle.repeat(move_count))[..move_count].chars {
+    book.play(move_for(key) else panic("it has no undo"))
+  }
+
   if book.page().attempt.moves.size != move_count { panic("a move did nothing") }
 
   var contents = book.contents()
@@ -54,7 +43,7 @@ fn main() {
   var key_times = List<Duration>()
   for later in turns + 1..=turns + 21 {
     pressed = Clock.monotonic()
-    game.press(" ")
+    game.press("_")
     game.wait_for("turn {later} ")
     key_times.push(Clock.monotonic() - pressed)
   }

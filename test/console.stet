@@ -3,6 +3,7 @@ import exec
 import settings
 import tasks
 import extra/tui
+import ./keys { typed }
 
 // `screen` is a terminal emulator, which the program's output is played on.
 pub type Game { child: exec.Child, screen: tui.Pane }
@@ -23,16 +24,9 @@ pub fn Game.start() -> Game {
   Game { child, screen: tui.Pane.new(80, 24, 0) }
 }
 
-// The arrows are written ^ v < >, and Enter is $.
 pub fn Game.press(self, keys: Str) {
-  typed = keys
-    .replace("^", "\x1b[A")
-    .replace("v", "\x1b[B")
-    .replace(">", "\x1b[C")
-    .replace("<", "\x1b[D")
-    .replace("$", "\r")
   terminal = Exec.stream(@child, :input) else panic("it has no terminal")
-  terminal.add(typed.bytes)
+  terminal.add(typed(keys).bytes)
 }
 
 fn Game.next_output(self) -> List<u8>? {

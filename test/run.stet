@@ -1,21 +1,14 @@
 // Plays the tallest tower to its end in the built program, and finds its best in the book
 // afterward.
 import ./console { Game }
-
-const walkthrough = [
-  ">w^w^w^a2$w^taw^w^a<3$w^w^w^ta1$w^w^w^d",
-  "vvvvvv>vv2vavvs^s^s^s^^<^^^^^^2$>w^w^tw^a3",
-  "vvv<vvvvvv>s<d^s^s^^^^>^^^w^w^d>w^w^m",
-  "vwvw<dvwvwvvv<vvvvsvsvd>3s$<^^^^^^>^^^avwtvwvw",
-  "<vvvvvv>vv2$svsvsvsv123$",
-]
+import ./walkthroughs { walkthroughs }
 
 fn main() {
   var game = Game.start()
   game.wait_for("Old Crooked")
   game.press("vv$")
   game.wait_for("Old Crooked · turn 0")
-  for leg in walkthrough { game.press(leg) }
+  for leg in walkthroughs[2].lines() { game.press(leg) }
   game.wait_for("everyone is safely down")
   game.quit()
 
