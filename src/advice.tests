@@ -2,12 +2,12 @@
 import sim
 import extra/term_ui as ui
 import extra/tui { Frame }
-import /test/keys { move_for }
+import /test/keys { Playable, steps_for }
 import /test/walkthroughs { walkthroughs }
 import ./attempt { Attempt }
 import ./crew { Passing }
 import ./drawing { Drawing, Stroke }
-import ./helpers { Player, gatehouse, message_after, old_crooked, replay, st_botolphs, stages }
+import ./helpers { Player, gatehouse, message_after, old_crooked, job_after, st_botolphs, stages }
 import ./job { Action }
 import ./layout { Kind, Mate, Part, Span, yard }
 import ./scene { Highlight }
@@ -541,7 +541,7 @@ const barn = Tower.from_drawing("....#\n....#\n....#")
 const mushroom = Tower.from_drawing("..#\n..#\n...S")
 
 fn advice_after(tower: Tower, keys: Str) -> Text {
-  job = copy replay(tower, keys)[keys.size]
+  job = job_after(tower, keys)
   expect_good_advice(job)
   :tip(message) = next_step(job) else panic("a mate is stopped by weight")
   message
@@ -556,7 +556,7 @@ test "on the clock's lift, the advice is to cross to it, or says why not" {
 
 test "that holds too once the first piece has come out again" (actions: List<Action>) {
   towers = contracts.map(contract => contract.tower) + [barn, mushroom]
-  var job = copy replay(towers[Sim.below(towers.size)], "ww")[2]
+  var job = job_after(towers[Sim.below(towers.size)], "ww")
   for action in actions {
     if job.is_finished() { break }
     job.act(action) catch _ { continue }
@@ -573,7 +573,7 @@ test "the advice is good on any tower that the player can draw" (
     drawing.draw(stroke) catch _ {}
   }
 
-  var job = copy replay(drawing.tower, "<w^")[3]
+  var job = job_after(drawing.tower, "<w^")
   for action in actions {
     if job.is_finished() { break }
     job.act(action) catch _ { continue }
@@ -603,7 +603,7 @@ test "where a step toward the clock is too heavy, a tie is offered if one would 
 
 test "of two shortest ways to the clock, one that isn't too heavy is named" {
   (tower, keys) = (Tower.from_drawing("..S\n...#\n...#"), "<w^w^d>tsvad>1<2$3<$")
-  job = copy replay(tower, keys)[keys.size]
+  job = job_after(tower, keys)
   expect ways_to_clock(job) == [:up, :right] and not job.accepts(:move(:right))
   expect advice_for(job).ends_with("Climb to it with ↑.")
 }
@@ -628,8 +628,8 @@ const near_the_clock: List<(Tower, Text)> = [
 fn wander(opening: (Tower, Text), choices: [u8], check: fn(Job, Str)) {
   (tower, start) = opening
   var attempt = Attempt.new(tower)
-  for key in (start + choices.map(choice => copy moves[choice % moves.size]).join("")).chars {
-    if move_for(key) is some(move) { attempt.play(move) } else { attempt.undo() }
+  for step in steps_for(start + choices.map(choice => copy moves[choice % moves.size]).join("")) {
+    attempt.step(step)
     if attempt.job.is_finished() { return }
     message = advice_for(attempt.job)
     expect_to_fit(message)

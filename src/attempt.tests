@@ -1,5 +1,5 @@
 import sim
-import /test/keys { move_for }
+import /test/keys { Playable, Step }
 import /test/walkthroughs { walkthroughs }
 import ./drawing { Drawing, Stroke }
 import ./helpers { stages, stump }
@@ -73,29 +73,20 @@ test "starting again can be undone" {
   expect attempt.job.turns == 2
 }
 
-type Step = act(Action) | wait_for_crew | change_passing | restart | undo
-
 test "undo goes back through just the jobs that were left, and a refusal leaves none" (
   steps: List<Step>,
 ) {
   var attempt = Attempt { job: copy stages[Sim.below(stages.size)] }, left = List<Job>()
   for step in steps {
     before = copy attempt.job
-    match step {
-      :act(action) => attempt.act(action)
-      :wait_for_crew => attempt.wait_for_crew()
-      :change_passing => attempt.change_passing()
-      :restart => attempt.restart()
-      :undo => attempt.undo()
-    }
-
-    if step is :undo {
+    attempt.step(step)
+    if step is none {
       expect attempt.job == (left.pop() else before)
     } else if attempt.job.turns != before.turns {
       left.push(before)
     }
 
-    was_refused = step is :act(_) and not before.is_finished() and attempt.job == before
+    was_refused = step is some(:act(_)) and not before.is_finished() and attempt.job == before
     expect (attempt.refusal is not none) == was_refused
   }
 }
@@ -106,14 +97,11 @@ fn replayed(moves: [Move]) -> Attempt {
   attempt
 }
 
-// A step that's none is an undo.
 test "an attempt's moves give its job and its past again, and its latest try gives its job" (
-  steps: List<Move?>,
+  steps: List<Step>,
 ) {
   var attempt = after(to_the_clock.first_items(Sim.below(3)))
-  for step in steps {
-    if step is some(move) { attempt.play(move) } else { attempt.undo() }
-  }
+  for step in steps { attempt.step(step) }
 
   expect replayed(attempt.moves) == Attempt { ..attempt, refusal: none }
   expect replayed(attempt.latest_try()).job == attempt.job
@@ -161,23 +149,18 @@ fn expect_carried(attempt: Attempt, tower: Tower) {
 
 fn along_walkthrough(index: Size, key_count: Size) -> Attempt {
   var attempt = Attempt.new(contracts[index].tower)
-  for key in walkthroughs[index].first_bytes(key_count).chars {
-    if not key.is_space() { attempt.play(move_for(key) else panic("it has no undo")) }
-  }
-
+  attempt.press(walkthroughs[index].first_bytes(key_count))
   attempt
 }
 
-// A step that's none is an undo. Each stroke is made that many lifts below the one before.
+// Each stroke is made that many lifts below the one before.
 test "another tower gets each job of the present try, up to the first that couldn't be on it" (
-  steps: List<Move?>,
+  steps: List<Step>,
   strokes: List<(u8, Stroke)>,
 ) {
   index = Sim.below(contracts.size)
   var attempt = along_walkthrough(index, Sim.below(walkthroughs[index].size))
-  for step in steps {
-    if step is some(move) { attempt.play(move) } else { attempt.undo() }
-  }
+  for step in steps { attempt.step(step) }
 
   var drawing = Drawing.new(contracts[index].tower)
   for (lifts, stroke) in strokes {

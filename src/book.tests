@@ -1,4 +1,4 @@
-import /test/keys { move_for }
+import /test/keys { Playable }
 import ./helpers { stump }
 import ./job { Job }
 import ./tower { Tower }
@@ -41,12 +41,6 @@ test "deleting a tower chooses the next, or else the last" {
   expect book.page().name == "a"
   book.delete()
   expect book.page().name == "Old Crooked" and book.pages.size == 3
-}
-
-fn Book.press(edit self, keys: Str) {
-  for key in keys.chars {
-    if move_for(key) is some(move) { @play(move) } else { @undo() }
-  }
 }
 
 // Each page, with every job that undo goes back through.

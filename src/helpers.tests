@@ -1,8 +1,9 @@
 // Ways for tests to set a scene.
 import extra/term_ui as ui
-import /test/keys { move_for, typed }
+import /test/keys { Playable, steps_for, typed }
 import /test/walkthroughs { walkthroughs }
 import ./app { App }
+import ./attempt { Attempt }
 import ./job { Job }
 import ./layout { Layout, Part, Span, yard }
 import ./tower { Spot, Tower }
@@ -95,20 +96,20 @@ pub fn Player.on_low(keys: Str) -> Player { Player.after("{keep_low}${keys}") }
 // down. That moves the sound masonry away from the tie of turn 10.
 pub const add_low_lift = "n$Copy$ $>w^w^w^a2t$ w^w^w^a3$ w^w^w^at1$q e vvvvvvvvvvvvv+"
 
-// The job before each of these keys, and then after the last.
+// The job before each of these keys, and then after the last. None of them may be refused.
 pub fn replay(tower: Tower, keys: Str) -> List<Job> {
-  var job = Job.new(tower), jobs = List<Job>()
-  for key in keys.chars {
-    jobs.push(job)
-    if not key.is_space() and move_for(key) is some(:act(action)) {
-      job.act(action) catch _ { panic("{key} was refused") }
-    }
-
-    if key == 'p' { job.change_passing() }
-    if key == '$' { job.wait_for_crew() }
+  var attempt = Attempt.new(tower), jobs = List<Job>()
+  for step in steps_for(keys) {
+    jobs.push(attempt.job)
+    attempt.step(step)
+    if attempt.refusal is not none { panic("one of {keys} was refused") }
   }
 
-  jobs + [job]
+  jobs + [attempt.job]
+}
+
+pub fn job_after(tower: Tower, keys: Str) -> Job {
+  replay(tower, keys).last() else panic("there's always a last job")
 }
 
 fn walkthrough_stages(index: Size) -> List<Job> {

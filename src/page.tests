@@ -1,11 +1,5 @@
-import /test/keys { move_for }
+import /test/keys { Playable }
 import ./helpers { stump }
-
-fn Page.press(edit self, keys: Str) {
-  for key in keys.chars {
-    if move_for(key) is some(move) { @play(move) } else { @undo() }
-  }
-}
 
 fn original_after(keys: Str) -> Page {
   var page = Page.original(Contract { name: "Stump", tower: stump, par: 5, brief: "" })

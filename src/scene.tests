@@ -1,6 +1,6 @@
 import sim
 import /test/walkthroughs { walkthroughs }
-import ./helpers { Player, at, gatehouse, pole, replay, stages, wall }
+import ./helpers { Player, at, gatehouse, job_after, pole, replay, stages, wall }
 import ./job { Action }
 import ./tower { Direction }
 import ./towers { contracts }
@@ -114,8 +114,7 @@ test "a crowded platform doesn't hide the next pole, or its load" {
 }
 
 fn row_after(keys: Str, row: Size) -> Text {
-  job = replay(wall, keys).last() else panic("there's always a last job")
-  text_of(picture(job, Highlight {})[row])
+  text_of(picture(job_after(wall, keys), Highlight {})[row])
 }
 
 test "a stack loses its counts only where there's no room for them" {
@@ -178,7 +177,7 @@ test "at every stage, each platform shows its own people and spares" {
 
 test "however a board is crowded, each end shows its own people and spares" {
   keys = each("w^d", "w^dw>w<", "w^adw")
-  var job = copy replay(wall, keys)[keys.size]
+  var job = job_after(wall, keys)
 
   // Each mate stays in the yard, or is called to the near end of the board, or to the far one.
   var actions = List<Action>()

@@ -2,7 +2,7 @@
 import /src/book { Book }
 import /src/book_file
 import ./console { Game }
-import ./keys { move_for }
+import ./keys { Playable }
 
 const tower_count = 20
 const move_count = 500
@@ -15,10 +15,7 @@ const shuttle = "pp$p$"
 // Returns the turn that each job is at.
 fn write_book() -> Size {
   var book = Book.new()
-  for key in (opening + shuttle.repeat(move_count))[..move_count].chars {
-    book.play(move_for(key) else panic("it has no undo"))
-  }
-
+  book.press((opening + shuttle.repeat(move_count))[..move_count])
   if book.page().attempt.moves.size != move_count { panic("a move did nothing") }
 
   var contents = book.contents()

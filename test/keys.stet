@@ -1,6 +1,8 @@
 // How keys are written, and the moves that they make. The tests in src/ and the scripts here share
 // this, so it isn't a .tests file, which a script can't import.
-import /src/attempt { Move }
+import /src/attempt { Attempt, Move }
+import /src/book { Book }
+import /src/page { Page }
 
 // Spells out the keys that a test writes as signs: ^ v < > for the arrows, _ for Space, $ for
 // Enter, ~ for Backspace and ! for Escape. What's in parentheses is pasted, and blanks are left
@@ -27,8 +29,11 @@ pub fn typed(keys: Str) -> Text {
   bytes
 }
 
-// A job's keys, apart from the game's own table of them. Undo is the one that makes no move.
-const job_keys: List<(Char, Move?)> = [
+// What one key does at a job. A step that's none is an undo.
+pub type Step = Move?
+
+// The tests' own table, so that they don't depend on the one in src/view.stet.
+const job_keys: List<(Char, Step)> = [
   ('^', Move.act(:move(:up))),
   ('v', Move.act(:move(:down))),
   ('<', Move.act(:move(:left))),
@@ -49,8 +54,38 @@ const job_keys: List<(Char, Move?)> = [
   ('u', none),
 ]
 
-// The move that a key makes, which is none for undo.
-pub fn move_for(key: Char) -> Move? {
-  (_, move) = job_keys.first_where(((each, _)) => each == key) else panic("{key} isn't a move")
-  move
+pub fn steps_for(keys: Str) -> List<Step> {
+  keys.chars.filter(key => not key.is_space()).map(key => {
+    (_, step) = job_keys.first_where(((each, _)) => each == key) else panic("{key} isn't a move")
+    step
+  })
+}
+
+// Anything that holds a job.
+pub trait Playable {
+  play(edit self, move: Move)
+  undo(edit self)
+}
+
+pub fn Playable.step(edit self, step: Step) {
+  if step is some(move) { @play(move) } else { @undo() }
+}
+
+pub fn Playable.press(edit self, keys: Str) {
+  for step in steps_for(keys) { @step(step) }
+}
+
+pub Attempt is Playable {
+  fn play(edit self, move: Move) { @play(move) }
+  fn undo(edit self) { @undo() }
+}
+
+pub Page is Playable {
+  fn play(edit self, move: Move) { @play(move) }
+  fn undo(edit self) { @undo() }
+}
+
+pub Book is Playable {
+  fn play(edit self, move: Move) { @play(move) }
+  fn undo(edit self) { @undo() }
 }
