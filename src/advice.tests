@@ -2,19 +2,21 @@
 import sim
 import extra/term_ui as ui
 import extra/tui { Frame }
-import /test/keys { Playable, steps_for }
+import /test/keys { Step }
 import /test/walkthroughs { walkthroughs }
-import ./attempt { Attempt }
 import ./crew { Passing }
 import ./drawing { Drawing, Stroke }
 import ./helpers { Player, gatehouse, message_after, old_crooked, job_after, st_botolphs, stages }
 import ./job { Action }
 import ./layout { Kind, Mate, Part, Span, yard }
+import ./random_play {
+  Choices, advice_for, check_advice, expect_to_fit, likely_steps, play, some_player, steps_of,
+  stopped_above,
+}
 import ./scene { Highlight }
 import ./site { Collapse, Site }
 import ./tower { Direction, Spot, Tower }
 import ./towers { contracts }
-import ./words
 
 test "a pass that's too heavy isn't blamed on the chain" {
   player = Player.on(gatehouse, "w^a<1$w^w^w^w")
@@ -90,9 +92,6 @@ test "Enter is offered when the wait would end with a mate stopped by weight" {
   expect message_after(keys) == wait_for_mates
   expect message_after(keys + "$").starts_with("Ada can't pass a pole to Ben.")
 }
-
-// Passing up is stopped by weight, and passing down would bring a pole.
-const stopped_above = ">w^w^w^a2t$ w^w^w^a3$ w^w^w^at1$ putpp$ 1$ vvvv$ p$"
 
 test "a setting that would help comes before a heavy pass, except just after Enter or Space" {
   expect message_after(stopped_above + each("", "_")).contains("can't pass")
@@ -200,41 +199,6 @@ test "a stack that only the scaffolder is at is theirs" {
 test "a piece that holds something up is refused with no stack named" {
   expect message_after(">w^w^w^tvvs^^s")
     == "Unsupported! What's marked × weighs 7, and would have no way to the ground or a tie."
-}
-
-// Places where the mates are near a limit, to play on from.
-const tight_spots: List<Text> = [
-  "w^a<1$w^w^w^w",
-  "w^d1$>2$",
-  "w^a<1$2$3$>w^w",
-  "w^d2$>w^w^a3$w^w^w^w^",
-  ">w^w^w^a2p$w^",
-  stopped_above,
-]
-
-// What a player might do next. Climbing, calling and waiting come up most.
-const moves: List<Text> =
-  "w^ w^ w^ $ $ _ 1$ 2$ 3$ 1 2 3 p p a< d> a d w s t ^ v v < > u".words().map(move => "{move}")
-
-// Each key draws the whole screen, so a game is kept short.
-type Choices = List<u8> where it.size <= 40
-
-// Plays from a tight spot or a point along a walkthrough, and checks the player after each key.
-fn play(choices: [u8], check: fn(Player, Char)) {
-  tower = Sim.below(walkthroughs.size)
-  start = if Sim.below(2) == 0 {
-    tight_spots[Sim.below(tight_spots.size)]
-  } else {
-    walkthroughs[tower].first_bytes(Sim.below(walkthroughs[tower].size))
-  }
-
-  var player = Player.on(tower, start)
-  for choice in choices {
-    for key in moves[choice % moves.size].chars {
-      player.press("{key}")
-      check(player, key)
-    }
-  }
 }
 
 // The rest is a plain model of what the player should be told.
@@ -381,10 +345,11 @@ fn Player.expect_overload(self, trouble: Str, why: Collapse, is_lasting: Bool) {
   expect message.ends_with("which can take {why.limit}.")
 }
 
-fn expect_true_reason(player: Player, key: Char) {
+fn expect_true_reason(player: Player, step: Step) {
   (job, message) = (player.job(), player.message())
   remedy = if player.has_news() { none } else { remedy_for(job) }
-  is_asked = remedy == :lighten or (not player.has_news() and key is '$' | '_')
+  is_asked =
+    remedy == :lighten or (not player.has_news() and step is some(:wait_for_crew | :act(:wait)))
   if is_asked and stopped_by_weight(job) is some((trouble, why)) {
     return player.expect_overload(trouble, why, is_lasting: true)
   }
@@ -397,7 +362,7 @@ test "whatever the player does, they're told the true reason why no spares come"
   choices: Choices,
 ) {
   set_time_limit(120s)
-  play(choices, (player, key) => expect_true_reason(player, key))
+  play(some_player(), likely_steps(choices), (player, step) => expect_true_reason(player, step))
 }
 
 // How a refusal to take out this piece should begin, if the only trouble is where it would go.
@@ -427,7 +392,7 @@ test "whatever the player does, they're told when a piece is only too heavy to s
   choices: Choices,
 ) {
   set_time_limit(120s)
-  play(choices, (player, _) => {
+  play(some_player(), likely_steps(choices), (player, _) => {
     layout = player.job().site.layout
     for (key, direction) in [("w", Direction.up), ("s", :down), ("a", :left), ("d", :right)] {
       span = Span.between(layout.scaffolder, direction) else continue
@@ -508,9 +473,6 @@ fn expect_obstacles_real(job: Job, message: Str) {
   }
 }
 
-// Two rows hold this many, wherever the words break.
-fn expect_to_fit(message: Str) { expect message.char_count() <= 145 }
-
 fn expect_good_advice(job: Job) {
   if job.is_mended { return }
   :tip(message) = next_step(job) else return
@@ -531,7 +493,7 @@ test "at every stage, and after any one action, a key that's offered does just w
 
 test "whatever the player does, a key that's offered does just what's said" (choices: Choices) {
   set_time_limit(120s)
-  play(choices, (player, _) => {
+  play(some_player(), likely_steps(choices), (player, _) => {
     if not player.job().site.layout.pieces().is_empty() { expect_good_advice(player.job()) }
   })
 }
@@ -556,12 +518,8 @@ test "on the clock's lift, the advice is to cross to it, or says why not" {
 
 test "that holds too once the first piece has come out again" (actions: List<Action>) {
   towers = contracts.map(contract => contract.tower) + [barn, mushroom]
-  var job = job_after(towers[Sim.below(towers.size)], "ww")
-  for action in actions {
-    if job.is_finished() { break }
-    job.act(action) catch _ { continue }
-    expect_good_advice(job)
-  }
+  tower = towers[Sim.below(towers.size)]
+  check_advice(tower, "ww", steps_of(actions), (job, _) => expect_good_advice(job))
 }
 
 test "the advice is good on any tower that the player can draw" (
@@ -573,16 +531,13 @@ test "the advice is good on any tower that the player can draw" (
     drawing.draw(stroke) catch _ {}
   }
 
-  var job = job_after(drawing.tower, "<w^")
-  for action in actions {
-    if job.is_finished() { break }
-    job.act(action) catch _ { continue }
+  check_advice(drawing.tower, "<w^", steps_of(actions), (job, _) => {
     expect_good_advice(job)
 
     var frame = Frame.new((scene.width, 20))
     scene.draw(edit frame, job, Highlight {})
     expect frame.text().contains("@")
-  }
+  })
 }
 
 test "on a lift of one bay, the advice says that there's no space for a board" {
@@ -622,27 +577,6 @@ const near_the_clock: List<(Tower, Text)> = [
   (keep, ">w^w^a<s^v2$>w^w^w"),
   (contracts[gatehouse].tower, ">w^w^w^a2t$w^w^w^a3$w^w^w^at1$w^w^w^dvvvvvvvvvvvs^s^^^^^^^^^^>t2$"),
 ]
-
-// Plays on from an opening, and checks the advice after each key. With no screen, it's far quicker
-// than `play`.
-fn wander(opening: (Tower, Text), choices: [u8], check: fn(Job, Str)) {
-  (tower, start) = opening
-  var attempt = Attempt.new(tower)
-  for step in steps_for(start + choices.map(choice => copy moves[choice % moves.size]).join("")) {
-    attempt.step(step)
-    if attempt.job.is_finished() { return }
-    message = advice_for(attempt.job)
-    expect_to_fit(message)
-    check(attempt.job, message)
-  }
-}
-
-fn advice_for(job: Job) -> Text {
-  match next_step(job) {
-    :tip(message) => message
-    :stopped(mate, pass) => words.heavy_pass(mate, pass)
-  }
-}
 
 // Each arrow that begins a shortest way to the clock. It spreads out from there, a step at a time.
 fn ways_to_clock(job: Job) -> List<Direction> {
@@ -698,8 +632,8 @@ test "whatever the player does, a way to the clock comes first, and then crossin
   choices: Choices,
 ) {
   set_time_limit(120s)
-  for opening in near_the_clock {
-    wander(opening, choices, (job, message) => {
+  for (tower, opening) in near_the_clock {
+    check_advice(tower, opening, likely_steps(choices), (job, message) => {
       expect_sent_to_clock(job, message)
       if not job.site.layout.pieces().is_empty() { expect_good_advice(job) }
     })
@@ -715,8 +649,8 @@ const supply_lines: List<Text> = [
 
 test "whatever the player does, Enter or p is offered just when it would help" (choices: Choices) {
   set_time_limit(120s)
-  for start in supply_lines {
-    wander((contracts[gatehouse].tower, start), choices, (job, message) => {
+  for opening in supply_lines {
+    check_advice(contracts[gatehouse].tower, opening, likely_steps(choices), (job, message) => {
       expect_remedy(message, remedy_for(job))
     })
   }
@@ -754,7 +688,12 @@ test "whatever the player does, they're offered just the calls that would be acc
   choices: Choices,
 ) {
   set_time_limit(120s)
-  for opening in broken_ways {
-    wander(opening, choices, (job, message) => expect_calls_answered(job, message))
+  for (tower, opening) in broken_ways {
+    check_advice(
+      tower,
+      opening,
+      likely_steps(choices),
+      (job, message) => expect_calls_answered(job, message),
+    )
   }
 }

@@ -1,9 +1,9 @@
 // Ways for tests to set a scene.
 import extra/term_ui as ui
-import /test/keys { Playable, steps_for, typed }
+import /test/keys { Playable, key_for, steps_for, typed }
 import /test/walkthroughs { walkthroughs }
 import ./app { App }
-import ./attempt { Attempt }
+import ./attempt { Attempt, Move }
 import ./job { Job }
 import ./layout { Layout, Part, Span, yard }
 import ./tower { Spot, Tower }
@@ -69,6 +69,11 @@ pub fn Player.press(edit self, keys: Str) {
   @session.send_keys(typed(keys), uses_alt: false)
   frame = @session.render((edit provider) => with ui.View = edit provider { view.show(edit @app) })
   @screen = frame.text()
+}
+
+pub Player is Playable {
+  fn play(edit self, move: Move) { @press("{key_for(move)}") }
+  fn undo(edit self) { @press("{key_for(none)}") }
 }
 
 pub fn Player.sees(self, text: Str) -> Bool { @screen.contains(text) }

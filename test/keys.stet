@@ -61,6 +61,11 @@ pub fn steps_for(keys: Str) -> List<Step> {
   })
 }
 
+pub fn key_for(step: Step) -> Char {
+  (key, _) = job_keys.first_where(((_, each)) => each == step) else panic("every step has a key")
+  key
+}
+
 // Anything that holds a job.
 pub trait Playable {
   play(edit self, move: Move)
