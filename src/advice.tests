@@ -1,21 +1,23 @@
 // These tests type keys at a screen of 80 by 24, and read the message under the scene.
 import sim
-import extra/term_ui as ui
 import extra/tui { Frame }
 import /test/keys { Step }
 import /test/walkthroughs { walkthroughs }
-import ./crew { Passing }
 import ./drawing { Drawing, Stroke }
-import ./helpers { Player, gatehouse, message_after, old_crooked, job_after, st_botolphs, stages }
-import ./job { Action }
-import ./layout { Kind, Mate, Part, Span, yard }
+import ./helpers {
+  Player, after_action, gatehouse, is_accepted, job_after, message_after, old_crooked, st_botolphs,
+  stages,
+}
+import ./plain_model {
+  Remedy, can_reach, remedy_for, stopped_by_weight, too_heavy_to_stack, ways_to_clock,
+}
 import ./random_play {
   Choices, advice_for, check_advice, expect_to_fit, likely_steps, play, some_player, steps_of,
   stopped_above,
 }
 import ./scene { Highlight }
-import ./site { Collapse, Site }
-import ./tower { Direction, Spot, Tower }
+import ./site { Collapse }
+import ./tower { Tower }
 import ./towers { contracts }
 
 test "a pass that's too heavy isn't blamed on the chain" {
@@ -201,124 +203,6 @@ test "a piece that holds something up is refused with no stack named" {
     == "Unsupported! What's marked × weighs 7, and would have no way to the ground or a tie."
 }
 
-// The rest is a plain model of what the player should be told.
-
-fn is_near(a: Spot, b: Spot) -> Bool { (a.lift - b.lift).abs() <= 3 and (a.bay - b.bay).abs() <= 2 }
-
-// The mates who are at their posts, in order.
-fn workers(layout: Layout) -> List<(Mate, Spot)> {
-  Mate.all
-    .filter(mate => layout.posting(mate).at == layout.posting(mate).post)
-    .map(mate => (mate, layout.posting(mate).at))
-}
-
-fn first_worker_at(layout: Layout, stack: Spot) -> Mate? {
-  workers(layout).filter(((_, post)) => post == stack).map(((mate, _)) => mate).first()
-}
-
-fn has_room_on(layout: Layout, stack: Spot, kind: Kind) -> Bool {
-  room = if kind == :pole { 4 } else { 2 }
-  stack.lift == 0 or (layout.is_platform(stack) and layout.spares_at(stack, kind) < room)
-}
-
-fn collapse_of(layout: Layout) -> Collapse? {
-  _ = Site.new(layout) catch why { return why }
-  none
-}
-
-data Try { kind: Kind, to: Spot, collapse: Collapse? }
-
-// Each pass that this stack's mate could make, weight aside, in the order that they'd try them.
-fn tries_from(layout: Layout, from: Spot, passing: Passing) -> List<Try> {
-  farthest_first = workers(layout).sorted_by(((mate, post)) => {
-    (-(post.lift - from.lift).abs(), -(post.bay - from.bay).abs(), -Int(mate))
-  })
-
-  var tries = List<Try>()
-  for (_, to) in farthest_first {
-    is_called_for =
-      (passing == :upward and to.lift > from.lift) or (passing == :downward and to.lift < from.lift)
-    if not is_called_for or not is_near(from, to) { continue }
-
-    needs_boards = layout.spares_at(to, :pole) > 2 * layout.spares_at(to, :board)
-    for kind in if needs_boards { [Kind.board, :pole] } else { [Kind.pole, :board] } {
-      index = layout.parts.find(Part { kind, place: :stacked(from) }) else continue
-      if not has_room_on(layout, to, kind) { continue }
-      tries.push(Try { kind, to, collapse: collapse_of(layout.with_part_at(index, :stacked(to))) })
-    }
-  }
-
-  tries
-}
-
-// How the message should begin, and the overload that it should give.
-fn stopped_by_weight(job: Job) -> (Text, Collapse)? {
-  if job.is_crew_busy() { return none }
-
-  layout = job.site.layout
-  for (mate, post) in workers(layout) {
-    tries = tries_from(layout, post, job.passing)
-    if tries.is_empty() or tries.any(each => each.collapse is none) { continue }
-    taker = try first_worker_at(layout, tries[0].to)
-    return (
-      "{mate.title} can't pass a {tries[0].kind.name} to {taker.title}",
-      try tries[0].collapse,
-    )
-  }
-
-  none
-}
-
-fn can_reach(layout: Layout, kind: Kind) -> Bool {
-  layout.parts.any(
-    part => part.kind == kind
-      and part.place is :stacked(stack)
-      and (stack == layout.scaffolder
-        or (first_worker_at(layout, stack) is not none and is_near(stack, layout.scaffolder)))
-  )
-}
-
-// There are spare poles, but none is in reach, and there's no better advice to give.
-fn is_short_of_poles(job: Job) -> Bool {
-  layout = job.site.layout
-  here = layout.scaffolder
-  can_tie = job.tower.is_sound_beside(here) and not layout.ties.has(here) and layout.ties.size < 3
-  is_near_clock = here.lift == job.tower.clock().lift or not ways_to_clock(job).is_empty()
-  not (job.is_mended or is_near_clock or layout.pieces().is_empty() or can_tie)
-    and layout.pieces().count(span => span.kind() == :pole) < 12
-    and not can_reach(layout, :pole)
-}
-
-// The job after p is pressed this many times, and then Enter.
-fn Job.after_waiting(self, presses: Size) -> Job {
-  var later = copy self
-  for _ in 0..presses { later.change_passing() }
-  later.wait_for_crew()
-  later
-}
-
-table Remedy | phrase: Str {
-  wait       | "Press Enter to wait"
-  pass_up    | "Press p until your mates are passing up"
-  pass_down  | "Press p until your mates are passing down"
-  hold       | "Press p until your mates are holding"
-  chain      | "chain"
-  lighten    | "can't pass"
-}
-
-fn remedy_for(job: Job) -> Remedy? {
-  if not is_short_of_poles(job) { return none }
-
-  waits = [0, 1, 2].map(presses => job.after_waiting(presses))
-  helpful = waits.filter(later => can_reach(later.site.layout, :pole)).map(later => later.passing)
-  if helpful.has(job.passing) { return Remedy.wait }
-  if helpful.has(:upward) { return Remedy.pass_up }
-  if helpful.has(:downward) { return Remedy.pass_down }
-  if helpful.has(:held) { return Remedy.hold }
-  if stopped_by_weight(waits[0]) is none { return Remedy.chain }
-  if waits[0].turns > job.turns { Remedy.wait } else { Remedy.lighten }
-}
-
 fn expect_remedy(message: Str, wanted: Remedy?) {
   for remedy in Remedy.all { expect message.contains(remedy.phrase) == (remedy == wanted) }
   if wanted == :chain { expect message == need_a_chain }
@@ -365,29 +249,6 @@ test "whatever the player does, they're told the true reason why no spares come"
   play(some_player(), likely_steps(choices), (player, step) => expect_true_reason(player, step))
 }
 
-// How a refusal to take out this piece should begin, if the only trouble is where it would go.
-fn too_heavy_to_stack(layout: Layout, span: Span) -> (Text, Collapse)? {
-  index = try layout.parts.find_where(part => part.place == :fixed(span))
-  (here, kind) = (layout.scaffolder, span.kind())
-  without = layout.with_part_at(index, :stacked(yard))
-  stranded = [span.first, span.second].filter(end => not without.is_platform(end))
-  if collapse_of(without) is not none or stranded.any(end => layout.needs_platform(end)) {
-    return none
-  }
-
-  nearest_first = workers(layout)
-    .map(((_, post)) => post)
-    .sorted_by(post => ((post.lift - here.lift).abs(), (post.bay - here.bay).abs()))
-  stacks = (nearest_first + [here]).filter(
-    stack => is_near(stack, here) and has_room_on(without, stack, kind)
-  )
-  collapses = stacks.filter_map(stack => collapse_of(layout.with_part_at(index, :stacked(stack))))
-  if stacks.is_empty() or collapses.size < stacks.size { return none }
-
-  whose = if first_worker_at(layout, stacks[0]) is some(mate) { "{mate.title}'s" } else { "your" }
-  ("The {kind.name} could come out, but is too heavy for {whose} stack", collapses[0])
-}
-
 test "whatever the player does, they're told when a piece is only too heavy to stack" (
   choices: Choices,
 ) {
@@ -399,7 +260,7 @@ test "whatever the player does, they're told when a piece is only too heavy to s
       if player.job().is_finished() or not layout.has_piece(span) { continue }
 
       if too_heavy_to_stack(layout, span) is some((trouble, why)) {
-        var tried = Player { app: copy player.app, session: ui.Session.new((80, 24)) }
+        var tried = copy player
         tried.press(key)
         tried.expect_overload(trouble, why, is_lasting: false)
       } else {
@@ -408,12 +269,6 @@ test "whatever the player does, they're told when a piece is only too heavy to s
       }
     }
   })
-}
-
-fn Job.after(self, action: Action) -> Job {
-  var later = copy self
-  later.act(action)
-  later
 }
 
 // Presses each key that the message offers, and expects it to do what was said.
@@ -431,11 +286,11 @@ fn expect_offers_kept(job: Job, message: Str) {
     if not is_offered { continue }
     span = Span.between(here, direction) else panic("it offers a span that's off the grid")
     expect not layout.has_piece(span)
-    expect job.after(:fix_or_remove(direction)).site.layout.has_piece(span)
+    expect after_action(job, :fix_or_remove(direction)).site.layout.has_piece(span)
   }
 
   if said.has("t") {
-    expect job.after(:tie_or_untie).site.layout.ties == layout.ties + [here]
+    expect after_action(job, :tie_or_untie).site.layout.ties == layout.ties + [here]
   }
 }
 
@@ -449,15 +304,15 @@ const overloads: List<(Text, Action)> = [
 fn expect_obstacles_real(job: Job, message: Str) {
   here = job.site.layout.scaffolder
   for (phrase, action) in overloads {
-    if message.contains(phrase) { expect job.after(action) fails :collapse(_) }
+    if message.contains(phrase) { expect after_action(job, action) fails :collapse(_) }
   }
 
   if message.contains("A step toward the clock would overload") {
-    expect job.after(:move(ways_to_clock(job).first() else :right)) fails :collapse(_)
+    expect after_action(job, :move(ways_to_clock(job).first() else :right)) fails :collapse(_)
   }
 
-  if message.contains("Press ↑") { expect job.after(:move(:up)) succeeds }
-  if message.contains("with →") { expect job.after(:move(:right)) succeeds }
+  if message.contains("Press ↑") { expect after_action(job, :move(:up)) succeeds }
+  if message.contains("with →") { expect after_action(job, :move(:right)) succeeds }
   if message.contains("on this lift") { expect here.lift == job.tower.clock().lift }
   if message.contains("masonry is in the way") {
     expect here.bay > job.tower.courses[here.lift + 1].face
@@ -465,8 +320,8 @@ fn expect_obstacles_real(job: Job, message: Str) {
 
   if message.contains("no spare one") { expect not can_reach(job.site.layout, :board) }
   if message.contains("needs a board") {
-    expect job.after(:fix_or_remove(:left)) fails _
-    expect job.after(:fix_or_remove(:right)) fails _
+    expect after_action(job, :fix_or_remove(:left)) fails _
+    expect after_action(job, :fix_or_remove(:right)) fails _
     has_space = job.tower.courses[here.lift].face > 0
     expect message.contains("no space") == not has_space
     expect message.contains("overload") == (has_space and can_reach(job.site.layout, :board))
@@ -487,7 +342,7 @@ test "at every stage, and after any one action, a key that's offered does just w
   for stage in stages {
     if stage.site.layout.pieces().is_empty() { continue }
     expect_good_advice(stage)
-    expect_good_advice(stage.after(action) catch _ { continue })
+    expect_good_advice(after_action(stage, action) catch _ { continue })
   }
 }
 
@@ -559,7 +414,7 @@ test "where a step toward the clock is too heavy, a tie is offered if one would 
 test "of two shortest ways to the clock, one that isn't too heavy is named" {
   (tower, keys) = (Tower.from_drawing("..S\n...#\n...#"), "<w^w^d>tsvad>1<2$3<$")
   job = job_after(tower, keys)
-  expect ways_to_clock(job) == [:up, :right] and not job.accepts(:move(:right))
+  expect ways_to_clock(job) == [:up, :right] and not is_accepted(job, :move(:right))
   expect advice_for(job).ends_with("Climb to it with ↑.")
 }
 
@@ -578,27 +433,6 @@ const near_the_clock: List<(Tower, Text)> = [
   (contracts[gatehouse].tower, ">w^w^w^a2t$w^w^w^a3$w^w^w^at1$w^w^w^dvvvvvvvvvvvs^s^^^^^^^^^^>t2$"),
 ]
 
-// Each arrow that begins a shortest way to the clock. It spreads out from there, a step at a time.
-fn ways_to_clock(job: Job) -> List<Direction> {
-  layout = job.site.layout
-  var ring: List<Spot> = [job.tower.clock()], inside = List<Spot>()
-  while not ring.is_empty() and not ring.has(layout.scaffolder) {
-    inside.extend(ring)
-    ring = ring
-      .flat_map(spot => Direction.all.filter_map(way => layout.step_from(spot, way)))
-      .filter(spot => job.tower.is_open(spot) and not inside.has(spot))
-  }
-
-  Direction.all.filter(
-    way => layout.step_from(layout.scaffolder, way) is some(next) and inside.has(next)
-  )
-}
-
-fn Job.accepts(self, action: Action) -> Bool {
-  _ = @after(action) catch _ { return false }
-  true
-}
-
 const arrows: List<(Direction, Text)> = [(:up, "↑"), (:down, "↓"), (:left, "←"), (:right, "→")]
 
 fn expect_sent_to_clock(job: Job, message: Str) {
@@ -607,17 +441,18 @@ fn expect_sent_to_clock(job: Job, message: Str) {
   if job.is_mended or here == clock or layout.pieces().is_empty() { return }
 
   named = arrows.filter(((_, arrow)) => message.contains("with {arrow}")).map(((way, _)) => way)
-  expect named.all(way => job.accepts(:move(way)))
+  expect named.all(way => is_accepted(job, :move(way)))
 
   ways = ways_to_clock(job)
-  can_tie = not layout.ties.has(here) and job.accepts(:tie_or_untie)
+  can_tie = not layout.ties.has(here) and is_accepted(job, :tie_or_untie)
   if ways.is_empty() and here.lift < clock.lift {
     expect not message.contains("clock")
-  } else if ways.any(way => job.accepts(:move(way))) {
+  } else if ways.any(way => is_accepted(job, :move(way))) {
     expect named.size == 1 and ways.has(named[0]) and message.contains("clock")
   } else if can_tie {
     expect message.contains("Press t to tie")
-  } else if not ways.is_empty() or (has_piece(job, :right) and not job.accepts(:move(:right))) {
+  } else if not ways.is_empty()
+      or (has_piece(job, :right) and not is_accepted(job, :move(:right))) {
     expect message.starts_with("A step toward the clock would overload something.")
   } else {
     expect message.starts_with("The clock is on this lift.")
@@ -661,7 +496,7 @@ fn expect_calls_answered(job: Job, message: Str) {
   here = layout.scaffolder
   (_, call) = message.cut_text("Call ")
   offered = Mate.all.filter(mate => (call else "").contains("{Int(mate) + 1}"))
-  able = Mate.all.filter(mate => job.accepts(:call(mate)))
+  able = Mate.all.filter(mate => is_accepted(job, :call(mate)))
   expect offered.all(mate => able.has(mate))
 
   is_calling_up = message.starts_with("Any higher is out of reach.") and layout.is_platform(here)

@@ -4,7 +4,7 @@ import /test/keys { Playable, key_for, steps_for, typed }
 import /test/walkthroughs { walkthroughs }
 import ./app { App }
 import ./attempt { Attempt, Move }
-import ./job { Job }
+import ./job { Action, Job }
 import ./layout { Layout, Part, Span, yard }
 import ./tower { Spot, Tower }
 import ./towers { contracts }
@@ -115,6 +115,18 @@ pub fn replay(tower: Tower, keys: Str) -> List<Job> {
 
 pub fn job_after(tower: Tower, keys: Str) -> Job {
   replay(tower, keys).last() else panic("there's always a last job")
+}
+
+// Fails with the refusal, if there is one.
+pub fn after_action(job: Job, action: Action) -> Job {
+  var later = copy job
+  later.act(action)
+  later
+}
+
+pub fn is_accepted(job: Job, action: Action) -> Bool {
+  _ = after_action(job, action) catch _ { return false }
+  true
 }
 
 fn walkthrough_stages(index: Size) -> List<Job> {
