@@ -5,20 +5,29 @@ import /test/keys { Step }
 import /test/walkthroughs { walkthroughs }
 import ./drawing { Drawing, Stroke }
 import ./helpers {
-  Player, after_action, gatehouse, is_accepted, job_after, message_after, old_crooked, st_botolphs,
-  stages,
+  Player, after_action, gatehouse, is_accepted, job_after, message_after, old_crooked, screen_after,
+  st_botolphs, stages,
 }
-import ./plain_model {
-  Remedy, can_reach, remedy_for, stopped_by_weight, too_heavy_to_stack, ways_to_clock,
-}
+import ./plain_model { Remedy, can_reach, remedy_for, stopped_by_weight, ways_to_clock }
 import ./random_play {
   Choices, advice_for, check_advice, expect_to_fit, likely_steps, play, some_player, steps_of,
   stopped_above,
 }
 import ./scene { Highlight }
-import ./site { Collapse }
 import ./tower { Tower }
 import ./towers { contracts }
+
+test "the advice follows the job" {
+  expect screen_after("").contains("press w to fix a pole")
+  expect screen_after(">w^w^w^").contains("This masonry is sound.")
+  expect screen_after(">w^w^w^t").contains("Fix a board")
+  expect screen_after(">w^w^w^ta").contains("Call a mate here")
+  expect screen_after(">w^w^w^ta2w^").contains("wait for your mates")
+  expect screen_after(">w^w^w^tw^").contains("a chain of mates")
+  expect screen_after(walkthroughs[0].lines()[0]).contains("No poles are left.")
+  expect screen_after(walkthroughs[0].cut('m').0).contains("Press m")
+  expect screen_after(walkthroughs[0].cut('m').0 + "m").contains("Now get everyone down.")
+}
 
 test "a pass that's too heavy isn't blamed on the chain" {
   player = Player.on(gatehouse, "w^a<1$w^w^w^w")
@@ -179,30 +188,6 @@ test "with the only pole taken out again, w isn't offered out of reach of the sp
     == "No pole is in reach. Walk to the spares with ← and →."
 }
 
-test "a piece that could come out is said to be too heavy to stack" {
-  player = Player.on(gatehouse, "w^a<1$2$3$>w^ww")
-  expect player.message()
-    == "The pole could come out, but is too heavy for Ada's stack. Overloaded! What's marked × would "
-      + "put 26 on the board at lift 1, which can take 24."
-  expect player.job().turns == 18 and player.sees("═!!═")
-}
-
-test "of two stacks that are too heavy, the figures are for the one that's tried first" {
-  // The other stack would put 25 on a board.
-  message = message_after(">w^a<3$a<3$1$s>2$>s")
-  expect message.contains("for Ada's stack.") and message.contains("41 on the pole under lift 1")
-}
-
-test "a stack that only the scaffolder is at is theirs" {
-  message = Player.on(old_crooked, ">w^w^w^a2$ w^tvww^$ a<3$ 2ww>s").message()
-  expect message.contains("for your stack.") and message.contains("31 on the tie at lift 4")
-}
-
-test "a piece that holds something up is refused with no stack named" {
-  expect message_after(">w^w^w^tvvs^^s")
-    == "Unsupported! What's marked × weighs 7, and would have no way to the ground or a tie."
-}
-
 fn expect_remedy(message: Str, wanted: Remedy?) {
   for remedy in Remedy.all { expect message.contains(remedy.phrase) == (remedy == wanted) }
   if wanted == :chain { expect message == need_a_chain }
@@ -213,20 +198,6 @@ fn Player.has_news(self) -> Bool {
   @job().is_finished()
     or @app.attempt().refusal is not none
     or crew.first_holdup(@job().site.layout) is not none
-}
-
-fn Player.expect_marks(self, highlight: Highlight) {
-  var frame = Frame.new((scene.width, 20))
-  scene.draw(edit frame, @job(), highlight)
-  rows = @screen.lines()
-  for index, row in frame.text().lines() { expect rows[1 + index].starts_with(row) }
-}
-
-fn Player.expect_overload(self, trouble: Str, why: Collapse, is_lasting: Bool) {
-  @expect_marks(Highlight { spots: why.spots, breaking: why.supports, is_lasting })
-  message = @message()
-  expect message.starts_with(trouble) and message.contains(" {why.weight} on the ")
-  expect message.ends_with("which can take {why.limit}.")
 }
 
 fn expect_true_reason(player: Player, step: Step) {
@@ -247,28 +218,6 @@ test "whatever the player does, they're told the true reason why no spares come"
 ) {
   set_time_limit(120s)
   play(some_player(), likely_steps(choices), (player, step) => expect_true_reason(player, step))
-}
-
-test "whatever the player does, they're told when a piece is only too heavy to stack" (
-  choices: Choices,
-) {
-  set_time_limit(120s)
-  play(some_player(), likely_steps(choices), (player, _) => {
-    layout = player.job().site.layout
-    for (key, direction) in [("w", Direction.up), ("s", :down), ("a", :left), ("d", :right)] {
-      span = Span.between(layout.scaffolder, direction) else continue
-      if player.job().is_finished() or not layout.has_piece(span) { continue }
-
-      if too_heavy_to_stack(layout, span) is some((trouble, why)) {
-        var tried = copy player
-        tried.press(key)
-        tried.expect_overload(trouble, why, is_lasting: false)
-      } else {
-        expect refusal_of(player.job(), :fix_or_remove(direction))
-          is not some(:too_heavy_to_stack(_))
-      }
-    }
-  })
 }
 
 // Presses each key that the message offers, and expects it to do what was said.

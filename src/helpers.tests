@@ -1,11 +1,14 @@
 // Ways for tests to set a scene.
 import extra/term_ui as ui
+import extra/tui { Frame }
 import /test/keys { Playable, key_for, steps_for, typed }
 import /test/walkthroughs { walkthroughs }
 import ./app { App }
 import ./attempt { Attempt, Move }
 import ./job { Action, Job }
 import ./layout { Layout, Part, Span, yard }
+import ./scene { Highlight }
+import ./site { Collapse }
 import ./tower { Spot, Tower }
 import ./towers { contracts }
 import ./view
@@ -83,6 +86,21 @@ pub fn Player.job(self) -> Job { @app.attempt().job }
 // The two rows under the scene, on a screen of 80 by 24.
 pub fn Player.message(self) -> Text {
   @screen.lines()[21..23].map(row => row.trim()).join(" ").trim()
+}
+
+// The scene is drawn with just these marks.
+pub fn Player.expect_marks(self, highlight: Highlight) {
+  var frame = Frame.new((scene.width, 20))
+  scene.draw(edit frame, @job(), highlight)
+  rows = @screen.lines()
+  for index, row in frame.text().lines() { expect rows[1 + index].starts_with(row) }
+}
+
+pub fn Player.expect_overload(self, trouble: Str, why: Collapse, is_lasting: Bool) {
+  @expect_marks(Highlight { spots: why.spots, breaking: why.supports, is_lasting })
+  message = @message()
+  expect message.starts_with(trouble) and message.contains(" {why.weight} on the ")
+  expect message.ends_with("which can take {why.limit}.")
 }
 
 pub fn screen_after(keys: Str) -> Text { Player.on(gatehouse, keys).screen }

@@ -1,5 +1,10 @@
 // What the player is told when an action is refused.
-import ./helpers { Player, gatehouse }
+import /test/walkthroughs { walkthroughs }
+import ./helpers { Player, after_action, gatehouse, message_after, old_crooked, screen_after }
+import ./layout { Span }
+import ./plain_model { too_heavy_to_stack }
+import ./random_play { Choices, likely_steps, play, some_player }
+import ./tower { Direction }
 
 const reach = "A mate at a post reaches 3 lifts and 2 bays."
 
@@ -29,4 +34,76 @@ test "mending the clock again is refused" {
   player = Player.on_low(">w^w^w^mm")
   expect player.job().turns == 8
   expect player.message() == "The clock is going. Now get everyone down."
+}
+
+// What would fall or give way
+
+test "a refused removal marks what would fall, until the next action" {
+  refused = screen_after("w^ws")
+  expect refused.contains("Unsupported! What's marked × weighs 7") and refused.contains("turn 3")
+  expect refused.count("×") == 3
+  expect not screen_after("w^ws^").contains("×")
+}
+
+test "a removal that would drop what's at both of the piece's ends marks both" {
+  // The pole below would fall, and so would the scaffolder, who'd be left with a bare tie.
+  refused = screen_after(">w^w^w^t vvs ^^s")
+  expect refused.contains("Unsupported! What's marked × weighs 7") and refused.count("×") == 4
+}
+
+test "an overload of two supports shows both, though they're far apart" {
+  screen = screen_after(
+    walkthroughs[0].lines()[0] + "v".repeat(11) + "s^s^ ^^^^^^^^^>t2$ 32wsv_aw2w3<wvv<>t"
+  )
+  expect screen.contains("the pole hanging from lift 12 and") and screen.contains("tie at lift 3")
+  expect screen.contains("┃!!") and screen.contains("[!!]")
+}
+
+test "a piece that holds something up is refused with no stack named" {
+  expect message_after(">w^w^w^tvvs^^s")
+    == "Unsupported! What's marked × weighs 7, and would have no way to the ground or a tie."
+}
+
+// A piece that's only too heavy to stack
+
+test "a piece that could come out is said to be too heavy to stack" {
+  player = Player.on(gatehouse, "w^a<1$2$3$>w^ww")
+  expect player.message()
+    == "The pole could come out, but is too heavy for Ada's stack. Overloaded! What's marked × would "
+      + "put 26 on the board at lift 1, which can take 24."
+  expect player.job().turns == 18 and player.sees("═!!═")
+}
+
+test "of two stacks that are too heavy, the figures are for the one that's tried first" {
+  // The other stack would put 25 on a board.
+  message = message_after(">w^a<3$a<3$1$s>2$>s")
+  expect message.contains("for Ada's stack.") and message.contains("41 on the pole under lift 1")
+}
+
+test "a stack that only the scaffolder is at is theirs" {
+  message = Player.on(old_crooked, ">w^w^w^a2$ w^tvww^$ a<3$ 2ww>s").message()
+  expect message.contains("for your stack.") and message.contains("31 on the tie at lift 4")
+}
+
+test "whatever the player does, they're told when a piece is only too heavy to stack" (
+  choices: Choices,
+) {
+  set_time_limit(120s)
+  play(some_player(), likely_steps(choices), (player, _) => {
+    layout = player.job().site.layout
+    for (key, direction) in [("w", Direction.up), ("s", :down), ("a", :left), ("d", :right)] {
+      span = Span.between(layout.scaffolder, direction) else continue
+      if player.job().is_finished() or not layout.has_piece(span) { continue }
+
+      if too_heavy_to_stack(layout, span) is some((trouble, why)) {
+        var tried = copy player
+        tried.press(key)
+        tried.expect_overload(trouble, why, is_lasting: false)
+      } else {
+        _ = after_action(player.job(), :fix_or_remove(direction)) catch refusal {
+          expect refusal is not :too_heavy_to_stack(_)
+        }
+      }
+    }
+  })
 }

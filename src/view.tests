@@ -44,27 +44,6 @@ test "each piece shows its load" {
   expect screen.contains("@┃1") and screen.contains("╋═══1═══╋") and screen.contains("┃10")
 }
 
-test "a refused removal marks what would fall, until the next action" {
-  refused = screen_after("w^ws")
-  expect refused.contains("Unsupported! What's marked × weighs 7") and refused.contains("turn 3")
-  expect refused.count("×") == 3
-  expect not screen_after("w^ws^").contains("×")
-}
-
-test "a removal that would drop what's at both of the piece's ends marks both" {
-  // The pole below would fall, and so would the scaffolder, who'd be left with a bare tie.
-  refused = screen_after(">w^w^w^t vvs ^^s")
-  expect refused.contains("Unsupported! What's marked × weighs 7") and refused.count("×") == 4
-}
-
-test "an overload of two supports shows both, though they're far apart" {
-  screen = screen_after(
-    walkthroughs[0].lines()[0] + "v".repeat(11) + "s^s^ ^^^^^^^^^>t2$ 32wsv_aw2w3<wvv<>t"
-  )
-  expect screen.contains("the pole hanging from lift 12 and") and screen.contains("tie at lift 3")
-  expect screen.contains("┃!!") and screen.contains("[!!]")
-}
-
 // What the sidebar has under this mate's name.
 fn Player.line_under(self, name: Str) -> Text {
   rows = @screen.lines()
@@ -147,18 +126,6 @@ test "a row of the menu that would be too long takes two" {
 test "help fits on the screen, and takes no turn" {
   expect screen_after("?").contains("arrows") and screen_after("?").contains("back on the ground.")
   expect screen_after("?w?").contains("turn 0") and screen_after("?q").contains("turn 0")
-}
-
-test "the advice follows the job" {
-  expect screen_after("").contains("press w to fix a pole")
-  expect screen_after(">w^w^w^").contains("This masonry is sound.")
-  expect screen_after(">w^w^w^t").contains("Fix a board")
-  expect screen_after(">w^w^w^ta").contains("Call a mate here")
-  expect screen_after(">w^w^w^ta2w^").contains("wait for your mates")
-  expect screen_after(">w^w^w^tw^").contains("a chain of mates")
-  expect screen_after(walkthroughs[0].lines()[0]).contains("No poles are left.")
-  expect screen_after(walkthroughs[0].cut('m').0).contains("Press m")
-  expect screen_after(walkthroughs[0].cut('m').0 + "m").contains("Now get everyone down.")
 }
 
 test "a mate who's held up says why, and the pole at fault is marked" {
