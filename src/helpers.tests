@@ -19,6 +19,13 @@ pub const wall = Tower.from_drawing("...S\n...#\n...#\n".repeat(4) + "...S")
 // A tower whose clock is one pole above where the scaffolder starts.
 pub const stump = Tower.from_drawing("..#\n..#")
 
+// Low towers, where the clock's lift and an overhang are only a step or two away.
+pub const barn = Tower.from_drawing("....#\n....#\n....#")
+pub const mushroom = Tower.from_drawing("..#\n..#\n...S")
+
+// Sound on every lift, so that a tie is often on offer.
+pub const sound_keep = Tower.from_drawing("...S\n...S\n...S\n...S\n...S\n...#")
+
 pub fn at(bay: Int, lift: Int) -> Spot { Spot { bay, lift } }
 
 // The pole that stands on this spot.
