@@ -1,5 +1,4 @@
-// Why no poles come: the advice to wait, to press p or to make a chain, and a pass that's too
-// heavy.
+// With no pole in reach, the advice says what would bring one, or what weight is stopping it.
 import /test/keys { Step }
 import ./crew
 import ./helpers { Player, gatehouse, message_after, st_botolphs }
