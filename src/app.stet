@@ -3,19 +3,19 @@ import ./attempt { Attempt }
 import ./book { BadName, Book }
 import ./drawing { Drawing, Limit }
 
+// How far another shape takes an unfinished job back.
+pub data Setback { from_turn: Size, to_turn: Size }
+
+pub type Stage = shaping | naming | confirming(Setback)
+
 // A drawing that isn't in the book yet. Unless it's new, it's of the chosen tower.
-pub data Sheet { drawing: Drawing, is_new: Bool, name: Text, is_naming: Bool = false }
+pub data Sheet { drawing: Drawing, is_new: Bool, name: Text, stage: Stage = :shaping }
 
-pub type Screen = menu | job | drawing(Sheet)
+// A deletion is of the chosen tower, and is asked about over the menu.
+pub type Screen = menu | confirming_deletion | job | drawing(Sheet)
 
-// What the menu or a drawing has to say until the next key.
-pub type Notice =
-  | is_original
-  | confirm_delete(name: Text)
-  | limit(Limit)
-  | bad_name(BadName)
-  | confirm_redraw(from_turn: Size, to_turn: Size)
-  | job_went_back(from_turn: Size, to_turn: Size)
+// A remark in the menu or on a drawing. It lasts until the next key, and doesn't take that key.
+pub type Notice = is_original | limit(Limit) | bad_name(BadName) | job_went_back(Setback)
 
 pub type App {
   pub screen: Screen = :menu,
@@ -30,7 +30,7 @@ pub fn App.new(take book: Book = Book.new()) -> App { App { book } }
 
 pub fn App.attempt(self) -> read Attempt { @book.page().attempt }
 
-pub fn App.is_naming(self) -> Bool { @screen is :drawing(sheet) and sheet.is_naming }
+pub fn App.is_naming(self) -> Bool { @screen is :drawing(sheet) and sheet.stage == :naming }
 
 pub fn App.begin_drawing(edit self, is_new: Bool) {
   page = @book.page()
@@ -44,27 +44,28 @@ pub fn App.begin_drawing(edit self, is_new: Bool) {
 }
 
 pub fn App.ask_to_delete(edit self) {
-  page = @book.page()
-  @notice = if page.is_own() { Notice.confirm_delete(page.name) } else { Notice.is_original }
+  if @book.page().is_own() { @screen = :confirming_deletion } else { @notice = :is_original }
 }
 
 // Puts the drawing in the book and goes back to the menu, unless its name is refused. If that would
-// take an unfinished job back, and the player hasn't agreed, it only asks.
-pub fn App.keep(edit self, sheet: Sheet, is_agreed: Bool) {
+// take an unfinished job back, it only asks.
+pub fn App.keep(edit self, sheet: Sheet) {
+  require not @is_asking()
   spec before = (old self).attempt()
 
-  // No unfinished job goes back unless the player has agreed.
-  claim if not is_agreed and not sheet.is_new and not before.job.is_finished() {
+  // No unfinished job goes back. Only an answer can do that.
+  claim if not sheet.is_new and not before.job.is_finished() {
     @attempt().job.turns >= before.job.turns
   }
 
   // Asking changes nothing, and names the job's turn and the one that it would be carried to.
-  claim if old @notice is none and @notice is some(:confirm_redraw(from, to)) {
+  claim if @screen is :drawing(asked) and asked.stage is :confirming(setback) {
     @book == old @book
+      and asked == Sheet { ..sheet, stage: asked.stage }
       and not before.job.is_finished()
-      and from == before.job.turns
-      and to == before.carried_to(sheet.drawing.tower).job.turns
-      and to < from
+      and setback.from_turn == before.job.turns
+      and setback.to_turn == before.carried_to(sheet.drawing.tower).job.turns
+      and setback.to_turn < setback.from_turn
   }
 
   // Keeping the shape carries it to just there.
@@ -72,30 +73,65 @@ pub fn App.keep(edit self, sheet: Sheet, is_agreed: Bool) {
     @attempt() == before.carried_to(sheet.drawing.tower)
   }
 
-  var book = copy @book
-  shape = sheet.drawing.tower
   {
-    if sheet.is_new { book.add(sheet.name, shape) } else { book.redraw(sheet.name, shape) }
+    if sheet.is_new { @add_tower(sheet) } else { @redraw_or_ask(sheet) }
   } catch reason {
     @notice = :bad_name(reason)
-    return
   }
-
-  (from_turn, to_turn) = (@attempt().job.turns, book.page().attempt.job.turns)
-  if not sheet.is_new and not @attempt().job.is_finished() and to_turn < from_turn {
-    if not is_agreed {
-      @notice = :confirm_redraw(from_turn, to_turn)
-      return
-    }
-
-    @notice = :job_went_back(from_turn, to_turn)
-  }
-
-  (@book, @screen) = (book, :menu)
 }
 
-// Keeps the shape that was asked about, or else goes back to shaping it.
-pub fn App.answer_redraw(edit self, is_agreed: Bool) {
-  :drawing(sheet) = edit @screen else panic("only a drawing asks this")
-  if is_agreed { @keep(copy sheet, is_agreed) } else { sheet.is_naming = false }
+fn App.add_tower(edit self, sheet: Sheet) {
+  @book.add(sheet.name, sheet.drawing.tower)
+  @screen = :menu
+}
+
+// The shape is tried on a copy of the book, so the question's turns come from the code that a yes
+// then runs.
+fn App.redraw_or_ask(edit self, sheet: Sheet) {
+  var book = copy @book
+  book.redraw(sheet.name, sheet.drawing.tower)
+  (before, after) = (@attempt().job, book.page().attempt.job)
+  if not before.is_finished() and after.turns < before.turns {
+    setback = Setback { from_turn: before.turns, to_turn: after.turns }
+    @screen = :drawing(Sheet { ..sheet, stage: :confirming(setback) })
+  } else {
+    (@book, @screen) = (book, :menu)
+  }
+}
+
+// Whether there's a question on the screen, which takes the next key as its answer.
+pub fn App.is_asking(self) -> Bool {
+  @screen is :confirming_deletion | :drawing(Sheet { stage: :confirming(_), .. })
+}
+
+pub fn App.answer(edit self, is_yes: Bool) {
+  spec before = (old self).attempt()
+  claim if not is_yes { @book == old @book }
+
+  // Agreeing to a shape carries the job to just where the question said.
+  claim if old @screen is :drawing(sheet)
+      and not before.job.is_finished()
+      and @attempt() != before {
+    @attempt() == before.carried_to(sheet.drawing.tower)
+  }
+
+  match copy @screen {
+    :confirming_deletion => @answer_deletion(is_yes)
+    :drawing(sheet) if sheet.stage is :confirming(setback) => @answer_redraw(sheet, setback, is_yes)
+    else => panic("nothing was asked")
+  }
+}
+
+fn App.answer_deletion(edit self, is_yes: Bool) {
+  if is_yes { @book.delete() }
+  @screen = :menu
+}
+
+fn App.answer_redraw(edit self, sheet: Sheet, setback: Setback, is_yes: Bool) {
+  if is_yes {
+    @book.redraw(sheet.name, sheet.drawing.tower) catch _ { panic("the name was just accepted") }
+    (@screen, @notice) = (:menu, :job_went_back(setback))
+  } else {
+    @screen = :drawing(Sheet { ..sheet, stage: :shaping })
+  }
 }

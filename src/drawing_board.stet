@@ -1,7 +1,7 @@
 // The screen on which the player draws a tower, and names it.
 import extra/term_ui as ui
 import extra/tui { Frame, Key, Style }
-import ./app { App, Notice, Sheet }
+import ./app { App, Notice, Sheet, Stage }
 import ./backdrop { Camera, column, wall_gap }
 import ./drawing { Drawing, Stroke }
 import ./job { Job }
@@ -20,40 +20,40 @@ const stroke_keys: List<(Key, Stroke)> = [
   (:char('-'), :remove),
 ]
 
-const drawing_keys =
-  " ↑↓ lift  ←→ wall  s masonry  + copy  - remove  enter name  esc abandon  ? help"
-
-const naming_keys = " enter keep  esc abandon"
-const answering_keys = " y keep  any other key goes back to shaping"
+table key_summary(stage: Stage) -> Str {
+  :shaping       => " ↑↓ lift  ←→ wall  s masonry  + copy  - remove  enter name  esc abandon  ? help"
+  :naming        => " enter keep  esc abandon"
+  :confirming(_) => " y keep  any other key goes back to shaping"
+}
 
 const cursor_style = Style { bold: true, reverse: true }
 
 pub fn show(edit app: App) {
   if ui.is_pressed(:escape) { app.screen = :menu }
   :drawing(sheet) = edit app.screen else return
-  if not sheet.is_naming { handle_drawing_keys(edit sheet, edit app.notice) }
+  if sheet.stage == :shaping { handle_drawing_keys(edit sheet, edit app.notice) }
 
   title = if sheet.is_new { "Drawing a new tower" } else { "Redrawing {app.book.page().name}" }
   ui.label(" {title}", style: Style { bold: true })
   show_tower(sheet.drawing)
 
   var is_named = false
-  ui.row(padding: (1, 0), () => if sheet.is_naming {
+  ui.row(padding: (1, 0), () => if sheet.stage != :shaping {
     ui.label("Name: ")
     is_named = ui.text_input("name", edit sheet.name)
   } else {
     ui.label("Shape the tower, and press Enter to name it.")
   })
 
-  notice = if app.notice is some(reason) { words.notice(reason) } else { "" }
-  ui.label(" {notice}", style: Style { color: scene.red })
-  ui.label(key_summary(sheet, app.notice), style: Style { reverse: true })
-  if is_named { app.keep(copy sheet, is_agreed: false) }
-}
+  message = if sheet.stage is :confirming(setback) {
+    words.redraw_question(setback)
+  } else {
+    words.notice(app.notice)
+  }
 
-fn key_summary(sheet: Sheet, notice: Notice?) -> Str {
-  if notice is some(:confirm_redraw(_, _)) { return answering_keys }
-  if sheet.is_naming { naming_keys } else { drawing_keys }
+  ui.label(" {message}", style: Style { color: scene.red })
+  ui.label(key_summary(sheet.stage), style: Style { reverse: true })
+  if is_named { app.keep(copy sheet) }
 }
 
 fn handle_drawing_keys(edit sheet: Sheet, edit notice: Notice?) {
@@ -63,7 +63,7 @@ fn handle_drawing_keys(edit sheet: Sheet, edit notice: Notice?) {
     }
   }
 
-  if ui.is_pressed(:enter) { sheet.is_naming = true }
+  if ui.is_pressed(:enter) { sheet.stage = :naming }
 }
 
 fn show_tower(drawing: Drawing) {

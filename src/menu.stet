@@ -44,8 +44,13 @@ pub fn show(edit app: App) {
     })
   })
 
-  notice = if app.notice is some(reason) { words.notice(reason) } else { "" }
-  ui.label("   {notice}", style: Style { color: scene.red })
+  message = if app.screen == :confirming_deletion {
+    words.deletion_question(app.book.page().name)
+  } else {
+    words.notice(app.notice)
+  }
+
+  ui.label("   {message}", style: Style { color: scene.red })
   ui.label(" ↑↓ choose  enter climb  n new  e redraw  x delete  ? help  q quit", style: Style {
     reverse: true,
   })

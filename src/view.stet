@@ -46,19 +46,8 @@ pub fn show(edit app: App) {
 }
 
 fn show_screen(edit app: App) {
-  // This notes every key, and leaves it for its own handler unless it answers a question.
-  ui.intercept_keys(event => {
-    is_at_job = app.screen == :job and not app.is_help_open
-    app.has_just_waited = is_at_job and event is :key(:enter | :char(' '), :plain)
-    is_yes = event is :key(:char('y'), :plain)
-    match app.notice.take() {
-      some(:confirm_delete(_)) => if is_yes { app.book.delete() }
-      some(:confirm_redraw(_, _)) => app.answer_redraw(is_yes)
-      else => return false
-    }
-
-    event is not :key(:char('c' | 'z'), :ctrl)
-  })
+  note_each_key(edit app)
+  if app.is_asking() { take_answer(edit app) }
 
   if not app.is_naming() and ui.is_pressed(:char('?')) { app.is_help_open = not app.is_help_open }
   if app.is_help_open {
@@ -67,7 +56,7 @@ fn show_screen(edit app: App) {
   }
 
   match app.screen {
-    :menu => menu.show(edit app)
+    :menu | :confirming_deletion => menu.show(edit app)
     :drawing(_) => drawing_board.show(edit app)
     :job => {
       // q is next to the building keys, so it goes to the menu and doesn't end the game.
@@ -76,6 +65,24 @@ fn show_screen(edit app: App) {
       show_job(app)
     }
   }
+}
+
+// Some things are shown only until the next key. This leaves the key for its own handler.
+fn note_each_key(edit app: App) {
+  ui.intercept_keys(event => {
+    is_at_job = app.screen == :job and not app.is_help_open
+    app.has_just_waited = is_at_job and event is :key(:enter | :char(' '), :plain)
+    app.notice = none
+    false
+  })
+}
+
+// Any key but y is a no, and does nothing else, except that Ctrl-C and Ctrl-Z still work.
+fn take_answer(edit app: App) {
+  ui.intercept_keys(event => {
+    app.answer(is_yes: event is :key(:char('y'), :plain))
+    event is not :key(:char('c' | 'z'), :ctrl)
+  })
 }
 
 fn handle_job_keys(edit book: Book) {

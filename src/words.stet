@@ -1,5 +1,5 @@
 // What the game says to the player.
-import ./app { Notice }
+import ./app { Notice, Setback }
 import ./book { max_name_size }
 import ./crew { HeavyPass, Holdup, reach_bays, reach_lifts }
 import ./layout { Mate, tie_count }
@@ -87,10 +87,19 @@ fn member(support: Member, why: Collapse) -> Text {
   }
 }
 
-pub fn notice(reason: Notice) -> Text {
+pub fn deletion_question(name: Str) -> Text {
+  "Delete {name}? Press y, or any other key to keep it."
+}
+
+pub fn redraw_question(setback: Setback) -> Text {
+  Setback { from_turn, to_turn } = setback
+  "Your job would go back from turn {from_turn} to {to_turn}. Press y to keep this shape."
+}
+
+pub fn notice(remark: Notice?) -> Text {
+  reason = remark else return ""
   match reason {
     :is_original => "The original three can't be redrawn or deleted."
-    :confirm_delete(name) => "Delete {name}? Press y, or any other key to keep it."
     :limit(:above_clock) => "The cursor can't go above the clock's lift."
     :limit(:below_ground) => "The cursor can't go below the ground."
     :limit(:too_narrow) => "A lift needs at least 1 bay open."
@@ -104,9 +113,7 @@ pub fn notice(reason: Notice) -> Text {
     :bad_name(:unprintable) => "A name can have only printable ASCII characters."
     :bad_name(:too_long) => "A name can't have more than {max_name_size} characters."
     :bad_name(:taken) => "Another tower already has that name."
-    :confirm_redraw(from, to) =>
-      "Your job would go back from turn {from} to {to}. Press y to keep this shape."
-    :job_went_back(from, to) =>
+    :job_went_back(Setback { from_turn: from, to_turn: to }) =>
       "The new shape rules out turn {to + 1} of {from}. Your job is back at turn {to}."
   }
 }
