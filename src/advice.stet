@@ -15,39 +15,52 @@ pub fn next_step(job: Job) -> Advice {
   if job.is_mended { :tip(going_down(job)) } else { going_up(job) }
 }
 
+// The first advice that applies is given, so this order is a rule of the game.
+// - A way to the clock comes early, since whoever has one needs no more poles or mates.
+// - A tie comes before crossing or climbing on, which would leave the sound masonry behind.
+// - Going higher comes last. It takes a spare pole, then one in reach, and then a mate near enough.
 fn going_up(job: Job) -> Advice {
+  tip = opening_hint(job)
+    else mending(job)
+    else following_way_to_clock(job)
+    else tying(job)
+    else crossing_to_clock(job)
+    else freeing_a_pole(job)
+  if tip is some(text) { return :tip(text) }
+
+  if not is_pole_in_reach(job.site.layout) { return getting_poles(job) }
+  :tip(extending_reach(job) else taking_next_pole(job))
+}
+
+// This is for while nothing is fixed, when there can't be a way to the clock.
+fn opening_hint(job: Job) -> Text? {
   layout = job.site.layout
-  here = layout.scaffolder
-  if here == job.tower.clock() { return :tip("You're at the clock. Press m to mend it.") }
+  if not layout.pieces().is_empty() { return none }
 
+  // Before the first piece, this introduces the keys wherever the player stands. After it, naming w
+  // is an offer, which has to work from here, even if that piece has come out again.
+  if not job.has_built or can_fix(job, :up) {
+    return "Get to the clock. Walk with ← and →, press w to fix a pole, and ↑ to climb it."
+  }
+
+  if is_pole_in_reach(layout) { return none }
+  "No pole is in reach. Walk to the spares with ← and →."
+}
+
+fn mending(job: Job) -> Text? {
+  if job.site.layout.scaffolder != job.tower.clock() { return none }
+  "You're at the clock. Press m to mend it."
+}
+
+fn following_way_to_clock(job: Job) -> Text? {
   steps = first_steps_to_clock(job)
+  if steps.is_empty() { return none }
   if steps.first_where(step => refusal_of(job, :move(step)) is none) is some(step) {
-    return :tip("The scaffolding reaches the clock. {how_to_go(step)}")
+    return "The scaffolding reaches the clock. {how_to_go(step)}"
   }
 
-  if layout.pieces().is_empty() {
-    if not job.has_built or can_fix(job, :up) {
-      return :tip("Get to the clock. Walk with ← and →, press w to fix a pole, and ↑ to climb it.")
-    }
-
-    if not is_pole_in_reach(layout) {
-      return :tip("No pole is in reach. Walk to the spares with ← and →.")
-    }
-  }
-
-  if not layout.ties.has(here) and refusal_of(job, :tie_or_untie) is none {
-    return :tip("This masonry is sound. Press t to tie to it, and give the load another way.")
-  }
-
-  if not steps.is_empty() { return :tip(step_is_too_heavy) }
-  if here.lift == job.tower.clock().lift { return :tip(crossing_to_clock(job)) }
-  if not layout.parts.any(part => part.kind == :pole and part.place is :stacked(_)) {
-    return :tip(
-      "No poles are left. Once a tie can take the load, go to just above the lowest and press s."
-    )
-  }
-
-  if is_pole_in_reach(layout) { :tip(building(job)) } else { getting_poles(job) }
+  // Every such step is too heavy, and a tie would give the load another way.
+  tying(job) else step_is_too_heavy
 }
 
 table how_to_go(step: Direction) -> Str {
@@ -76,6 +89,40 @@ fn distance_to_clock(job: Job, from: Spot) -> Int? {
   }
 
   distance
+}
+
+fn tying(job: Job) -> Text? {
+  layout = job.site.layout
+  if layout.ties.has(layout.scaffolder) or refusal_of(job, :tie_or_untie) is not none {
+    return none
+  }
+
+  "This masonry is sound. Press t to tie to it, and give the load another way."
+}
+
+fn crossing_to_clock(job: Job) -> Text? {
+  if job.site.layout.scaffolder.lift != job.tower.clock().lift { return none }
+  if can_fix(job, :right) {
+    return "The clock is on this lift. Press d to fix a board toward it."
+  }
+
+  if not has_piece(job, :right) {
+    return "The clock is on this lift. You need a board to get to it, but {why_no_board(job, :right)}"
+  }
+
+  if refusal_of(job, :move(:right)) is none {
+    return "The clock is on this lift. Walk to it with →."
+  }
+
+  step_is_too_heavy
+}
+
+fn freeing_a_pole(job: Job) -> Text? {
+  if job.site.layout.parts.any(part => part.kind == :pole and part.place is :stacked(_)) {
+    return none
+  }
+
+  "No poles are left. Once a tie can take the load, go to just above the lowest and press s."
 }
 
 // The settings of p, in the order that they're preferred.
@@ -116,14 +163,11 @@ fn after_waiting(job: Job, passing: Passing) -> Job {
   later
 }
 
-fn building(job: Job) -> Text {
+// If no mate's post reaches the next lift, the player would have no spares up there.
+fn extending_reach(job: Job) -> Text? {
   layout = job.site.layout
-  here = layout.scaffolder
-  if layout.mates.all(mate => mate.post.lift + reach_lifts <= here.lift) {
-    return "Any higher is out of reach. {posting_a_mate(job)}"
-  }
-
-  climbing(job)
+  if layout.mates.any(mate => mate.post.lift + reach_lifts > layout.scaffolder.lift) { return none }
+  "Any higher is out of reach. {posting_a_mate(job)}"
 }
 
 fn posting_a_mate(job: Job) -> Text {
@@ -150,23 +194,8 @@ fn calling_a_mate(job: Job) -> Text {
   "Call a mate here with {choice}, and wait with Enter."
 }
 
-fn crossing_to_clock(job: Job) -> Text {
-  if can_fix(job, :right) {
-    return "The clock is on this lift. Press d to fix a board toward it."
-  }
-
-  if not has_piece(job, :right) {
-    return "The clock is on this lift. You need a board to get to it, but {why_no_board(job, :right)}"
-  }
-
-  if refusal_of(job, :move(:right)) is none {
-    return "The clock is on this lift. Walk to it with →."
-  }
-
-  step_is_too_heavy
-}
-
-fn climbing(job: Job) -> Text {
+// Climbs the pole above, or else fixes one, or else says why neither can be done.
+fn taking_next_pole(job: Job) -> Text {
   if has_piece(job, :up) {
     if refusal_of(job, :move(:up)) is none {
       return "There's a pole above you. Press ↑ to climb it."

@@ -20,7 +20,7 @@ pub type Job {
   pub readonly tower: Tower,
   pub readonly site: Site,
   pub readonly passing: Passing = :upward,
-  // whether a piece has been fixed, even one that's out again
+  // whether a piece has been fixed, even one that's out again. Only the opening hint asks
   pub readonly has_built: Bool = false,
   pub readonly is_mended: Bool = false,
   pub readonly turns: Size = 0,
