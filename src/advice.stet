@@ -1,7 +1,7 @@
 // Suggests what to do next, for the line under the scene.
 import ./crew { HeavyPass, Passing, reach_bays, reach_lifts }
 import ./job { Action, Job }
-import ./layout { Layout, Mate, Span }
+import ./layout { Layout, Mate }
 import ./scaffolder { Refusal }
 import ./tower { Direction, Spot }
 
@@ -101,12 +101,13 @@ fn tying(job: Job) -> Text? {
 }
 
 fn crossing_to_clock(job: Job) -> Text? {
-  if job.site.layout.scaffolder.lift != job.tower.clock().lift { return none }
+  layout = job.site.layout
+  if layout.scaffolder.lift != job.tower.clock().lift { return none }
   if can_fix(job, :right) {
     return "The clock is on this lift. Press d to fix a board toward it."
   }
 
-  if not has_piece(job, :right) {
+  if not layout.has_piece_toward(layout.scaffolder, :right) {
     return "The clock is on this lift. You need a board to get to it, but {why_no_board(job, :right)}"
   }
 
@@ -196,7 +197,8 @@ fn calling_a_mate(job: Job) -> Text {
 
 // Climbs the pole above, or else fixes one, or else says why neither can be done.
 fn taking_next_pole(job: Job) -> Text {
-  if has_piece(job, :up) {
+  layout = job.site.layout
+  if layout.has_piece_toward(layout.scaffolder, :up) {
     if refusal_of(job, :move(:up)) is none {
       return "There's a pole above you. Press ↑ to climb it."
     }
@@ -234,21 +236,17 @@ fn going_down(job: Job) -> Text {
 }
 
 fn is_pole_in_reach(layout: Layout) -> Bool {
-  stacks = [layout.scaffolder] + crew.posts_near(layout, layout.scaffolder)
-  stacks.any(stack => layout.spares_at(stack, :pole) > 0)
+  crew.stacks_at_hand(layout).any(stack => layout.spares_at(stack, :pole) > 0)
 }
 
 // Whether the key for this direction would fix a piece, and not remove one or be refused.
 fn can_fix(job: Job, direction: Direction) -> Bool {
-  not has_piece(job, direction) and refusal_of(job, :fix_or_remove(direction)) is none
+  layout = job.site.layout
+  not layout.has_piece_toward(layout.scaffolder, direction)
+    and refusal_of(job, :fix_or_remove(direction)) is none
 }
 
 fn can_call(job: Job, mate: Mate) -> Bool { refusal_of(job, :call(mate)) is none }
-
-fn has_piece(job: Job, direction: Direction) -> Bool {
-  layout = job.site.layout
-  Span.between(layout.scaffolder, direction) is some(span) and layout.has_piece(span)
-}
 
 // Tries the action on a copy of the job, so that the advice can't disagree with the keys.
 fn refusal_of(job: Job, action: Action) -> Refusal? {

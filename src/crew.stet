@@ -49,6 +49,11 @@ pub fn posts_near(layout: Layout, spot: Spot) -> List<Spot> {
     .sorted_by(post => ((post.lift - spot.lift).abs(), (post.bay - spot.bay).abs()))
 }
 
+// Where the scaffolder can get a spare, in the order that they're tried.
+pub fn stacks_at_hand(layout: Layout) -> List<Spot> {
+  [layout.scaffolder] + posts_near(layout, layout.scaffolder)
+}
+
 // The keeper is the lowest-numbered mate who's at their post at this stack, or none if nobody is.
 pub spec fn is_kept_by(layout: Layout, stack: Spot, keeper: Mate?) -> Bool {
   every index, mate in layout.mates {

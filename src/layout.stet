@@ -90,6 +90,10 @@ pub fn Layout.pieces(self) -> List<Span> {
 
 pub fn Layout.has_piece(self, span: Span) -> Bool { @parts.any(part => part.place == :fixed(span)) }
 
+pub fn Layout.has_piece_toward(self, spot: Spot, direction: Direction) -> Bool {
+  Span.between(spot, direction) is some(span) and @has_piece(span)
+}
+
 pub fn Layout.has_piece_at(self, spot: Spot) -> Bool {
   @parts.any(part => part.place is :fixed(span) and span.touches(spot))
 }

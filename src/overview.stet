@@ -1,9 +1,9 @@
 // Draws the whole tower small, with a row for each lift and a column for each bay.
 import extra/tui { Frame, Style }
 import ./job { Job }
-import ./layout { Layout, Span }
+import ./layout { Layout }
 import ./scene { Highlight }
-import ./tower { Direction, Spot }
+import ./tower { Spot }
 
 pub const width = 8
 
@@ -32,14 +32,10 @@ pub fn draw(edit frame: Frame, job: Job, highlight: Highlight) {
 }
 
 fn mark(layout: Layout, spot: Spot) -> Str {
-  is_upright = has_piece(layout, spot, :up) or has_piece(layout, spot, :down)
-  left = has_piece(layout, spot, :left)
-  right = has_piece(layout, spot, :right) or layout.ties.has(spot)
+  is_upright = layout.has_piece_toward(spot, :up) or layout.has_piece_toward(spot, :down)
+  left = layout.has_piece_toward(spot, :left)
+  right = layout.has_piece_toward(spot, :right) or layout.ties.has(spot)
   junction(is_upright, left, right)
-}
-
-fn has_piece(layout: Layout, spot: Spot, direction: Direction) -> Bool {
-  Span.between(spot, direction) is some(span) and layout.has_piece(span)
 }
 
 table junction(is_upright: Bool, left: Bool, right: Bool) -> Str {

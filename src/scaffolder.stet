@@ -115,7 +115,7 @@ fn fix(layout: Layout, span: Span) -> Site {
 
   kind = span.kind()
   var collapse: Collapse? = none
-  stacks = [layout.scaffolder] + crew.posts_near(layout, layout.scaffolder)
+  stacks = crew.stacks_at_hand(layout)
   for tried, stack in stacks {
     invariant every each in 0..tried {
       every index, part in layout.parts {
