@@ -90,7 +90,7 @@ the job sets the par and the best, and counts all of its turns. There are two ex
 ## What's proved and what's tested
 
 The claims state the rules with their own figures, apart from the code, mostly in src/statics.stet,
-src/placement.stet and src/allowed.stet.
+src/placement.stet, src/allowed.stet and src/crew_rules.stet.
 
 An *action* is a key that takes one turn: an arrow, `w` `a` `s` `d`, `t`, `1` `2` `3`, `m` or Space.
 The rules about a turn are proved of actions. That Enter is just a run of such turns, each one

@@ -1,20 +1,27 @@
 // When the scaffolder may do each thing, and what a refusal has to show. Only claims use this.
-import ./crew { are_close, is_manned }
+import ./crew_rules { are_close, is_kept_by, is_manned }
 import ./layout { Layout, Mate, Part, Place, Span, yard }
-import ./placement { fits, is_filled, is_in_open_air, is_next, is_orderly, is_step }
+import ./placement { fits, is_filled, is_in_open_air, is_next, is_orderly, is_step, moved }
 import ./scaffolder { HeavyPart }
 import ./site { Collapse }
 import ./statics { can_stand, explains }
 import ./tower { Direction, Spot, Tower }
 
-pub spec fn moved(layout: Layout, index: Int, place: Place) -> Layout {
-  part = layout.parts.get(index) else return layout
-  Layout { ..layout, parts: layout.parts.with_item_at(index, Part { kind: part.kind, place }) }
-}
-
 // The stack is underfoot, or a mate within reach is at their post there.
 pub spec fn is_at_hand(layout: Layout, stack: Spot) -> Bool {
   stack == layout.scaffolder or (is_manned(layout, stack) and are_close(stack, layout.scaffolder))
+}
+
+// The scaffolder fixes or removes a part at their own spot, and its stack is within reach.
+pub spec fn is_handled(layout: Layout, before: Place, after: Place) -> Bool {
+  match (before, after) {
+    (:stacked(stack), :fixed(span)) | (:fixed(span), :stacked(stack)) => (span.first
+          == layout.scaffolder
+        or span.second == layout.scaffolder)
+      and (stack == layout.scaffolder
+        or (is_manned(layout, stack) and are_close(stack, layout.scaffolder)))
+    else => false
+  }
 }
 
 pub spec fn can_put_down(layout: Layout, index: Int, stack: Spot) -> Bool {
@@ -39,7 +46,7 @@ pub spec fn explains_stacking(heavy: HeavyPart, layout: Layout, index: Int) -> B
     and any stack: Spot {
       after = moved(layout, index, :stacked(stack))
       is_at_hand(layout, stack)
-        and crew.is_kept_by(layout, stack, heavy.keeper)
+        and is_kept_by(layout, stack, heavy.keeper)
         and is_orderly(after)
         and explains(heavy.collapse, after)
     }

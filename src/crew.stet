@@ -1,6 +1,9 @@
 // What the mates do.
-import ./allowed
-import ./layout { Kind, Layout, Mate, Part, Place, Posting, are_same_parts }
+import ./crew_rules {
+  are_close, explains_pass, is_held_up, is_kept_by, is_manned, is_one_step_on, is_passed,
+  is_stopped,
+}
+import ./layout { Kind, Layout, Mate, Part, Posting, are_same_parts }
 import ./placement { is_orderly, is_step }
 import ./site { Collapse, Site }
 import ./statics
@@ -11,29 +14,6 @@ pub const reach_bays = 2
 
 pub fn is_within_reach(a: Spot, b: Spot) -> Bool {
   (a.lift - b.lift).abs() <= reach_lifts and (a.bay - b.bay).abs() <= reach_bays
-}
-
-// The rule for reach, written apart from the code that applies it.
-pub spec fn are_close(a: Spot, b: Spot) -> Bool {
-  -3 <= a.lift - b.lift <= 3 and -2 <= a.bay - b.bay <= 2
-}
-
-pub spec fn is_manned(layout: Layout, spot: Spot) -> Bool {
-  any mate in layout.mates { mate.at == spot and mate.post == spot }
-}
-
-// A spare goes from one mate at a post to another within reach, in the direction that was called.
-pub spec fn is_passed(layout: Layout, before: Place, after: Place, passing: Passing) -> Bool {
-  before is :stacked(from)
-    and after is :stacked(to)
-    and is_manned(layout, from)
-    and is_manned(layout, to)
-    and are_close(from, to)
-    and match passing {
-      :upward => to.lift > from.lift
-      :held => false
-      :downward => to.lift < from.lift
-    }
 }
 
 // The posts within reach of a spot that have a mate at them, nearest first.
@@ -52,18 +32,6 @@ pub fn posts_near(layout: Layout, spot: Spot) -> List<Spot> {
 // Where the scaffolder can get a spare, in the order that they're tried.
 pub fn stacks_at_hand(layout: Layout) -> List<Spot> {
   [layout.scaffolder] + posts_near(layout, layout.scaffolder)
-}
-
-// The keeper is the lowest-numbered mate who's at their post at this stack, or none if nobody is.
-pub spec fn is_kept_by(layout: Layout, stack: Spot, keeper: Mate?) -> Bool {
-  every index, mate in layout.mates {
-    is_there = mate.at == stack and mate.post == stack
-    if keeper is some(first) {
-      index > Int(first) or is_there == (index == Int(first))
-    } else {
-      not is_there
-    }
-  }
 }
 
 pub fn keeper_of(layout: Layout, stack: Spot) -> Mate? {
@@ -117,20 +85,6 @@ pub fn pass_spares(edit site: Site, start: [Part], passing: Passing) {
 // A pass that only its weight prevents.
 pub data HeavyPass { kind: Kind, taker: Mate, collapse: Collapse }
 
-// The rules would let a spare of that kind go from this stack to the one that the taker keeps, and
-// the collapse is the one that it would bring there.
-spec fn explains_pass(pass: HeavyPass, layout: Layout, from: Spot, passing: Passing) -> Bool {
-  to = layout.mates[Int(pass.taker)].at
-  is_kept_by(layout, to, pass.taker)
-    and is_passed(layout, :stacked(from), :stacked(to), passing)
-    and placement.has_room(layout, to, pass.kind)
-    and any index, part in layout.parts {
-      part.kind == pass.kind
-        and part.place == :stacked(from)
-        and statics.explains(pass.collapse, allowed.moved(layout, index, :stacked(to)))
-    }
-}
-
 // A spare goes to the farthest mate within reach who can take it without overloading anything. If
 // there are passes to try and they're all too heavy, it fails with the first.
 fn after_pass(layout: Layout, start: [Part], from: Spot, passing: Passing) -> Site? {
@@ -176,11 +130,6 @@ fn after_pass(layout: Layout, start: [Part], from: Spot, passing: Passing) -> Si
   none
 }
 
-pub spec fn is_stopped(layout: Layout, passing: Passing, giver: Mate, pass: HeavyPass) -> Bool {
-  Posting { at, post } = layout.mates[Int(giver)]
-  at == post and explains_pass(pass, layout, at, passing)
-}
-
 // The first mate who's stopped by weight, and the pass that they'd try first.
 pub fn first_stopped(layout: Layout, passing: Passing) -> (Mate, HeavyPass)? {
   claim if is_orderly(layout) and result is some((mate, pass)) {
@@ -215,10 +164,6 @@ fn find_unmoved(parts: [Part], start: [Part], wanted: Part) -> Size? {
 // Why a mate can't get any nearer to their post.
 pub type Holdup = cut_off | too_heavy(Collapse)
 
-spec fn is_one_step_on(layout: Layout, before: Posting, after: Posting) -> Bool {
-  after.post == before.post and (after.at == before.at or is_step(layout, before.at, after.at))
-}
-
 // Has each mate who isn't at their post take a step toward it, unless they're held up.
 pub fn walk(edit site: Site) {
   claim site.layout == Layout { ..old site.layout, mates: site.layout.mates }
@@ -235,23 +180,6 @@ pub fn walk(edit site: Site) {
     if site.layout.posting(mate).is_at_post() { continue }
     site = after_step(site.layout, mate) catch _ { continue }
   }
-}
-
-// The mate has no way to their post, or else there's a step of theirs that the collapse explains.
-spec fn is_held_up(layout: Layout, mate: Mate, reason: Holdup) -> Bool {
-  Posting { at, post } = layout.mates[Int(mate)]
-  match reason {
-    :cut_off => placement.is_cut_off(layout, at, post)
-    :too_heavy(collapse) => any next: Spot {
-      is_step(layout, at, next) and statics.explains(collapse, with_mate_at(layout, mate, next))
-    }
-  }
-}
-
-spec fn with_mate_at(layout: Layout, mate: Mate, spot: Spot) -> Layout {
-  var mates = layout.mates
-  mates[Int(mate)].at = spot
-  Layout { ..layout, mates }
 }
 
 pub fn holdup(layout: Layout, mate: Mate) -> Holdup? {

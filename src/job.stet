@@ -1,7 +1,8 @@
 // One job on one tower: what the player can do, and what each turn brings.
 import ./allowed
 import ./crew { HeavyPass, Passing }
-import ./layout { Layout, Mate, Place, has_full_stock }
+import ./crew_rules { is_attended, is_passed, is_stopped }
+import ./layout { Layout, Mate, has_full_stock }
 import ./placement { are_pieces_clear_of, is_next, is_orderly, is_step }
 import ./scaffolder { Refusal }
 import ./site { Collapse, Site }
@@ -57,14 +58,6 @@ spec fn is_at_clock(tower: Tower, spot: Spot) -> Bool {
   spot.lift == tower.courses.size - 1 and spot.bay == tower.courses[spot.lift].face
 }
 
-// A mate was at this stack when the turn began, and is at their post there when it ends. So one who
-// only gets there during the turn doesn't count, and nor does one who's called away.
-spec fn is_attended(before: Layout, after: Layout, place: Place) -> Bool {
-  place is :stacked(stack) and any index, mate in after.mates {
-    before.mates[index].at == stack and mate.at == stack and mate.post == stack
-  }
-}
-
 spec fn is_allowed(job: Job, action: Action) -> Bool {
   layout = job.site.layout
   match action {
@@ -113,10 +106,10 @@ pub fn Job.act(edit self, action: Action) {
   claim every index, part in @site.layout.parts {
     (old @site.layout.parts).get(index) is some(was)
       and (part == was
-        or (crew.is_passed(@site.layout, was.place, part.place, @passing)
+        or (is_passed(@site.layout, was.place, part.place, @passing)
           and is_attended(old @site.layout, @site.layout, was.place)
           and is_attended(old @site.layout, @site.layout, part.place))
-        or scaffolder.is_handled(old @site.layout, was.place, part.place))
+        or allowed.is_handled(old @site.layout, was.place, part.place))
   }
 
   // The piece or the tie that was asked for goes in or comes out, and no other does.
@@ -203,7 +196,7 @@ pub fn Job.wait_for_crew(edit self) {
 
 // The first mate who's stopped by weight, once the mates have nothing left to do.
 pub fn Job.stopped_mate(self) -> (Mate, HeavyPass)? {
-  claim if result is some((mate, pass)) { crew.is_stopped(@site.layout, @passing, mate, pass) }
+  claim if result is some((mate, pass)) { is_stopped(@site.layout, @passing, mate, pass) }
 
   if @is_crew_busy() { none } else { crew.first_stopped(@site.layout, @passing) }
 }

@@ -137,6 +137,11 @@ pub spec fn is_orderly(layout: Layout) -> Bool {
     and are_stacks_within_room(layout)
 }
 
+pub spec fn moved(layout: Layout, index: Int, place: Place) -> Layout {
+  part = layout.parts.get(index) else return layout
+  Layout { ..layout, parts: layout.parts.with_item_at(index, Part { kind: part.kind, place }) }
+}
+
 // One part has gone to this place, and nothing else has changed.
 pub spec fn is_moved(before: Layout, after: Layout, index: Int, place: Place) -> Bool {
   before.parts.get(index) is some(part)

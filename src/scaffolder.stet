@@ -27,24 +27,13 @@ pub type Refusal =
 // collapse is for the first of those stacks, which is the scaffolder's own if it has no keeper.
 pub data HeavyPart { kind: Kind, keeper: Mate?, collapse: Collapse }
 
-// The scaffolder fixes or removes a part at their own spot, and its stack is within reach.
-pub spec fn is_handled(layout: Layout, before: Place, after: Place) -> Bool {
-  match (before, after) {
-    (:stacked(stack), :fixed(span)) | (:fixed(span), :stacked(stack)) => (span.first
-          == layout.scaffolder
-        or span.second == layout.scaffolder)
-      and (stack == layout.scaffolder
-        or (crew.is_manned(layout, stack) and crew.are_close(stack, layout.scaffolder)))
-    else => false
-  }
-}
-
 // No tie and no person moves, and a part moves only if the scaffolder handles it.
 spec fn only_handles_parts(before: Layout, after: Layout) -> Bool {
   after == Layout { ..before, parts: after.parts }
     and are_same_parts(before.parts, after.parts)
     and every index, part in after.parts {
-      part == before.parts[index] or is_handled(before, before.parts[index].place, part.place)
+      part == before.parts[index]
+        or allowed.is_handled(before, before.parts[index].place, part.place)
     }
 }
 
