@@ -1,9 +1,11 @@
 // Suggests what to do next, for the line under the scene.
-import ./crew { HeavyPass, Passing, reach_bays, reach_lifts }
 import ./job { Action, Job }
 import ./layout { Layout, Mate }
+import ./passing { HeavyPass, Passing }
+import ./reach { reach_bays, reach_lifts }
 import ./scaffolder { Refusal }
 import ./tower { Direction, Spot }
+import ./way
 
 const ease_the_load = "Lighten the load, or give it another way."
 const step_is_too_heavy = "A step toward the clock would overload something. {ease_the_load}"
@@ -84,7 +86,7 @@ fn first_steps_to_clock(job: Job) -> List<Direction> {
 fn distance_to_clock(job: Job, from: Spot) -> Int? {
   var spot = from, distance = 0
   while spot != job.tower.clock() {
-    spot = try crew.first_step(job.site.layout, spot, job.tower.clock())
+    spot = try way.first_step(job.site.layout, spot, job.tower.clock())
     distance += 1
   }
 
@@ -236,7 +238,7 @@ fn going_down(job: Job) -> Text {
 }
 
 fn is_pole_in_reach(layout: Layout) -> Bool {
-  crew.stacks_at_hand(layout).any(stack => layout.spares_at(stack, :pole) > 0)
+  reach.stacks_at_hand(layout).any(stack => layout.spares_at(stack, :pole) > 0)
 }
 
 // Whether the key for this direction would fix a piece, and not remove one or be refused.

@@ -1,11 +1,11 @@
 // With no pole in reach, the advice says what would bring one, or what weight is stopping it.
 import /test/keys { Step }
-import ./crew
 import ./helpers { Player, gatehouse, message_after, st_botolphs }
 import ./plain_model { Remedy, can_reach, remedy_for, stopped_by_weight }
 import ./random_play { Choices, check_advice, likely_steps, play, some_player, stopped_above }
 import ./scene { Highlight }
 import ./towers { contracts }
+import ./walking
 
 const wait_for_mates = "No pole is in reach yet. Press Enter to wait for your mates."
 
@@ -136,7 +136,7 @@ test "whatever the player does, Enter or p is offered just when it would help" (
 fn Player.has_news(self) -> Bool {
   @job().is_finished()
     or @app.attempt().refusal is not none
-    or crew.first_holdup(@job().site.layout) is not none
+    or walking.first_holdup(@job().site.layout) is not none
 }
 
 fn expect_true_reason(player: Player, step: Step) {

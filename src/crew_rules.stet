@@ -1,11 +1,12 @@
 // What the mates may do, and what a reason for their stopping has to show. Only claims use this.
 //
 // It judges the mates' code, so it mustn't share that code's constants or helpers.
-import ./crew { HeavyPass, Holdup, Passing }
 import ./layout { Layout, Mate, Place, Posting }
+import ./passing { HeavyPass, Passing }
 import ./placement { is_step, moved }
 import ./statics
 import ./tower { Spot }
+import ./walking { Holdup }
 
 // Reach
 

@@ -1,8 +1,8 @@
 // The page of rules and keys.
 import extra/term_ui as ui
 import extra/tui { Run, Style }
-import ./crew { reach_bays, reach_lifts }
 import ./layout { Kind }
+import ./reach { reach_bays, reach_lifts }
 
 const keys: List<(Text, Text)> = [
   ("arrows", "climb a pole, or walk a board or the ground"),

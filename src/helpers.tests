@@ -8,7 +8,7 @@ import ./attempt { Attempt, Move }
 import ./job { Action, Job }
 import ./layout { Layout, Part, Span, yard }
 import ./scene { Highlight }
-import ./site { Collapse }
+import ./site { Collapse, Site }
 import ./tower { Spot, Tower }
 import ./towers { contracts }
 import ./view
@@ -54,6 +54,10 @@ pub fn built(pieces: [Span], ties: [Spot] = []) -> Layout {
 
   layout.ties.extend(ties)
   layout
+}
+
+pub fn standing(take layout: Layout) -> Site {
+  Site.new(layout) catch _ { panic("it doesn't stand") }
 }
 
 // Someone at a screen, who starts at the menu with no book. A Session needs no terminal.

@@ -1,13 +1,14 @@
 // One job on one tower: what the player can do, and what each turn brings.
 import ./allowed
-import ./crew { HeavyPass, Passing }
 import ./crew_rules { is_attended, is_passed, is_stopped }
 import ./layout { Layout, Mate, has_full_stock }
+import ./passing { HeavyPass, Passing }
 import ./placement { are_pieces_clear_of, is_next, is_orderly, is_step }
 import ./scaffolder { Refusal }
 import ./site { Collapse, Site }
 import ./statics
 import ./tower { Direction, Spot, Tower }
+import ./walking
 
 pub type Action =
   | move(Direction)
@@ -160,11 +161,11 @@ pub fn Job.act(edit self, action: Action) {
   if action is :mend { (@is_mended, @passing) = (true, :downward) }
 
   spec handled = @site.layout.parts
-  crew.pass_spares(edit @site, start, @passing)
+  passing.pass_spares(edit @site, start, @passing)
 
   // Passing moves only spares, so the piece that was asked for is still the only one changed.
   proof allowed.stays_toggled(before, handled, @site.layout.parts)
-  crew.walk(edit @site)
+  walking.walk(edit @site)
 
   @turns += 1
 }
@@ -198,5 +199,5 @@ pub fn Job.wait_for_crew(edit self) {
 pub fn Job.stopped_mate(self) -> (Mate, HeavyPass)? {
   claim if result is some((mate, pass)) { is_stopped(@site.layout, @passing, mate, pass) }
 
-  if @is_crew_busy() { none } else { crew.first_stopped(@site.layout, @passing) }
+  if @is_crew_busy() { none } else { passing.first_stopped(@site.layout, @passing) }
 }

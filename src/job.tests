@@ -271,6 +271,6 @@ test "mates take a shortest way, pass one spare a turn, and stop only when they 
   layout = job.site.layout
   expect not could_pass(layout, job.passing)
   for mate in Mate.all {
-    expect layout.posting(mate).is_at_post() or crew.holdup(layout, mate) is not none
+    expect layout.posting(mate).is_at_post() or walking.holdup(layout, mate) is not none
   }
 }

@@ -1,9 +1,9 @@
 // A plain model of what the player should be told, for the tests of the advice and the refusals.
 //
 // It judges the code, so it repeats the code's figures and helpers on purpose.
-import ./crew { Passing }
 import ./job { Job }
 import ./layout { Kind, Layout, Mate, Part, Span, yard }
+import ./passing { Passing }
 import ./site { Collapse, Site }
 import ./tower { Direction, Spot }
 

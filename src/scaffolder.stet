@@ -1,11 +1,12 @@
 // What the player does to the site. Each function returns the site as it is afterward.
 import ./allowed
-import ./crew
 import ./layout { Kind, Layout, Mate, Part, Place, Span, are_same_parts, tie_count, yard }
 import ./placement { are_pieces_clear_of, is_moved, is_orderly }
+import ./reach
 import ./site { Collapse, Site }
 import ./statics
 import ./tower { Direction, Spot, Tower }
+import ./way
 
 pub type Refusal =
   | no_way(Direction)
@@ -104,7 +105,7 @@ fn fix(layout: Layout, span: Span) -> Site {
 
   kind = span.kind()
   var collapse: Collapse? = none
-  stacks = crew.stacks_at_hand(layout)
+  stacks = reach.stacks_at_hand(layout)
   for tried, stack in stacks {
     invariant every each in 0..tried {
       every index, part in layout.parts {
@@ -164,7 +165,7 @@ fn remove(layout: Layout, index: Size, span: Span) -> Site {
 
   kind = span.kind()
   var first_tried: HeavyPart? = none
-  stacks = crew.posts_near(layout, layout.scaffolder) + [layout.scaffolder]
+  stacks = reach.posts_near(layout, layout.scaffolder) + [layout.scaffolder]
   for tried, stack in stacks {
     invariant if is_orderly(layout) {
       every each in 0..tried { not allowed.can_put_down(layout, index, stacks[each]) }
@@ -174,7 +175,7 @@ fn remove(layout: Layout, index: Size, span: Span) -> Site {
       allowed.explains_stacking(heavy, layout, index)
     }
 
-    if not crew.has_room(without, stack, kind) { continue }
+    if not reach.has_room(without, stack, kind) { continue }
     removed = layout.with_part_at(index, :stacked(stack))
     prove if is_orderly(layout) { is_orderly(removed) } by {
       placement.removing_keeps_order(layout, without, removed, index, span, stack)
@@ -182,7 +183,7 @@ fn remove(layout: Layout, index: Size, span: Span) -> Site {
 
     return Site.new(removed) catch collapse {
       if first_tried is none {
-        first_tried = HeavyPart { kind, keeper: crew.keeper_of(layout, stack), collapse }
+        first_tried = HeavyPart { kind, keeper: reach.keeper_of(layout, stack), collapse }
       }
 
       continue
@@ -230,7 +231,7 @@ pub fn call(layout: Layout, mate: Mate) -> Site {
 
   (here, there) = (layout.scaffolder, layout.posting(mate).at)
   if not layout.is_platform(here) { fail Refusal.not_a_platform }
-  if there != here and crew.first_step(layout, there, here) is none { fail Refusal.cut_off(mate) }
+  if there != here and way.first_step(layout, there, here) is none { fail Refusal.cut_off(mate) }
 
   var mates = layout.mates
   mates[Int(mate)].post = here

@@ -1,11 +1,12 @@
 // Lists the crew, the stock and the limits beside the scene.
 import extra/term_ui as ui
 import extra/tui { Run, Style }
-import ./crew { Passing }
 import ./job { Job }
 import ./layout { Kind, Layout, Mate, tie_count }
+import ./passing { Passing }
 import ./scene
 import ./site
+import ./walking
 
 pub const width = 22
 
@@ -53,7 +54,7 @@ fn show_mate(layout: Layout, mate: Mate) {
 
 fn activity(layout: Layout, mate: Mate) -> Text {
   posting = layout.posting(mate)
-  match crew.holdup(layout, mate) {
+  match walking.holdup(layout, mate) {
     some(:cut_off) => "cut off from post"
     some(:too_heavy(_)) => "too heavy to go on"
     none if not posting.is_at_post() => "going to lift {posting.post.lift}"

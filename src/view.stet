@@ -4,15 +4,16 @@ import extra/tui { Key, Style }
 import ./advice
 import ./app { App }
 import ./book { Book }
-import ./crew { HeavyPass }
 import ./drawing_board
 import ./help
 import ./job { Action }
 import ./layout { Mate }
 import ./menu
 import ./overview
+import ./passing { HeavyPass }
 import ./scene { Highlight }
 import ./sidebar
+import ./walking
 import ./words
 
 const action_keys: List<(Key, Action)> = [
@@ -132,7 +133,7 @@ fn news(app: App) -> (Text, Style, Highlight) {
     return (words.refusal(reason), Style { color: scene.red }, Highlight.of(reason))
   }
 
-  if crew.first_holdup(job.site.layout) is some((mate, reason)) {
+  if walking.first_holdup(job.site.layout) is some((mate, reason)) {
     highlight = if reason is :too_heavy(why) { Highlight.of_collapse(why) } else { Highlight {} }
     return mate_news(words.holdup(mate, reason), highlight)
   }

@@ -1,12 +1,14 @@
 // What the game says to the player.
 import ./app { Notice, Setback }
 import ./book { max_name_size }
-import ./crew { HeavyPass, Holdup, reach_bays, reach_lifts }
 import ./layout { Mate, tie_count }
 import ./page { Page }
+import ./passing { HeavyPass }
+import ./reach { reach_bays, reach_lifts }
 import ./scaffolder { HeavyPart, Refusal }
 import ./site { Collapse, Member }
 import ./tower { bay_count, max_lift }
+import ./walking { Holdup }
 
 // Two rows of the smallest screen hold this many characters, wherever the words break.
 const message_room = 150
