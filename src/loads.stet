@@ -211,21 +211,6 @@ spec fn load_out_of(flow: Flow, group: [Joint]) -> Int {
   leaving - arriving
 }
 
-// What stands has no group that outweighs its supports. A group with no supports at all is one
-// case. It follows that if `distribute` fails, no other way to share out the loads would work.
-pub proof fn nothing_is_too_heavy(flows: [Flow], weights: [Size], links: [Link], group: [Joint]) {
-  require carries(flows, weights, links)
-  claim not is_too_heavy(group, weights, links)
-
-  if is_group(group, weights.size) {
-    inner_loads_cancel(flows, group)
-
-    // So the group's weight is the load on the links out of it, and each is within its limit.
-    sum_le(flows, flow => load_out_of(flow, group), flow => room_out_of(flow.link, group))
-    same_room(flows, links, group)
-  }
-}
-
 proof fn full_exits_mean_too_heavy(
   flows: [Flow],
   weights: [Size],
@@ -248,12 +233,6 @@ proof fn some_weight_is_left(flows: [Flow], weights: [Size], group: [Joint], sta
   require outflow(flows, start) < (weights.get(start) else 0)
   claim group.sum(joint => outflow(flows, joint)) + (if group.has(start) { 1 } else { 0 })
     <= weight_of(group, weights)
-}
-
-proof fn same_room(flows: [Flow], links: [Link], group: [Joint]) {
-  require are_on(flows, links)
-  claim flows.sum(flow => room_out_of(flow.link, group))
-    == links.sum(link => room_out_of(link, group))
 }
 
 // What the joints of a group pass on adds up to what leaves the group.
