@@ -2,9 +2,9 @@
 import ./helpers { Player, gatehouse, is_accepted, message_after, sound_keep }
 import ./job { Job }
 import ./layout { Mate }
+import ./original_towers { originals }
 import ./random_play { Choices, check_advice, likely_steps }
 import ./tower { Tower }
-import ./towers { contracts }
 
 test "going up, only the mates who can come are offered" {
   expect message_after(">w^w^w^tas")
@@ -46,8 +46,8 @@ fn expect_calls_answered(job: Job, message: Str) {
 // Jobs in which the way is taken out for all three mates, for two or for one.
 const broken_ways: List<(Tower, Text)> = [
   (sound_keep, ">w^w^w^tas"),
-  (contracts[gatehouse].tower, ">w^w^w^a2t$sw^w^w^at"),
-  (contracts[gatehouse].tower, ">w^w^w^ta13$sw^w^w^at"),
+  (originals[gatehouse].tower, ">w^w^w^a2t$sw^w^w^at"),
+  (originals[gatehouse].tower, ">w^w^w^ta13$sw^w^w^at"),
   (sound_keep, ">w^w^ta3$w^w^w^ta2$mvwvvwvv"),
 ]
 

@@ -5,10 +5,10 @@ import ./helpers {
   Player, barn, gatehouse, is_accepted, job_after, message_after, mushroom, sound_keep, stages,
 }
 import ./job { Job }
+import ./original_towers { originals }
 import ./plain_model { ways_to_clock }
 import ./random_play { Choices, advice_for, check_advice, likely_steps }
 import ./tower { Direction, Tower }
-import ./towers { contracts }
 
 // Following a way
 
@@ -101,7 +101,7 @@ const near_the_clock: List<(Tower, Text)> = [
   (mushroom, "<w^d>w"),
   (sound_keep, "w^w^d2$w^w^w^"),
   (sound_keep, ">w^w^a<s^v2$>w^w^w"),
-  (contracts[gatehouse].tower, ">w^w^w^a2t$w^w^w^a3$w^w^w^at1$w^w^w^dvvvvvvvvvvvs^s^^^^^^^^^^>t2$"),
+  (originals[gatehouse].tower, ">w^w^w^a2t$w^w^w^a3$w^w^w^at1$w^w^w^dvvvvvvvvvvvs^s^^^^^^^^^^>t2$"),
 ]
 
 test "whatever the player does, a way to the clock comes first, and then crossing to it" (

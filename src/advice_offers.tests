@@ -8,13 +8,13 @@ import ./helpers {
 }
 import ./job { Action, Job }
 import ./layout { Span }
+import ./original_towers { originals }
 import ./plain_model { can_reach, ways_to_clock }
 import ./random_play {
   Choices, check_advice, expect_to_fit, likely_steps, play, some_player, steps_of,
 }
 import ./scene { Highlight }
 import ./tower { Direction, Tower }
-import ./towers { contracts }
 
 test "under a pole, the advice is to climb it" {
   expect message_after(">w") == "There's a pole above you. Press ↑ to climb it."
@@ -145,7 +145,7 @@ test "whatever the player does, a key that's offered does just what's said" (cho
 test "once the first piece has come out again, a key that's offered still does just what's said" (
   actions: List<Action>,
 ) {
-  towers = contracts.map(contract => contract.tower) + [barn, mushroom]
+  towers = originals.map(original => original.tower) + [barn, mushroom]
   tower = towers[Sim.below(towers.size)]
   check_advice(tower, "ww", steps_of(actions), (job, _) => expect_good_advice(job))
 }

@@ -1,10 +1,10 @@
 // With no pole in reach, the advice says what would bring one, or what weight is stopping it.
 import /test/keys { Step }
 import ./helpers { Player, gatehouse, message_after, st_botolphs }
+import ./original_towers { originals }
 import ./plain_model { Remedy, can_reach, remedy_for, stopped_by_weight }
 import ./random_play { Choices, check_advice, likely_steps, play, some_player, stopped_above }
 import ./scene { Highlight }
-import ./towers { contracts }
 import ./walking
 
 const wait_for_mates = "No pole is in reach yet. Press Enter to wait for your mates."
@@ -126,7 +126,7 @@ const supply_lines: List<Text> = [
 test "whatever the player does, Enter or p is offered just when it would help" (choices: Choices) {
   set_time_limit(120s)
   for opening in supply_lines {
-    check_advice(contracts[gatehouse].tower, opening, likely_steps(choices), (job, message) => {
+    check_advice(originals[gatehouse].tower, opening, likely_steps(choices), (job, message) => {
       expect_remedy(message, remedy_for(job))
     })
   }

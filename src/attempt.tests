@@ -3,7 +3,7 @@ import /test/keys { Playable, Step }
 import /test/walkthroughs { walkthroughs }
 import ./drawing { Drawing, Stroke }
 import ./helpers { stages, stump }
-import ./towers { contracts }
+import ./original_towers { originals }
 
 fn after(actions: [Action]) -> Attempt {
   var attempt = Attempt.new(stump)
@@ -148,7 +148,7 @@ fn expect_carried(attempt: Attempt, tower: Tower) {
 }
 
 fn along_walkthrough(index: Size, key_count: Size) -> Attempt {
-  var attempt = Attempt.new(contracts[index].tower)
+  var attempt = Attempt.new(originals[index].tower)
   attempt.press(walkthroughs[index].first_bytes(key_count))
   attempt
 }
@@ -158,11 +158,11 @@ test "another tower gets each job of the present try, up to the first that could
   steps: List<Step>,
   strokes: List<(u8, Stroke)>,
 ) {
-  index = Sim.below(contracts.size)
+  index = Sim.below(originals.size)
   var attempt = along_walkthrough(index, Sim.below(walkthroughs[index].size))
   for step in steps { attempt.step(step) }
 
-  var drawing = Drawing.new(contracts[index].tower)
+  var drawing = Drawing.new(originals[index].tower)
   for (lifts, stroke) in strokes {
     for _ in 0..lifts % 20 {
       drawing.draw(:down) catch _ {}

@@ -3,8 +3,8 @@ import bytes { Bytes }
 import parallel
 import ./attempt { Move }
 import ./drawing { Shape }
+import ./original_towers { originals }
 import ./page { Entry, Page }
-import ./towers { contracts }
 
 pub const max_name_size = 20
 
@@ -19,11 +19,11 @@ pub type Book { pub readonly pages: List<Frozen<Page>>, pub readonly chosen: Siz
   // The original three come first, as they were drawn.
   claim @pages.size >= 3 and every index, page in @pages {
     if index < 3 {
-      page.contract == contracts[index]
-        and page.name == contracts[index].name
-        and page.value.tower() == contracts[index].tower
+      page.original == originals[index]
+        and page.name == originals[index].name
+        and page.value.tower() == originals[index].tower
     } else {
-      page.contract is none
+      page.original is none
     }
   }
 
@@ -47,7 +47,7 @@ pub data Contents { entries: List<Entry>, chosen: Size }
 pub Contents is Bytes { is_saved = true }
 
 pub fn Book.new() -> Book {
-  Book { pages: contracts.map(contract => Frozen.of(Page.original(contract))) }
+  Book { pages: originals.map(original => Frozen.of(Page.of_original(original))) }
 }
 
 pub fn Book.contents(self) -> Contents {
@@ -57,10 +57,10 @@ pub fn Book.contents(self) -> Contents {
 // Returns none if no play could have left these contents.
 pub fn Book.of(contents: Contents) -> Book? {
   Contents { entries, chosen } = contents
-  if entries.size < contracts.size or chosen >= entries.size { return none }
+  if entries.size < originals.size or chosen >= entries.size { return none }
 
   var blank = Book.new()
-  for entry in entries[contracts.size..] {
+  for entry in entries[originals.size..] {
     blank.add(entry.name, try Shape.of(copy entry.tower)) catch _ { return none }
   }
 

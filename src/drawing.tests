@@ -1,4 +1,4 @@
-import ./towers { contracts }
+import ./original_towers { originals }
 
 fn drawn(rows: Str, strokes: [Stroke]) -> Drawing {
   var drawing = Drawing.new(Tower.from_drawing(rows))
@@ -37,5 +37,5 @@ test "a stroke that would break a limit is refused, with that limit" {
 }
 
 test "each original tower is within the limits" {
-  expect contracts.all(contract => Shape.of(contract.tower) is not none)
+  expect originals.all(original => Shape.of(original.tower) is not none)
 }

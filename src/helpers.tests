@@ -7,10 +7,10 @@ import ./app { App }
 import ./attempt { Attempt, Move }
 import ./job { Action, Job }
 import ./layout { Layout, Part, Span, yard }
+import ./original_towers { originals }
 import ./scene { Highlight }
 import ./site { Collapse, Site }
 import ./tower { Spot, Tower }
-import ./towers { contracts }
 import ./view
 
 // A straight tower of three bays and twelve lifts, with sound masonry at every third.
@@ -159,7 +159,7 @@ pub fn is_accepted(job: Job, action: Action) -> Bool {
 }
 
 fn walkthrough_stages(index: Size) -> List<Job> {
-  replay(contracts[index].tower, walkthroughs[index]).filter(job => not job.is_finished())
+  replay(originals[index].tower, walkthroughs[index]).filter(job => not job.is_finished())
 }
 
 pub const stages: List<Job> = walkthrough_stages(0) + walkthrough_stages(1) + walkthrough_stages(2)

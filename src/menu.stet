@@ -96,7 +96,7 @@ fn show_page(page: Page, is_chosen: Bool) {
 }
 
 fn brief(page: Page) -> Str {
-  if page.contract is some(contract) { return contract.brief }
+  if page.original is some(original) { return original.brief }
   if page.par() is none { "One of yours. It may be impossible." } else { "One of yours." }
 }
 

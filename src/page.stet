@@ -2,8 +2,8 @@
 import ./attempt { Attempt, Move }
 import ./drawing { Shape }
 import ./job { Job }
+import ./original_towers { Original }
 import ./tower { Tower }
-import ./towers { Contract }
 
 // A job that was finished, and the moves that finished it from the start.
 type Finish { job: Job, moves: List<Move> }
@@ -13,9 +13,9 @@ pub type Milestone = set_par | beat_best
 
 pub type Page {
   pub readonly name: Text,
-  pub readonly contract: Contract? = none,  // none for one of the player's own towers
+  pub readonly original: Original? = none,  // none for one of the player's own towers
   pub readonly attempt: Attempt,
-  first: Finish? = none,  // the finish that set the par, if there's no contract to give one
+  first: Finish? = none,  // the finish that set the par, unless it's an original tower
   fastest: Finish? = none,
   latest_milestone: Milestone? = none,  // what the latest finish did
 }
@@ -25,7 +25,7 @@ pub type Page {
   claim if @fastest is some(finish) { finish.job.tower == @attempt.job.tower }
 
   // One of the player's towers has a par just when it has a best, and the best is no worse.
-  claim if @contract is none { (@first is none) == (@fastest is none) } else { @first is none }
+  claim if @original is none { (@first is none) == (@fastest is none) } else { @first is none }
   claim if @first is some(par) and @fastest is some(best) { best.job.turns <= par.job.turns }
 
 // A page as it's saved. It has moves in place of jobs and scores, so that opening it checks them
@@ -39,18 +39,18 @@ pub data Entry {
   latest_milestone: Milestone?,
 }
 
-pub fn Page.original(contract: Contract) -> Page {
-  Page { name: contract.name, contract, attempt: Attempt.new(contract.tower) }
+pub fn Page.of_original(original: Original) -> Page {
+  Page { name: original.name, original, attempt: Attempt.new(original.tower) }
 }
 
 pub fn Page.draft(name: Str, shape: Shape) -> Page { Page { name, attempt: Attempt.new(shape) } }
 
-pub fn Page.is_own(self) -> Bool { @contract is none }
+pub fn Page.is_own(self) -> Bool { @original is none }
 
 pub fn Page.tower(self) -> read Tower { @attempt.job.tower }
 
 // A draft has none.
-pub fn Page.par(self) -> Size? { @contract?.par else @first?.job.turns }
+pub fn Page.par(self) -> Size? { @original?.par else @first?.job.turns }
 
 pub fn Page.best(self) -> Size? { @fastest?.job.turns }
 
@@ -64,7 +64,7 @@ pub fn Page.milestone(self) -> Milestone? {
 }
 
 pub fn Page.play(edit self, move: Move) {
-  claim @name == old @name and @contract == old @contract and @tower() == old @tower()
+  claim @name == old @name and @original == old @original and @tower() == old @tower()
 
   // Only a finish changes a score. It sets a draft's par, and the best is the fewest turns yet.
   claim if @attempt.job.is_finished() and not (old self).attempt.job.is_finished() {
@@ -138,7 +138,7 @@ pub fn Page.entry(self) -> Entry {
 
 // Plays the entry's finishes and then its job on a blank page, each from the start.
 pub fn Page.replayed(self, entry: Entry) -> Page {
-  claim result.name == @name and result.contract == @contract and result.tower() == @tower()
+  claim result.name == @name and result.original == @original and result.tower() == @tower()
 
   var page = copy self
   for moves in [entry.first, entry.fastest] {
@@ -151,7 +151,7 @@ pub fn Page.replayed(self, entry: Entry) -> Page {
 }
 
 fn Page.replay(edit self, moves: [Move]) {
-  claim @name == old @name and @contract == old @contract and @tower() == old @tower()
+  claim @name == old @name and @original == old @original and @tower() == old @tower()
 
   @attempt = Attempt.new(@tower())
   for move in moves { @play(move) }

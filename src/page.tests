@@ -2,7 +2,7 @@ import /test/keys { Playable }
 import ./helpers { stump }
 
 fn original_after(keys: Str) -> Page {
-  var page = Page.original(Contract { name: "Stump", tower: stump, par: 5, brief: "" })
+  var page = Page.of_original(Original { name: "Stump", tower: stump, par: 5, brief: "" })
   page.press(keys)
   page
 }

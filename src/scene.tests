@@ -2,8 +2,8 @@ import sim
 import /test/walkthroughs { walkthroughs }
 import ./helpers { Player, at, gatehouse, job_after, pole, replay, stages, wall }
 import ./job { Action }
+import ./original_towers { originals }
 import ./tower { Direction }
-import ./towers { contracts }
 
 test "the camera leaves the scaffolder only to show the reason for a refusal" {
   job = Job.new(wall)
@@ -268,7 +268,7 @@ test "the smallest screen shows all of the supports that would give way, if they
 
   // All twelve poles are in one column, and the scaffolder climbs down it.
   keys = walkthroughs[0].lines()[0] + "v".repeat(12)
-  for job in replay(contracts[0].tower, keys).last_items(13) {
+  for job in replay(originals[0].tower, keys).last_items(13) {
     members = job.site.strains().map(strain => strain.member)
     for first in members {
       for second in members {

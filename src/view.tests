@@ -3,9 +3,9 @@ import sim
 import /test/walkthroughs { walkthroughs }
 import ./helpers { Player, at, board, gatehouse, keep_stump, pole, screen_after }
 import ./layout { Kind }
+import ./original_towers { originals }
 import ./scaffolder { HeavyPart }
 import ./site { Collapse, Member }
-import ./towers
 
 test "the screen shows the tower and the scaffolder" {
   screen = screen_after("")
@@ -82,19 +82,19 @@ test "the overview shows the scaffolding and the sound masonry" {
 }
 
 test "every tower can be finished in par, with nothing refused" {
-  index = each(0..towers.contracts.size)
-  contract = towers.contracts[index]
+  index = each(0..originals.size)
+  original = originals[index]
   var player = Player.on(index, "")
   for key in walkthroughs[index].chars {
     player.press("{key}")
     expect player.app.attempt().refusal is none
   }
 
-  expect player.job().is_finished() and player.job().turns == contract.par
+  expect player.job().is_finished() and player.job().turns == original.par
 }
 
 test "no clock can be reached without taking out poles from below" {
-  expect towers.contracts.all(contract => contract.tower.clock().lift > 12)
+  expect originals.all(original => original.tower.clock().lift > 12)
 }
 
 test "the menu keeps each tower's progress" {

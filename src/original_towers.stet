@@ -1,4 +1,4 @@
-// The towers that can be played.
+// The three towers that come with the game. The player's own are in the book.
 import ./tower { Tower }
 
 const gatehouse = Tower.from_drawing("""
@@ -62,23 +62,23 @@ const old_crooked = Tower.from_drawing("""
   ....#
   """)
 
-// `par` is the turns that the walkthrough in the tests takes.
-pub data Contract { name: Text, tower: Tower, par: Size, brief: Text }
+// `par` is the turns that its walkthrough in test/walkthroughs.stet takes.
+pub data Original { name: Text, tower: Tower, par: Size, brief: Text }
 
-pub const contracts: List<Contract> = [
-  Contract {
+pub const originals: List<Original> = [
+  Original {
     name: "The Gatehouse",
     tower: gatehouse,
     par: 155,
     brief: "Two poles short, with plenty of sound stone.",
   },
-  Contract {
+  Original {
     name: "St Botolph's",
     tower: st_botolphs,
     par: 181,
     brief: "Four poles short, and it leans out over you.",
   },
-  Contract {
+  Original {
     name: "Old Crooked",
     tower: old_crooked,
     par: 264,
