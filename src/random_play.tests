@@ -73,5 +73,12 @@ pub fn advice_for(job: Job) -> Text {
   }
 }
 
-// Two rows hold this many, wherever the words break.
-pub fn expect_to_fit(message: Str) { expect message.char_count() <= 145 }
+// On the smallest screen, a message has two rows of this width.
+const row_width = 78
+const longest_word = "Unsupported!".size
+
+// This holds wherever the words break. At worst the longest word just misses the first row, and the
+// space before it isn't shown.
+pub fn expect_to_fit(message: Str) {
+  expect message.char_count() <= 2 * row_width - longest_word + 1
+}

@@ -10,9 +10,6 @@ import ./site { Collapse, Member }
 import ./tower { bay_count, max_lift }
 import ./walking { Holdup }
 
-// Two rows of the smallest screen hold this many characters, wherever the words break.
-const message_room = 150
-
 pub fn refusal(reason: Refusal) -> Text {
   match reason {
     :no_way(:up | :down) => "There's no pole there to climb."
@@ -55,10 +52,14 @@ pub fn heavy_pass(giver: Mate, pass: HeavyPass) -> Text {
   with_overload(trouble, pass.collapse)
 }
 
+// An overload that's any longer is cut down to its figures. Not every message of this length would
+// fit in two rows, but these do, as "every overload is whole on a screen of 80 by 24" checks.
+const longest_full_overload = 150
+
 // Says what can't be done, and then why: in full if there's room, or else by the figures alone.
 fn with_overload(trouble: Str, why: Collapse) -> Text {
   in_full = "{trouble}. {collapse(why)}"
-  if in_full.char_count() <= message_room { in_full } else { "{trouble}: {figures(why)}" }
+  if in_full.char_count() <= longest_full_overload { in_full } else { "{trouble}: {figures(why)}" }
 }
 
 fn collapse(why: Collapse) -> Text {

@@ -17,3 +17,11 @@ test "an overload gives its weight, its supports and their limit" {
 test "what has no supports is unsupported" {
   expect said([]).starts_with("Unsupported! What's marked × weighs 99,")
 }
+
+test "an overload is given in full up to 150 characters, and then by its figures alone" {
+  why = Collapse { spots: [at(1, 4)], weight: 99, supports: [:tie(at(1, 4))], limit: 77 }
+  trouble = "x".repeat(150 - ". {collapse(why)}".char_count())
+  expect with_overload(trouble, why) == "{trouble}. {collapse(why)}"
+  expect with_overload(trouble + "x", why)
+    == "{trouble}x: 99 on the tie at lift 4, which can take 77."
+}
