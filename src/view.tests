@@ -183,3 +183,10 @@ test "any keys can be pressed from the menu, on a screen of any size" (
 
   expect Book.of(player.app.book.contents())?.contents() == player.app.book.contents()
 }
+
+const readme: [u8] = embed "../README.md"
+
+test "the first game in README.md ends on the screen that it shows" {
+  rows = Player.after("$ > w^w^w^ ta 2$").screen.lines().map(row => "    {row}")
+  expect readme.contains(rows.map(row => row.trim_end()).join("\n"))
+}
